@@ -1,0 +1,73 @@
+// The solutions of some equations in which no variable is negative. They form a cone: the sum of
+// two of them is another, and so is any positive multiple of one.
+import big { Integer }
+import ./linear { Equations, Sum }
+import ./ratio { Ratio }
+
+pub type Cone {
+  // These include "x is zero" for each variable that can't be positive, so they imply every
+  // equation that holds throughout the cone.
+  pub readonly equations: Equations,
+  // A solution in which every variable that can be positive is.
+  pub readonly inside: List<Integer>,
+}
+
+pub fn Cone.new(take equations: Equations) -> Cone {
+  var inside = List.filled(equations.rows.size, Integer.from_int(0))
+  for variable in reverse 0..inside.size {
+    if not inside[variable].is_zero() { continue }
+    solution = positive_solution(edit equations, variable) else continue
+    for at, value in solution {
+      if not value.is_zero() { inside[at] = inside[at].add(value) }
+    }
+  }
+
+  Cone { equations, inside }
+}
+
+// Looks for a solution in which `target` is positive and nothing is negative. If there's none, it
+// adds equations which say that `target` is zero. This is the dual simplex method. It always picks
+// the lowest variable (Bland's rule), because any other choice might go round in circles.
+fn positive_solution(edit equations: Equations, target: Size) -> List<Integer>? {
+  if equations.rows[target] is not none and not free_or_zero(edit equations, target) { return none }
+
+  loop {
+    negative = equations.rows.find_where(row => row?.factor_of(target)?.negative == false)
+      else return equations.solution_along(target)
+    if not free_or_zero(edit equations, negative) { return none }
+  }
+}
+
+// Frees a variable that has a row, in exchange for one that can raise it. If nothing can, the row
+// says that a sum of amounts is zero, so this records that each of them is, and returns false.
+fn free_or_zero(edit equations: Equations, variable: Size) -> Bool {
+  row = copy equations.rows[variable] else panic("the variable has a row")
+  if row.terms.first_where(term => term.factor.negative) is some(raiser) {
+    equations.exchange(variable, raiser.variable)
+    return true
+  }
+
+  for term in row.terms { equations.add(Sum.of(term.variable)) }
+  false
+}
+
+// Something that can be measured, such as a weight or a share of water. `whole` is never negative.
+pub data Quotient { part: Sum, whole: Sum }
+
+// Returns a sum that's zero where the quotient equals `value`, and positive where it's greater.
+pub fn Quotient.excess_over(self, value: Ratio) -> Sum {
+  @part.times(value.denominator).minus(@whole.times(value.numerator))
+}
+
+pub fn Quotient.at(self, values: [Integer]) -> Ratio? {
+  whole = @whole.at(values)
+  if whole.is_zero() { none } else { Ratio(@part.at(values), whole) }
+}
+
+// A quotient is undefined if its `whole` is zero in every solution.
+pub type Figure = known(Ratio) | unknown | undefined
+
+pub fn Cone.figure(self, quotient: Quotient) -> Figure {
+  value = quotient.at(@inside) else return :undefined
+  if @equations.implies(quotient.excess_over(value)) { :known(value) } else { :unknown }
+}
