@@ -1,0 +1,109 @@
+// Checks the solver's answer against the sheet itself, without using the solver's equations.
+//
+// A flow is a list of whole numbers: each stream's dry matter and then its water, and last of all
+// the number that stands for one kilogram.
+import big { Integer }
+import ./sheet { Reading, Sheet, Stream }
+
+pub type Matter = dry | water
+
+pub fn position(stream: Size, matter: Matter) -> Int { 2 * stream + Int(matter) }
+
+spec fn amount(flow: [Integer], stream: Int, matter: Matter) -> Int {
+  at = if matter == :dry { 2 * stream } else { 2 * stream + 1 }
+  if 0 <= at < flow.size { flow[at].value() } else { 0 }
+}
+
+// The total that the first `count` streams bring into a step.
+spec fn entering(streams: [Stream], count: Int, flow: [Integer], step: Int, matter: Matter) -> Int {
+  if not 0 < count <= streams.size { return 0 }
+  enters = streams[count - 1].to is some(to) and to == step
+  last = if enters { amount(flow, count - 1, matter) } else { 0 }
+  entering(streams, count - 1, flow, step, matter) + last
+}
+
+spec fn leaving(streams: [Stream], count: Int, flow: [Integer], step: Int, matter: Matter) -> Int {
+  if not 0 < count <= streams.size { return 0 }
+  leaves = streams[count - 1].from is some(from) and from == step
+  last = if leaves { amount(flow, count - 1, matter) } else { 0 }
+  leaving(streams, count - 1, flow, step, matter) + last
+}
+
+spec fn is_conserved(streams: [Stream], flow: [Integer], step: Int, matter: Matter) -> Bool {
+  entering(streams, streams.size, flow, step, matter)
+    == leaving(streams, streams.size, flow, step, matter)
+}
+
+// Both sides are multiplied out, so that nothing is divided.
+spec fn is_as_measured(reading: Reading, flow: [Integer], kilogram: Int) -> Bool {
+  water = amount(flow, reading.stream, :water)
+  weight = amount(flow, reading.stream, :dry) + water
+  numerator = reading.value.numerator.value()
+  denominator = reading.value.denominator.value()
+  match reading.kind {
+    :weight => weight * denominator == numerator * kilogram
+    :moisture => 100 * water * denominator == numerator * weight
+  }
+}
+
+pub spec fn is_sound(sheet: Sheet, flow: [Integer]) -> Bool {
+  flow.size == 2 * sheet.streams.size + 1
+    and flow[flow.size - 1].value() > 0
+    and every value in flow { value.value() >= 0 }
+    and every step in 0..sheet.steps.size {
+      is_conserved(sheet.streams, flow, step, :dry)
+        and is_conserved(sheet.streams, flow, step, :water)
+    }
+    and every reading in sheet.readings {
+      is_as_measured(reading, flow, flow[flow.size - 1].value())
+    }
+}
+
+fn step_balances(streams: [Stream], flow: [Integer], step: Size, matter: Matter) -> Bool {
+  claim result == is_conserved(streams, flow, step, matter)
+
+  var gain = Integer.from_int(0)
+  for at, stream in streams {
+    invariant gain.value()
+      == entering(streams, at, flow, step, matter) - leaving(streams, at, flow, step, matter)
+
+    if stream.to == step { gain = gain.add(flow[position(at, matter)]) }
+    if stream.from == step { gain = gain.sub(flow[position(at, matter)]) }
+  }
+
+  gain.is_zero()
+}
+
+fn matches(reading: Reading, flow: [Integer], kilogram: Integer) -> Bool {
+  claim result == is_as_measured(reading, flow, kilogram.value())
+
+  water = flow[position(reading.stream, :water)]
+  weight = flow[position(reading.stream, :dry)].add(water)
+  value = reading.value
+  match reading.kind {
+    :weight => weight.mul(value.denominator).compare(value.numerator.mul(kilogram)) == 0
+    :moisture => water.mul_int(100).mul(value.denominator).compare(value.numerator.mul(weight)) == 0
+  }
+}
+
+fn is_negative(number: Integer) -> Bool {
+  claim result == (number.value() < 0)
+
+  number.compare(Integer.from_int(0)) < 0
+}
+
+// Whether every step balances, every reading is kept as written, and no amount is negative.
+pub fn passes(sheet: Sheet, flow: [Integer]) -> Bool {
+  claim result == is_sound(sheet, flow)
+
+  if flow.size != 2 * sheet.streams.size + 1 { return false }
+  kilogram = flow[flow.size - 1]
+  if kilogram.sign() <= 0 or flow.any(is_negative) { return false }
+
+  for step in 0..sheet.steps.size {
+    if not step_balances(sheet.streams, flow, step, :dry) { return false }
+    if not step_balances(sheet.streams, flow, step, :water) { return false }
+  }
+
+  sheet.readings.all(reading => matches(reading, flow, kilogram))
+}
