@@ -1,0 +1,80 @@
+import ./model { Route, Sampling, model_of, process_of, sheet_of }
+
+fn shown(figure: Figure) -> Text {
+  match figure {
+    :known(value) => value.exact()
+    :unknown => "?"
+    :undefined => "-"
+  }
+}
+
+// Returns each stream's kilograms and percent.
+fn solved(rows: [Str]) -> Text {
+  solution = solve(sheet_of(rows)) else return "conflict"
+  List
+    .filled_by(rows.size, at => {
+      "{shown(solution.figure(at, :weight))} {shown(solution.figure(at, :moisture))}"
+    })
+    .join(", ")
+}
+
+test "two balances settle two weights" {
+  expect solved(["cake - Dry 500 45", "flour Dry - - 12", "vapour Dry - - 100"])
+    == "500 45, 312.5 12, 187.5 100"
+}
+
+test "thirds stay exact" {
+  expect solved(["cake - Dry 100 50", "flour Dry - - 25", "vapour Dry - - 100"])
+    == "100 50, 200/3 25, 100/3 100"
+}
+
+test "what goes round a loop is unknown until something on the loop is weighed" {
+  expect solved(["in - Mill 90 10", "meal Mill Sift - -", "back Sift Mill - 20", "out Sift - - -"])
+    == "90 10, ? ?, ? 20, 90 10"
+  expect solved(["in - Mill 90 10", "meal Mill Sift - -", "back Sift Mill 10 20", "out Sift - - -"])
+    == "90 10, 100 11, 10 20, 90 10"
+}
+
+test "moisture can be known with no weight at all" {
+  expect solved(["in - Grate - 65", "out Grate - - -"]) == "? 65, ? 65"
+}
+
+test "side streams are empty if nothing is left for them" {
+  expect solved(["in - Peel 9 -", "out Peel - 9 -", "a Peel - - -", "b Peel - - -"])
+    == "9 ?, 9 ?, 0 -, 0 -"
+  expect solved(["in - Dry 9 20", "out Dry - 9 -", "vapour Dry - - 100"]) == "9 20, 9 20, 0 -"
+  expect solved(["in - Sift 9 20", "out Sift - - -", "back Sift - 0 20"]) == "9 20, 9 20, 0 -"
+}
+
+test "a loss is a conflict, however small" {
+  expect solved(["in - Grate 800 -", "out Grate - 799.99999999999999999999 -"]) == "conflict"
+}
+
+test "no stream is made negative, even an unknown one" {
+  expect solved(["in - Peel 9 -", "out Peel - 10 -", "a Peel - - -", "b Peel - - -"]) == "conflict"
+  expect solved(["in - Press 100 60", "cake Press - 90 40", "juice Press - - -"]) == "conflict"
+}
+
+test "a disagreement in moisture isn't explained by saying that nothing flows" {
+  expect solved(["in - Grate - 65", "out Grate - - 60"]) == "conflict"
+}
+
+test "agrees with the model on every figure and every conflict" (
+  routes: List<Route>,
+  samplings: List<Sampling>,
+  with_mistakes: Bool,
+) {
+  sheet = process_of(routes).sheet(samplings, with_mistakes)
+  expected = model_of(sheet, sheet.readings)
+  solution = solve(sheet) else {
+    expect expected is none and with_mistakes
+    return
+  }
+
+  slow = expected else panic("the solver missed a conflict")
+  for stream in 0..sheet.streams.size {
+    for kind in Kind.all {
+      expect solution.figure(stream, kind) == slow.figure(stream, kind)
+    }
+  }
+}

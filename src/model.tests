@@ -1,0 +1,177 @@
+// Sheets for the tests, and a slow model of what they determine. The model shares no method with
+// the solver: it lists the extreme flows, of which every possible flow is a mix.
+import ./cone { Figure }
+import ./ratio { Ratio }
+import ./sheet { Kind, Reading, Sheet, Stream }
+
+// Builds a sheet from rows of name, from, to, kilograms and percent, where - is none.
+pub fn sheet_of(rows: [Str]) -> Sheet {
+  var sheet = Sheet { steps: [], streams: [], readings: [] }
+  for stream, row in rows {
+    [name, from, to, kilograms, percent] = row.words().list() else panic("a row has five words")
+    for step in [from, to] {
+      if step != "-" { sheet.steps.push_unique(step) }
+    }
+
+    source = sheet.steps.find_where(step => step == from)
+    sheet.streams.push(Stream {
+      name,
+      from: source,
+      to: sheet.steps.find_where(step => step == to),
+    })
+
+    for (kind, text) in [(Kind.weight, kilograms), (Kind.moisture, percent)] {
+      if Ratio.parse(text) is some(value) { sheet.readings.push(Reading { stream, kind, value }) }
+    }
+  }
+
+  sheet
+}
+
+pub type Small = Int where 0 <= it <= 3
+
+// Some material that enters, goes through up to three steps, and leaves by one of two outlets.
+pub data Route { first: Small, then: [Small?; 2], by_side: Bool, dry: Small, water: Small }
+
+// A process that really balances, with the true dry matter and water of each stream.
+pub data Process { streams: List<Stream>, amounts: List<(Int, Int)> }
+
+pub fn process_of(routes: [Route]) -> Process {
+  var totals = Map<(Size?, Size?, Bool), (Int, Int)>()
+  for route in routes.first_items(4) {
+    var from: Size? = none
+    var stops: List<Size?> = [route.first]
+    for step in route.then.filter_map(step => step) { stops.push(step) }
+    stops.push(none)
+    for to in stops {
+      edit total = totals.get_or_insert((from, to, route.by_side and to is none), (0, 0))
+      total = (total.0 + route.dry, total.1 + route.water)
+      from = to
+    }
+  }
+
+  streams = totals.keys().map(((from, to, _)) => Stream { name: "", from, to })
+  Process { streams, amounts: totals.values() }
+}
+
+pub fn Process.measure(self, stream: Size, kind: Kind) -> Reading? {
+  (dry, water) = @amounts[stream]
+  if kind == :weight {
+    return Reading { stream, kind, value: Ratio.of(dry + water) }
+  }
+
+  if dry + water == 0 { return none }
+  Reading { stream, kind, value: Ratio.of(100 * water, dry + water) }
+}
+
+// A measurement to take, and what's written down for it if that's a mistake.
+pub data Sampling { stream: u8, kind: Kind, mistake: Small? }
+
+pub fn Process.sheet(self, samplings: [Sampling], with_mistakes: Bool) -> Sheet {
+  var sheet = Sheet { steps: ["A", "B", "C", "D"], streams: @streams, readings: [] }
+  if @streams.is_empty() { return sheet }
+  for sampling in samplings.first_items(12) {
+    var reading = @measure(sampling.stream % @streams.size, sampling.kind) else continue
+    if with_mistakes and sampling.mistake is some(wrong) {
+      reading.value = if reading.kind == :weight {
+        Ratio.of(wrong)
+      } else {
+        Ratio.of(100 * wrong, 3)
+      }
+    }
+
+    sheet.readings.push(reading)
+  }
+
+  sheet
+}
+
+// Each flow has every stream's dry matter and water, and then the size of a kilogram.
+pub data Model { flows: List<List<Int>> }
+
+fn part_and_whole(flow: [Int], stream: Size, kind: Kind) -> (Int, Int) {
+  weight = flow[2 * stream] + flow[2 * stream + 1]
+  if kind == :weight { (weight, flow[flow.size - 1]) } else { (100 * flow[2 * stream + 1], weight) }
+}
+
+fn uses_only(flow: [Int], other: [Int]) -> Bool {
+  for at, value in flow {
+    if value > 0 and other[at] == 0 { return false }
+  }
+
+  true
+}
+
+// Keeps the flows with no error, and mixes each pair whose errors can cancel.
+fn Model.require_zero(edit self, error: fn([Int]) -> Int) {
+  var mixes = @flows.filter(flow => error(flow) == 0)
+  for over in @flows.filter(flow => error(flow) > 0) {
+    for under in @flows.filter(flow => error(flow) < 0) {
+      mix = List.filled_by(over.size, at => under[at] * error(over) - over[at] * error(under))
+      var common = 0
+      for value in mix { common = common.gcd(value) }
+      mixes.push(mix.map(value => value / common))
+    }
+  }
+
+  @flows.clear()
+  for mix in mixes.sorted_by(flow => flow.count(value => value > 0)) {
+    if not @flows.any(flow => uses_only(flow, mix)) { @flows.push(mix) }
+  }
+}
+
+// Returns none if these readings can't all be true.
+pub fn model_of(sheet: Sheet, readings: [Reading]) -> Model? {
+  size = 2 * sheet.streams.size + 1
+  var model = Model {
+    flows: List.filled_by(size, one => List.filled_by(size, at => if at == one { 1 } else { 0 })),
+  }
+
+  for step in 0..sheet.steps.size {
+    for matter in 0..2 {
+      model.require_zero(flow => {
+        var gain = 0
+        for at, stream in sheet.streams {
+          if stream.to == step { gain += flow[2 * at + matter] }
+          if stream.from == step { gain -= flow[2 * at + matter] }
+        }
+
+        gain
+      })
+    }
+  }
+
+  for reading in readings {
+    top = reading.value.numerator.to_int() else panic("it's small")
+    bottom = reading.value.denominator.to_int() else panic("it's small")
+    model.require_zero(flow => {
+      (part, whole) = part_and_whole(flow, reading.stream, reading.kind)
+      part * bottom - whole * top
+    })
+  }
+
+  for reading in readings {
+    is_exempt = reading.kind == :moisture
+      and (reading.value == Ratio.of(100)
+        or sheet.readings.first_where(
+          other => other.stream == reading.stream and other.kind == :weight
+        )?.value == Ratio.of(0))
+    if not is_exempt and model.figure(reading.stream, reading.kind) == :undefined { return none }
+  }
+
+  model
+}
+
+// Returns the figure's value in each extreme flow. None stands for a weight with no limit.
+pub fn Model.extremes(self, stream: Size, kind: Kind) -> List<Ratio?> {
+  @flows
+    .map(flow => part_and_whole(flow, stream, kind))
+    .filter(pair => pair != (0, 0))
+    .map(((part, whole)) => if whole == 0 { none } else { some(Ratio.of(part, whole)) })
+}
+
+pub fn Model.figure(self, stream: Size, kind: Kind) -> Figure {
+  values = @extremes(stream, kind)
+  value = values.filter_map(value => value).first() else return :undefined
+  if values.all(other => other == value) { :known(value) } else { :unknown }
+}
