@@ -71,3 +71,19 @@ pub fn Cone.figure(self, quotient: Quotient) -> Figure {
   value = quotient.at(@inside) else return :undefined
   if @equations.implies(quotient.excess_over(value)) { :known(value) } else { :unknown }
 }
+
+// Returns the nearest that a quotient comes to `goal`, which mustn't be inside its range.
+pub fn Cone.nearest(self, quotient: Quotient, goal: Ratio) -> Ratio {
+  var best = quotient.at(@inside) else panic("the quotient is defined")
+  is_below = best.compare(goal) < 0
+
+  // Each round moves to a better edge of the cone, and the cone has only so many.
+  loop {
+    excess = quotient.excess_over(best)
+    var equations = copy @equations
+    progress = equations.new_variable()
+    equations.add(Sum.of(progress).minus(if is_below { excess } else { excess.negated() }))
+    better = positive_solution(edit equations, progress) else return best
+    best = quotient.at(better) else panic("the quotient stops short of the goal")
+  }
+}

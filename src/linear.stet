@@ -79,6 +79,11 @@ pub fn Equations.new(variable_count: Size) -> Equations {
   Equations { rows: List<Sum?>.filled(variable_count, none) }
 }
 
+pub fn Equations.new_variable(edit self) -> Size {
+  @rows.push(none)
+  @rows.size - 1
+}
+
 // Rewrites a sum in terms of the free variables, up to a positive multiple.
 pub fn Equations.simplified(self, sum: Sum) -> Sum {
   var rest = copy sum

@@ -1,0 +1,80 @@
+import ./model { Route, Sampling, model_of, process_of, sheet_of }
+
+fn described(rows: [Str]) -> List<Text> {
+  sheet = sheet_of(rows)
+  find_conflicts(sheet).map(
+    conflict => conflict.suspects
+      .map(suspect => {
+        allowed = match suspect.allowed {
+          :exactly(value) => "= {value.exact()}"
+          :at_most(value) => "<= {value.exact()}"
+          :at_least(value) => ">= {value.exact()}"
+          :empty_stream => "empty"
+        }
+
+        "{sheet.streams[suspect.reading.stream].name} {suspect.reading.kind.name} {allowed}"
+      })
+      .join(", ")
+  )
+}
+
+test "a loss names the weights on both sides, and no moisture" {
+  expect described(["in - Peel 1000 65", "out Peel - 750 -", "peels Peel - 200 70"])
+    == ["in weight = 950, out weight = 800, peels weight = 250"]
+}
+
+test "two losses that share a weight are both reported" {
+  expect described(["a - Grate 100 -", "b Grate Sift 90 -", "c Sift - 80 -"])
+    == ["a weight = 90, b weight = 100", "b weight = 80, c weight = 90"]
+}
+
+test "a conflict can reach across steps and round a loop" {
+  expect described(["a - Mill 90 -", "b Mill Sift - 9", "c Sift Mill 5 -", "d Sift - 80 -"])
+    == ["a weight = 80, d weight = 90"]
+}
+
+test "an unweighed side stream makes it a limit" {
+  expect described(["in - Peel 9 -", "out Peel - 10 -", "peels Peel - - -"])
+    == ["in weight >= 10, out weight <= 9"]
+  expect described(["cake - Dry - 40", "flour Dry - - 45", "vapour Dry - - 100"])
+    == ["cake moisture >= 45, flour moisture <= 40, vapour moisture <= 40"]
+}
+
+test "a sample can't have come from an empty stream" {
+  expect described(["in - Peel 9 -", "out Peel - 9 -", "peels Peel - - 70"])
+    == ["in weight >= 9, out weight <= 9, peels moisture empty"]
+}
+
+test "by the model, each group conflicts with nothing to spare, and the rest agree" (
+  routes: List<Route>,
+  samplings: List<Sampling>,
+) {
+  sheet = process_of(routes).sheet(samplings, with_mistakes: true)
+  var rest = copy sheet.readings
+  for conflict in find_conflicts(sheet) {
+    group = conflict.suspects.map(suspect => suspect.reading)
+    expect model_of(sheet, group) is none
+    rest.retain(reading => not group.has(reading))
+
+    for suspect in conflict.suspects {
+      reading = suspect.reading
+      others = model_of(sheet, group.filter(other => other != reading)) else panic("one is spare")
+      figure = others.figure(reading.stream, reading.kind)
+      extremes = others.extremes(reading.stream, reading.kind)
+      match suspect.allowed {
+        :exactly(value) => expect figure == :known(value) and value != reading.value
+        :empty_stream => expect figure == :undefined
+        :at_most(limit) => {
+          expect extremes.has(limit) and reading.value.compare(limit) >= 0
+          expect extremes.all(extreme => extreme is some(value) and value.compare(limit) <= 0)
+        }
+        :at_least(limit) => {
+          expect extremes.has(limit) and reading.value.compare(limit) <= 0
+          expect extremes.filter_map(value => value).all(value => value.compare(limit) >= 0)
+        }
+      }
+    }
+  }
+
+  expect model_of(sheet, rest) is not none
+}
