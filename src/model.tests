@@ -104,10 +104,12 @@ fn uses_only(flow: [Int], other: [Int]) -> Bool {
 
 // Keeps the flows with no error, and mixes each pair whose errors can cancel.
 fn Model.require_zero(edit self, error: fn([Int]) -> Int) {
+  errors = @flows.map(flow => error(flow))
   var mixes = @flows.filter(flow => error(flow) == 0)
-  for over in @flows.filter(flow => error(flow) > 0) {
-    for under in @flows.filter(flow => error(flow) < 0) {
-      mix = List.filled_by(over.size, at => under[at] * error(over) - over[at] * error(under))
+  for i, over in @flows {
+    for j, under in @flows {
+      if errors[i] <= 0 or errors[j] >= 0 { continue }
+      mix = List.filled_by(over.size, at => under[at] * errors[i] - over[at] * errors[j])
       var common = 0
       for value in mix { common = common.gcd(value) }
       mixes.push(mix.map(value => value / common))

@@ -1,0 +1,89 @@
+// Chooses the measurements that would settle what's still unknown.
+//
+// What's unknown is how far the flow could be moved along each of a few directions. A measurement
+// pins down one direction, whatever it turns out to read, and that settles every figure which
+// depends on no other.
+import ./balance { Solution, amount, kilogram, weight }
+import ./linear { Equations, Sum }
+import ./sheet { Kind }
+
+pub data Quantity { stream: Size, kind: Kind }
+
+// `settles` is what becomes known once this and all the earlier measurements are in.
+pub data Advice { measure: Quantity, settles: List<Quantity> }
+
+// Weighings come first, and then water tests for whatever no weighing can settle.
+pub fn plan_measurements(solution: Solution) -> List<Advice> {
+  var open = unknown_quantities(solution), plan = List<Advice>()
+
+  // With the kilogram held at zero, the solutions are the differences between two possible flows.
+  var changes = copy solution.flows.equations
+  changes.add(kilogram(solution.sheet))
+
+  while not open.is_empty() {
+    directions = open.map(quantity => sole_direction(changes, quantity))
+    best = best_choice(solution, open, directions)
+    direction = directions[best] else panic("what's chosen has one direction")
+    changes.add(direction)
+
+    var settles = List<Quantity>(), still_open = List<Quantity>()
+    for at, quantity in open {
+      if directions[at] != direction {
+        still_open.push(quantity)
+      } else if at != best {
+        settles.push(quantity)
+      }
+    }
+
+    plan.push(Advice { measure: open[best], settles })
+    open = still_open
+  }
+
+  plan
+}
+
+fn unknown_quantities(solution: Solution) -> List<Quantity> {
+  var unknown = List<Quantity>()
+  for stream in 0..solution.sheet.streams.size {
+    for kind in Kind.all {
+      if solution.figure(stream, kind) == :unknown { unknown.push(Quantity { stream, kind }) }
+    }
+  }
+
+  unknown
+}
+
+// Returns the direction that an unknown quantity depends on, or none if it depends on several. The
+// same direction is always written the same way.
+fn sole_direction(changes: Equations, quantity: Quantity) -> Sum? {
+  var sums: List<Sum> = [weight(quantity.stream)]
+  if quantity.kind == :moisture { sums.push(amount(quantity.stream, :water)) }
+
+  var directions = List<Sum>()
+  for sum in sums {
+    rest = changes.simplified(sum)
+    if rest.terms.first() is some(first) { directions.push_unique(rest.solved_for(first.variable)) }
+  }
+
+  if directions.size == 1 { directions[0] } else { none }
+}
+
+// Picks the weighing that settles the most figures. Pure water that leaves is usually steam or
+// run-off, which nobody can put on a scale, so it's only picked if no other weighing is left.
+fn best_choice(solution: Solution, open: [Quantity], directions: [Sum?]) -> Size {
+  var counts = Map<Sum?, Int>()
+  for direction in directions { counts.increment(direction) }
+
+  sheet = solution.sheet
+  ranks = List.filled_by(open.size, at => {
+    stream = open[at].stream
+    is_lost_water = sheet.streams[stream].to is none and sheet.is_pure_water(stream)
+    (
+      open[at].kind != :weight,
+      is_lost_water,
+      -(counts.get(directions[at]) else panic("it's counted")),
+    )
+  })
+
+  ranks.find_min_by(rank => rank) else panic("something is open")
+}

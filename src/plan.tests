@@ -1,0 +1,64 @@
+import ./balance { solve }
+import ./model { Route, Sampling, model_of, process_of, sheet_of }
+
+fn planned(rows: [Str]) -> List<Text> {
+  sheet = sheet_of(rows)
+  plan_measurements(solve(sheet) else panic("the readings agree")).map(advice => {
+    ([advice.measure] + advice.settles)
+      .map(quantity => "{sheet.streams[quantity.stream].name} {quantity.kind.name}")
+      .join(", ")
+  })
+}
+
+test "a solved sheet needs nothing" {
+  expect planned(["cake - Dry 500 45", "flour Dry - - 12", "vapour Dry - - 100"]) == []
+}
+
+test "the weighing that settles the most comes first" {
+  plan = planned([
+    "roots - Peel 100 60",
+    "peels Peel - - 60",
+    "stones Peel - - 60",
+    "white Peel Grate - 60",
+    "mash Grate - - -",
+  ])
+  expect plan == ["white weight, mash weight", "peels weight, stones weight"]
+}
+
+test "steam isn't put on the scale" {
+  expect planned(["vapour Dry - - 100", "cake - Dry 500 45", "flour Dry - - -"])
+    == ["flour weight, vapour weight, flour moisture"]
+}
+
+test "a water test is asked for when weighing can't help" {
+  expect planned(["in - Grate 9 -", "out Grate - - -"]) == ["in moisture, out moisture"]
+}
+
+test "by the model, following the plan settles what it says, and in the end everything" (
+  routes: List<Route>,
+  samplings: List<Sampling>,
+) {
+  set_time_limit(120s)
+  process = process_of(routes.first_items(3))  // The model is run again after each measurement.
+  var sheet = process.sheet(samplings, with_mistakes: false)
+  plan = plan_measurements(solve(sheet) else panic("true readings agree"))
+  for advice in plan {
+    // A reading of zero can settle more than was promised, and so make a later weighing needless.
+    if advice.measure.kind == :weight and process.amounts.all(((dry, water)) => dry * water > 0) {
+      before = model_of(sheet, sheet.readings) else panic("true readings agree")
+      expect before.figure(advice.measure.stream, :weight) == :unknown
+    }
+
+    if process.measure(advice.measure.stream, advice.measure.kind) is some(reading) {
+      sheet.readings.push(reading)
+    }
+
+    after = model_of(sheet, sheet.readings) else panic("true readings agree")
+    expect advice.settles.all(settled => after.figure(settled.stream, settled.kind) != :unknown)
+  }
+
+  last = model_of(sheet, sheet.readings) else panic("true readings agree")
+  for stream in 0..sheet.streams.size {
+    expect Kind.all.all(kind => last.figure(stream, kind) != :unknown)
+  }
+}
