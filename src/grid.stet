@@ -1,0 +1,145 @@
+// A drawing as rows of cells, one for each column that it takes up on a screen.
+import unicode
+
+// Both count from 0. A point may be outside the text, where everything is blank.
+pub data Point { row: Int, column: Int }
+
+// Something in the drawing that can't be read.
+pub data Problem { at: Point, message: Text }
+
+// `reach` is how many blanks may lie between two things that still count as touching.
+pub table Direction | rows: Int | columns: Int | reach: Int {
+  right             | 0         | 1            | 2
+  down              | 1         | 0            | 0
+  left              | 0         | -1           | 2
+  up                | -1        | 0            | 0
+}
+
+pub fn Direction.turned(self, quarters: Size) -> Direction {
+  Direction.all[(Int(self) + quarters) % 4]
+}
+
+pub fn Direction.opposite(self) -> Direction { @turned(2) }
+
+pub fn Direction.is_across(self) -> Bool { @rows == 0 }
+
+pub fn Point.moved(self, direction: Direction, cells: Int = 1) -> Point {
+  Point { row: @row + direction.rows * cells, column: @column + direction.columns * cells }
+}
+
+// Some neighbouring cells of one row.
+pub data Span { start: Point, width: Int }
+
+pub fn Span.last(self) -> Point { @start.moved(:right, @width - 1) }
+
+pub fn Span.points(self) -> List<Point> { List.filled_by(@width, at => @start.moved(:right, at)) }
+
+// A character that's two columns wide is followed by an empty cell.
+type Row = cells(List<Text>) | comment(Text)
+
+pub type Grid { rows: List<Row> }
+
+pub fn Grid.parse(lines: [Str]) -> Grid {
+  var rows = List<Row>()
+  for row, line in lines {
+    if line.trim_start().starts_with("#") {
+      rows.push(:comment(safe_comment(line)))
+    } else {
+      rows.push(:cells(cells_of(line, row)))
+    }
+  }
+
+  Grid { rows }
+}
+
+fn safe_comment(line: Str) -> Text {
+  var text = ""
+  for char in line.chars {
+    text.push_char(if char.is_unsafe_to_print() and char != '\t' { '\u{fffd}' } else { char })
+  }
+
+  text
+}
+
+fn cells_of(line: Str, row: Int) -> List<Text> {
+  var cells = List<Text>()
+  for character in unicode.graphemes(line.trim_end()) {
+    at = Point { row, column: cells.size }
+    if character == "\t" {
+      fail Problem { at, message: "a tab's width depends on the editor, so draw with spaces" }
+    }
+
+    width = unicode.display_width(character)
+    if width == 0 or character.chars.any(char => char.is_unsafe_to_print()) {
+      fail Problem { at, message: "there's an invisible character here" }
+    }
+
+    is_blank = unicode.trim(character).is_empty()
+    for column in 0..width {
+      cells.push(if is_blank { " " } else if column == 0 { character } else { "" })
+    }
+  }
+
+  cells
+}
+
+// Returns the ASCII character at a point. Any other character reads as an x, and all of a comment's
+// row as #.
+pub fn Grid.symbol(self, at: Point) -> u8 {
+  row = @rows.get(at.row) else return ' '
+  :cells(cells) = row else return '#'
+  cell = cells.get(at.column) else return ' '
+  if cell.size == 1 { cell[0] } else { 'x' }
+}
+
+pub fn Grid.is_blank(self, at: Point) -> Bool { @symbol(at) == ' ' }
+
+// Returns the points that aren't blank or in a comment, in reading order.
+pub fn Grid.inked(self) -> List<Point> {
+  var points = List<Point>()
+  for row, content in @rows {
+    :cells(cells) = content else continue
+    for column, cell in cells {
+      if cell != " " { points.push(Point { row, column }) }
+    }
+  }
+
+  points
+}
+
+// Returns the first thing within reach in that direction.
+pub fn Grid.touched(self, from: Point, direction: Direction) -> Point? {
+  for distance in 1..=direction.reach + 1 {
+    at = from.moved(direction, distance)
+    if not @is_blank(at) { return at }
+  }
+
+  none
+}
+
+// Returns the span from an opening bracket to the next `closing` in its row.
+pub fn Grid.bracketed(self, start: Point, closing: u8) -> Span {
+  :cells(cells) = @rows[start.row] else panic("a bracket isn't in a comment")
+  for column in start.column + 1..cells.size {
+    symbol = @symbol(Point { ..start, column })
+    if symbol == closing { return Span { start, width: column - start.column + 1 } }
+    if symbol == @symbol(start) { break }
+  }
+
+  fail Problem { at: start, message: "this {cells[start.column]} has no {Char(closing)}" }
+}
+
+pub fn Grid.text_at(self, span: Span) -> Text {
+  :cells(cells) = @rows[span.start.row] else panic("a span isn't in a comment")
+  cells[span.start.column..span.start.column + span.width].join("")
+}
+
+// Leaves out blanks at the ends of lines, and blank lines at the end.
+pub fn Grid.text(self) -> Text {
+  lines = @rows.map(row => match row {
+    :cells(cells) => copy cells.join("").trim_end()
+    :comment(text) => copy text
+  })
+
+  "{lines.join("\n").trim_end()}\n"
+}

@@ -1,0 +1,27 @@
+test "columns are counted as a screen shows them" {
+  grid = Grid.parse(["se\u{301}che|", "木薯\u{a0}|"])
+  expect grid.symbol(Point { row: 0, column: 5 }) == '|'
+  expect grid.symbol(Point { row: 1, column: 5 }) == '|'
+  expect grid.is_blank(Point { row: 1, column: 4 }) and grid.is_blank(Point { row: -1, column: 9 })
+  expect grid.text() == "se\u{301}che|\n木薯 |\n"
+}
+
+test "a comment is kept, and isn't part of the drawing" {
+  grid = Grid.parse([" # 3 [sacks]\t--> \u{1b}", "a", ""])
+  expect grid.inked() == [Point { row: 1, column: 0 }]
+  expect grid.text() == " # 3 [sacks]\t--> \u{fffd}\na\n"
+}
+
+test "characters with no sure width are refused" {
+  line = each("ab\tc", "ab\u{1b}[0m", "ab\u{200b}c", "ab\u{202e}c")
+  expect Grid.parse(["", line]) fails Problem { at: Point { row: 1, column: 2 }, .. }
+}
+
+test "a bracket has to be closed before the next one opens" {
+  grid = Grid.parse(["[a [b] c"])
+  expect grid.text_at(grid.bracketed(Point { row: 0, column: 3 }, ']')) == "[b]"
+  expect grid.bracketed(Point { row: 0, column: 0 }, ']') fails Problem {
+    message: "this [ has no ]",
+    ..,
+  }
+}
