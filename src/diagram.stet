@@ -1,0 +1,147 @@
+// Finds the steps and traces the arrows in a grid. Whatever is left over is text.
+import unicode
+import ./grid { Direction, Grid, Point, Problem, Span }
+
+pub data Step { name: Text, span: Span }
+
+// One end of an arrow, facing away from it. An end with no step is loose.
+pub data End { at: Point, facing: Direction, step: Size? }
+
+// The points run from the tail to the head, and leave out where another line crosses over.
+pub data Arrow { points: List<Point>, tail: End, head: End }
+
+pub type Owner = step(Size) | arrow(Size)
+
+// The arrows are in the reading order of their tails.
+pub data Diagram { grid: Grid, steps: List<Step>, arrows: List<Arrow>, owners: Map<Point, Owner> }
+
+pub fn Diagram.new(take grid: Grid) -> Diagram {
+  inked = grid.inked()
+  var diagram = Diagram { grid, steps: [], arrows: [], owners: Map() }
+  for at in inked {
+    if diagram.symbol(at) == '[' { diagram.add_step(at) }
+  }
+
+  diagram.arrows = inked.filter_map(at => diagram.arrow_ending_at(at))
+  diagram.arrows.sort_by(arrow => (arrow.tail.at.row, arrow.tail.at.column))
+  for index, arrow in diagram.arrows {
+    for at in arrow.points { diagram.owners[at] = :arrow(index) }
+  }
+
+  if inked.first_where(at => not diagram.owners.has(at) and diagram.is_line(at)) is some(at) {
+    message = "this line isn't part of an arrow. An arrow is unbroken and ends in > < ^ or v, "
+      + "and a step is written [Peel]"
+    fail Problem { at, message }
+  }
+
+  diagram
+}
+
+fn Diagram.add_step(edit self, start: Point) {
+  span = @grid.bracketed(start, ']')
+  text = @grid.text_at(span)
+  name = copy text[1..text.size - 1].trim()
+  if name.is_empty() { fail Problem { at: start, message: "this step has no name" } }
+  if @steps.any(step => unicode.equals_no_case(step.name, name)) {
+    fail Problem { at: start, message: "there's already a step called [{name}]" }
+  }
+
+  for at in span.points() { @owners[at] = :step(@steps.size) }
+  @steps.push(Step { name, span })
+}
+
+// A step's name reads as plain letters, so that the - in [Sun-dry] isn't a line.
+fn Diagram.symbol(self, at: Point) -> u8 {
+  if @owners.get(at) is some(:step(_)) { 'x' } else { @grid.symbol(at) }
+}
+
+// Returns the step that's within reach in that direction.
+pub fn Diagram.step_beyond(self, from: Point, direction: Direction) -> Size? {
+  :step(step) = try @owners.get(try @grid.touched(from, direction)) else return none
+  step
+}
+
+fn Diagram.head_direction(self, at: Point) -> Direction? {
+  match @symbol(at) {
+    '>' => :right
+    '<' => :left
+    '^' => :up
+    'v' | 'V' => {
+      beside = [@symbol(at.moved(:left)), @symbol(at.moved(:right))]
+      if beside.any(symbol => symbol.is_letter() or symbol.is_digit()) { none } else { :down }
+    }
+    else => none
+  }
+}
+
+pub fn shaft(direction: Direction) -> u8 {
+  if direction.is_across() { '-' } else { '|' }
+}
+
+// Whether there's a shaft, a head or a corner here that can run in this direction or its opposite.
+pub fn Diagram.runs(self, at: Point, direction: Direction) -> Bool {
+  @symbol(at) == shaft(direction)
+    or @symbol(at) == '+'
+    or @head_direction(at)?.is_across() == direction.is_across()
+}
+
+// Returns where a line goes on in that direction, passing under any lines that cross it.
+fn Diagram.next(self, from: Point, direction: Direction) -> Point? {
+  var at = from.moved(direction)
+  if @runs(at, direction) { return at }
+
+  while @symbol(at) == shaft(direction.turned(1)) { at = at.moved(direction) }
+  is_beside_corner = @symbol(from) == '+' or @symbol(at) == '+'
+  if @runs(at, direction) and not is_beside_corner { at } else { none }
+}
+
+// A - or a + that joins nothing is punctuation, as in "sun-dried".
+fn Diagram.is_line(self, at: Point) -> Bool {
+  @symbol(at) == '|'
+    or Direction.all.any(direction => @runs(at, direction) and @next(at, direction) is not none)
+}
+
+// Traces an arrow back from its last head. It may have more heads on the way, to guide the eye.
+fn Diagram.arrow_ending_at(self, head: Point) -> Arrow? {
+  facing = try @head_direction(head)
+  var back = facing.opposite()
+  if @next(head, facing) is not none { return none }
+
+  // A head alone is an arrow if it's right above or below a step. Otherwise it's text.
+  is_stub = not facing.is_across() and @step_beyond(head, back) is not none
+  if @next(head, back) is none and not is_stub { return none }
+
+  var points: List<Point> = [head], at = head
+  while @next(at, back) is some(previous) {
+    at = previous
+    points.push(at)
+    if @head_direction(at) == back {
+      fail Problem { at, message: "this line has heads that point both ways, or it forks" }
+    }
+
+    if @symbol(at) == '+' { back = @turn_at(at, back) }
+  }
+
+  points.reverse()
+  Arrow {
+    points,
+    tail: End { at, facing: back, step: @step_beyond(at, back) },
+    head: End { at: head, facing, step: @step_beyond(head, facing) },
+  }
+}
+
+// Returns the one way on from a corner, along a line or else to a step.
+fn Diagram.turn_at(self, corner: Point, arriving: Direction) -> Direction {
+  ways = [arriving, arriving.turned(1), arriving.turned(3)]
+  lines = ways.filter(way => @next(corner, way) is not none)
+  if lines.size > 1 {
+    message = "lines join or fork here. Put a step such as [Mix] there, or draw a crossing as --|--"
+    fail Problem { at: corner, message }
+  }
+
+  if lines is [way] { return way }
+
+  [way] = ways.filter(way => @step_beyond(corner, way) is not none)
+    else fail Problem { at: corner, message: "it isn't clear where this corner leads" }
+  way
+}

@@ -1,0 +1,71 @@
+fn traced(lines: [Str]) -> Text {
+  diagram = Diagram(Grid.parse(lines)) catch problem {
+    return "{problem.at.row},{problem.at.column}: {problem.message}"
+  }
+
+  diagram.arrows
+    .map(arrow => {
+      [arrow.tail, arrow.head]
+        .map(end => end.step.map(at => diagram.steps[at].name) else "")
+        .join(">")
+    })
+    .join(" ")
+}
+
+test "arrows run in all four directions" {
+  drawing = [
+    "         ^",
+    "         |",
+    "a ---> [Peel]<--[Sun-dry v 2]",
+    "         |          v",
+    "         V",
+  ]
+  expect traced(drawing) == "Peel> >Peel Sun-dry v 2>Peel Peel> Sun-dry v 2>"
+}
+
+test "a loop turns corners, and may have heads along the way" {
+  drawing = [
+    "[Mill] ---> [Sift]",
+    "  ^           |",
+    "  |           v",
+    "  +----<------+",
+  ]
+  expect traced(drawing) == "Mill>Sift Sift>Mill"
+  expect traced(["[Mill]", "  +--> [Sift]"]) == "Mill>Sift"
+}
+
+test "lines cross without joining" {
+  drawing = [
+    "      [A]  [B]",
+    "       ||   |",
+    "[C] ---||------> [D]",
+    "       ||   |",
+    "       |v   v",
+    "       |",
+    "       v",
+    "      [E]",
+  ]
+  expect traced(drawing) == "A>E A> B> C>D"
+}
+
+test "punctuation and the letter v are text" {
+  expect traced(["[Dry]", "vapour, sun-dried + sieved - > v"]) == ""
+}
+
+test "a step is within two blanks across, and none up or down" {
+  expect traced(["[A]  -->  [B]   -->   [C]", " |", " v", "", "[D]"]) == "A>B > A>"
+}
+
+test "lines that can't be followed are refused" {
+  expect traced(["[A] ---- [B]"]).starts_with("0,4: this line isn't part of an arrow")
+  expect traced(["[A] -- 5 kg --> [B]"]).starts_with("0,4: this line isn't part of an arrow")
+  expect traced(["+-+", "| |", "+-+"]).starts_with("0,0: this line isn't part of an arrow")
+  expect traced(["[A] <--> [B]"]).starts_with("0,7: this line has heads that point both ways")
+  expect traced(["[A] --+--> [B]", "      ^", "      |"]).starts_with("0,6: lines join or fork")
+  expect traced(["+--> [B]"]) == "0,0: it isn't clear where this corner leads"
+}
+
+test "each step needs a name of its own" {
+  expect traced(["[ ]"]) == "0,0: this step has no name"
+  expect traced(["[Dry] --> [dry]"]) == "0,10: there's already a step called [dry]"
+}
