@@ -1,0 +1,125 @@
+// Reads the words of one label, such as "roots 1,000 kg, 65% water". Every number has to be
+// understood, since one that was skipped or misread would give a confident wrong answer.
+import ./ratio { Ratio }
+import ./sheet { Kind }
+
+pub data Wording { name: Text, figures: List<(Kind, Ratio)>, is_product: Bool }
+
+pub data BadWording { message: Text }
+
+table kilograms_in(unit: Str) -> Ratio? {
+  "g"                        => Ratio.of(1, 1000)
+  "kg" or "kgs"              => Ratio.of(1)
+  "t" or "tonne" or "tonnes" => Ratio.of(1000)
+  else                       => none
+}
+
+fn is_water(word: Str) -> Bool { word.lower_ascii() is "water" | "moisture" }
+
+// Takes in signs and the like too, so that -5 and <5 are refused, and not read as names.
+fn is_number(word: Str) -> Bool {
+  word == "?" or (word.bytes.any(byte => byte.is_digit()) and not word[0].is_letter())
+}
+
+// Splits at punctuation, and between a number and its unit.
+fn words_of(text: Str) -> List<Text> {
+  var spaced = "", previous = ' '
+  chars = text.char_list()
+  for at, char in chars {
+    is_in_number = previous.is_digit() and chars.get(at + 1)?.is_digit() == true
+    if char is '(' | ')' | ';' | ':' | '@' | '=' or (char == ',' and not is_in_number) {
+      spaced.add(" ")
+    } else if char is '%' | '?' {
+      spaced.add(" {char} ")
+    } else {
+      spaced.push_char(char)
+    }
+
+    previous = char
+  }
+
+  var words = List<Text>()
+  for word in spaced.words() {
+    if is_number(word) and word.bytes.find_where(byte => byte.is_letter()) is some(unit) {
+      words.extend([word[..unit], word[unit..]])
+    } else if word != "-" {
+      words.push(word)
+    }
+  }
+
+  words
+}
+
+pub fn read_wording(text: Str) -> Wording {
+  words = words_of(text)
+  refuse_dry_figures(words.map(word => word.lower_ascii()))
+
+  var name = List<Text>(), figures = List<(Kind, Ratio)>(), is_product = false, at = 0
+  while words.get(at) is some(word) {
+    lower = word.lower_ascii()
+    unit = (words.get(at + 1) else "").lower_ascii()
+    at += 1
+    if word == "?" and not is_unit(unit) { continue }
+
+    if is_number(word) {
+      if word != "?" { figures.push(read_figure(word, unit)) }
+      at += 1
+      if words.get(at) is some(after) and is_filler(unit, after) { at += 1 }
+    } else if lower == "product" {
+      is_product = true
+    } else if word is "%" | "kg" {
+      fail BadWording { message: "\"{word}\" has no number" }
+    } else if word is "<" | ">" | "~" | "+" | "±" {
+      fail BadWording { message: "\"{word}\" can't be used: give each figure as one number" }
+    } else {
+      name.push(word)
+    }
+  }
+
+  // In "water 65%" the word isn't a name, but in "water 100%" it is.
+  is_sampled = figures.any(((kind, value)) => kind == :moisture and value != Ratio.of(100))
+  name.retain(word => not (is_sampled and is_water(word)))
+  Wording { name: name.join(" "), figures, is_product }
+}
+
+fn is_unit(word: Str) -> Bool { word == "%" or kilograms_in(word) is not none }
+
+fn read_figure(number: Str, unit: Str) -> (Kind, Ratio) {
+  value = Ratio.parse(number)
+    else fail BadWording { message: "can't read \"{number}\": write a number such as 1250 or 12.5" }
+  if unit == "%" {
+    if value.compare(Ratio.of(100)) > 0 { fail BadWording { message: "{number}% is over 100%" } }
+    return (:moisture, value)
+  }
+
+  factor = kilograms_in(unit)
+    else fail BadWording { message: "{number} needs a unit: kg, g, t or %" }
+  (:weight, value.times(factor))
+}
+
+// Whether the word after a figure adds nothing. After a percentage, any other word might say that
+// it's a share of something else.
+fn is_filler(unit: Str, after: Str) -> Bool {
+  lower = after.lower_ascii()
+  if unit != "%" { return lower is "of" | "at" }
+  if not is_water(after) and not is_number(after) and lower != "product" {
+    fail BadWording {
+      message: "a percentage has to be of water, so write \"% water\" and not \"% {after}\"",
+    }
+  }
+
+  is_water(after)
+}
+
+// A figure for dry matter, or on a dry basis, would otherwise be taken for one of the whole stream.
+fn refuse_dry_figures(words: [Text]) {
+  for at, word in words {
+    ends_figure = at > 0 and at == words.size - 1 and is_unit(words[at - 1])
+    is_about_figure = ends_figure or (words.get(at + 1) is some(next) and is_number(next))
+    if word is "matter" | "dm" | "db" | "basis" or (word is "dry" | "solids" and is_about_figure) {
+      fail BadWording {
+        message: "give the whole weight and its share of water, not a figure for dry matter",
+      }
+    }
+  }
+}

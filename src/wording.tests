@@ -1,0 +1,67 @@
+fn understood(text: Str) -> Text {
+  wording = read_wording(text) catch bad { return bad.message }
+  figures = wording.figures.map(((kind, value)) => "|{value.exact()}{kind.unit}").join("")
+  "{wording.name}{figures}{if wording.is_product { "|product" } else { "" }}"
+}
+
+test "a label can have a name, a weight and a water figure" {
+  expect understood("fresh roots 1,000 kg, 65% water") == "fresh roots|1000 kg|65%"
+  expect understood("roots: 1.5t @ 62.5 % Moisture") == "roots|1500 kg|62.5%"
+  expect understood("200KG,70%") == "|200 kg|70%"
+  expect understood("250 g of salt") == "salt|0.25 kg"
+  expect understood("peels - 20 kg at 70%") == "peels|20 kg|70%"
+  expect understood("farine séchée (product)") == "farine séchée|product"
+  expect understood("dry flour 12%, product") == "dry flour|12%|product"
+  expect understood("grade2") == "grade2"
+}
+
+test "water is a name only if it's all that the stream is" {
+  expect understood("water 65%") == "|65%"
+  expect understood("wash water 100%") == "wash water|100%"
+  expect understood("500 kg water") == "water|500 kg"
+}
+
+test "a question mark stands for no figure" {
+  expect understood("mash ? kg, ?% water") == "mash"
+  expect understood("? mash") == "mash"
+}
+
+test "a number that isn't one exact weight or water figure is refused" {
+  text = each(
+    "-5 kg",
+    "<5 kg",
+    "< 5 kg",
+    "~5 kg",
+    "5-6 kg",
+    "12,5 kg",
+    "1 000 kg",
+    "2 x 50 kg",
+    "5 kg + 6 kg",
+    "5",
+    "5 lb",
+    "5 kg/h",
+    "roots5 kg",
+    "w65%",
+    "100.1%",
+    "−5 kg",
+    "1e3 kg",
+  )
+  expect read_wording(text) fails BadWording { .. }
+}
+
+test "a share of something else isn't taken for water" {
+  text = each(
+    "25% starch",
+    "20% of roots",
+    "35% dry",
+    "dry 35%",
+    "dry matter",
+    "DM 35%",
+    "solids 35%",
+    "14% moisture, dry basis",
+    "350 kg dry",
+  )
+  expect read_wording(text) fails BadWording { .. }
+}
+
+test "any text is read or refused" (text: Text) { _ = understood(text) }
