@@ -1,0 +1,121 @@
+// Turns a drawing into a sheet. Each arrow becomes the stream with the same number.
+import ./diagram { Arrow, Diagram, End }
+import ./grid { Grid, Point, Problem }
+import ./labels { Label, attach_labels }
+import ./sheet { Reading, Sheet, Stream }
+import ./wording { read_wording }
+
+pub data Drawing { diagram: Diagram, labels: List<Label>, sheet: Sheet }
+
+pub fn Drawing.new(take grid: Grid) -> Drawing {
+  diagram = Diagram(grid)
+  if diagram.steps.is_empty() {
+    message = "there are no steps. Draw one like this: roots --> [Peel] --> peeled roots"
+    fail Problem { at: Point { row: 0, column: 0 }, message }
+  }
+
+  labels = attach_labels(diagram)
+  var sheet = Sheet { steps: diagram.steps.map(step => copy step.name), streams: [], readings: [] }
+  for index, arrow in diagram.arrows {
+    own = labels.filter(label => label.contact.arrow == index)
+    check_ends(diagram, arrow, own)
+    add_stream(edit sheet, diagram, arrow, own)
+  }
+
+  check_steps(diagram, sheet)
+  tell_names_apart(edit sheet)
+  Drawing { diagram, labels, sheet }
+}
+
+// An arrow that just missed its step would otherwise pass for a feed or an outlet.
+fn check_ends(diagram: Diagram, arrow: Arrow, labels: [Label]) {
+  for end in [arrow.tail, arrow.head] {
+    if end.step is none { check_loose_end(diagram, end, labels) }
+  }
+
+  if arrow.tail.step is none and arrow.head.step is none {
+    fail Problem { at: arrow.tail.at, message: "this arrow doesn't touch a step" }
+  }
+}
+
+fn check_loose_end(diagram: Diagram, end: End, labels: [Label]) {
+  touched = diagram.grid.touched(end.at, end.facing)
+  label = labels.first_where(label => touched is some(at) and label.span.points().has(at)) else {
+    message = "this end of an arrow has to touch a step, or words that say what it carries"
+    fail Problem { at: end.at, message }
+  }
+
+  far_side = match end.facing {
+    :left => label.span.start
+    :right => label.span.last()
+    :up | :down => end.at.moved(end.facing)
+  }
+
+  if diagram.step_beyond(far_side, end.facing) is not none {
+    message = "this label is between an arrow and a step. Put it beside the arrow"
+    fail Problem { at: label.span.start, message }
+  }
+}
+
+fn add_stream(edit sheet: Sheet, diagram: Diagram, arrow: Arrow, labels: [Label]) {
+  var stream = Stream { name: "", from: arrow.tail.step, to: arrow.head.step }, names = List<Text>()
+  for label in labels {
+    at = label.span.start
+    wording = read_wording(diagram.grid.text_at(label.span)) catch bad {
+      fail Problem { at, message: bad.message }
+    }
+
+    if wording.is_product and stream.to is not none {
+      fail Problem { at, message: "only an arrow that leaves the process can be the product" }
+    }
+
+    if wording.is_product { stream.is_product = true }
+    if not wording.name.is_empty() { names.push(wording.name) }
+    for (kind, value) in wording.figures {
+      sheet.readings.push(Reading { stream: sheet.streams.size, kind, value })
+    }
+  }
+
+  stream.name = if names.is_empty() { route(sheet, stream) } else { names.join(" ") }
+  sheet.streams.push(stream)
+}
+
+// Says where a stream goes, as in "Peel to Grate".
+pub fn route(sheet: Sheet, stream: Stream) -> Text {
+  match (stream.from, stream.to) {
+    (some(from), some(to)) => "{sheet.steps[from]} to {sheet.steps[to]}"
+    (some(from), none) => "out of {sheet.steps[from]}"
+    (none, some(to)) => "into {sheet.steps[to]}"
+    (none, none) => panic("every arrow touches a step")
+  }
+}
+
+fn check_steps(diagram: Diagram, sheet: Sheet) {
+  for index, step in diagram.steps {
+    if not sheet.streams.any(stream => stream.to == index) {
+      fail Problem { at: step.span.start, message: "no arrow enters [{step.name}]" }
+    }
+
+    if not sheet.streams.any(stream => stream.from == index) {
+      fail Problem { at: step.span.start, message: "no arrow leaves [{step.name}]" }
+    }
+  }
+}
+
+// Streams with the same name get their routes added, and then numbers if that isn't enough.
+fn tell_names_apart(edit sheet: Sheet) {
+  for at in namesakes(sheet.streams).flat_map(group => copy group) {
+    way = route(sheet, sheet.streams[at])
+    if sheet.streams[at].name != way { sheet.streams[at].name += " ({way})" }
+  }
+
+  for group in namesakes(sheet.streams) {
+    for index, at in group { sheet.streams[at].name += " ({index + 1})" }
+  }
+}
+
+fn namesakes(streams: [Stream]) -> List<List<Size>> {
+  var by_name = Map<Text, List<Size>>()
+  for at, stream in streams { by_name.get_or_insert(stream.name, []).push(at) }
+  by_name.values().filter(group => group.size > 1)
+}

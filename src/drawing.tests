@@ -1,0 +1,70 @@
+import ./model { sheet_of }
+
+fn sheet_in(lines: [Str]) -> Sheet { Drawing(Grid.parse(lines)).sheet }
+
+fn refusal(lines: [Str]) -> Text {
+  _ = sheet_in(lines) catch problem {
+    return "{problem.at.row},{problem.at.column}: {problem.message}"
+  }
+
+  "accepted"
+}
+
+test "a drawing becomes steps, streams and readings" {
+  drawing = [
+    "1 t",
+    "65%               meal",
+    "roots --> [Mill] -----> [Sift] --> flour 12%",
+    "            ^             |",
+    "            +-------------+",
+    "              back 20 kg",
+  ]
+  expected = sheet_of([
+    "roots - Mill 1000 65",
+    "meal Mill Sift - -",
+    "flour Sift - - 12",
+    "back Sift Mill 20 -",
+  ])
+  expect sheet_in(drawing) == expected
+}
+
+test "an arrow can be weighed twice, and both figures are kept" {
+  sheet = sheet_in(["5 kg --> [A] --> 4 kg", "", "  9 kg  8 kg", "a -----------> [B] --> b"])
+  expect sheet.readings.map(reading => "{reading.stream}={reading.value.exact()}")
+    == ["0=5", "1=4", "2=9", "2=8"]
+}
+
+test "every stream gets a name that no other has" {
+  drawing = [
+    "5 kg --> [Peel] --> [Sift and sort] --> product",
+    "           v          v         v",
+    "         waste      waste     waste",
+  ]
+  sheet = sheet_in(drawing)
+  expect sheet.streams.map(stream => copy stream.name) == [
+    "into Peel",
+    "Peel to Sift and sort",
+    "out of Sift and sort",
+    "waste (out of Peel)",
+    "waste (out of Sift and sort) (1)",
+    "waste (out of Sift and sort) (2)",
+  ]
+  expect sheet.streams.map(stream => stream.is_product) == [false, false, true, false, false, false]
+}
+
+test "an arrow that misses its step isn't taken for a feed or an outlet" {
+  expect refusal(["a --> [A] -->   [B] --> b"]).starts_with("0,12: this end of an arrow has to")
+  expect refusal(["a --> [A] --> b", "", "       |", "       v", "       c"])
+    .starts_with("2,7: this end")
+  expect refusal(["a --> [A] 5 kg --> [B] --> b"]).starts_with("0,10: this label is between")
+  expect refusal(["a ----> [A] --> b", "   ^", "   |", "   c"]).starts_with("1,3: this end")
+}
+
+test "a drawing that isn't a process is refused" {
+  expect refusal([]).starts_with("0,0: there are no steps")
+  expect refusal(["a --> [A]"]) == "0,6: no arrow leaves [A]"
+  expect refusal(["[A] --> a"]) == "0,0: no arrow enters [A]"
+  expect refusal(["a --> b", "", "[A]"]) == "0,2: this arrow doesn't touch a step"
+  expect refusal(["product --> [A] --> b"]).starts_with("0,0: only an arrow that leaves")
+  expect refusal(["a --> [A] --> 5 lb"]) == "0,14: 5 needs a unit: kg, g, t or %"
+}
