@@ -21,9 +21,15 @@ pub fn Sum.factor_of(self, variable: Size) -> read Integer? {
   if term.variable == variable { term.factor } else { none }
 }
 
-pub fn Sum.plus(self, other: Sum) -> Sum {
+pub fn Sum.total(sums: [Sum]) -> Sum { collected(sums.flat_map(sum => copy sum.terms)) }
+
+pub fn Sum.plus(self, other: Sum) -> Sum { collected(copy @terms + other.terms) }
+
+// Adds up the terms that have the same variable.
+fn collected(take loose: List<Term>) -> Sum {
+  loose.sort_by(term => term.variable)
   var terms = List<Term>()
-  for term in (@terms + other.terms).sorted_by(term => term.variable) {
+  for term in take loose {
     if edit terms.last() is some(last) and last.variable == term.variable {
       last.factor = last.factor.add(term.factor)
     } else {

@@ -7,10 +7,7 @@ import ./sheet { Sheet }
 pub data Yield { products: List<Size>, feeds: List<Size> }
 
 fn Yield.share(self, sum_of: fn(Size) -> Sum) -> Quotient {
-  var product = Sum.zero(), feed = Sum.zero()
-  for stream in @products { product = product.plus(sum_of(stream)) }
-  for stream in @feeds { feed = feed.plus(sum_of(stream)) }
-  percentage(product, feed)
+  percentage(Sum.total(@products.map(sum_of)), Sum.total(@feeds.map(sum_of)))
 }
 
 pub fn Yield.by_weight(self) -> Quotient { @share(weight) }

@@ -1,0 +1,206 @@
+// Writes the results in words and tables.
+import unicode
+import ./audit { Matter }
+import ./balance { Solution, amount }
+import ./cone { Figure }
+import ./conflicts { Conflict, Suspect }
+import ./drawing { route }
+import ./linear { Sum }
+import ./plan { Advice, plan_measurements }
+import ./ratio { Ratio }
+import ./sheet { Kind, Sheet, Stream }
+import ./yields { find_yields }
+
+pub type Precision = rounded | exact
+
+fn number(value: Ratio, precision: Precision) -> Text {
+  match precision {
+    :rounded => value.rounded()
+    :exact => value.exact()
+  }
+}
+
+// A deduced figure begins with = or ~, so that it can't be mistaken for a measured one.
+pub fn deduced(figure: Figure, kind: Kind, precision: Precision) -> Text {
+  match figure {
+    :known(value) => {
+      text = number(value, precision)
+      if text.starts_with("~") { "{text}{kind.unit}" } else { "={text}{kind.unit}" }
+    }
+    :unknown => "?{kind.unit}"
+    :undefined => "-"
+  }
+}
+
+fn listed(items: [Text]) -> Text {
+  if items.size <= 1 { return items.join("") }
+  "{items[..items.size - 1].join(", ")} and {items[items.size - 1]}"
+}
+
+fn names(sheet: Sheet, streams: [Size]) -> Text {
+  listed(streams.map(at => copy sheet.streams[at].name))
+}
+
+pub fn solution_report(solution: Solution, precision: Precision) -> Text {
+  [
+    stream_table(solution, precision),
+    step_table(solution, precision),
+    yield_lines(solution, precision),
+    plan_lines(solution),
+    "= deduced   ~ deduced and rounded   ? unknown\n",
+  ].join("\n")
+}
+
+fn stream_table(solution: Solution, precision: Precision) -> Text {
+  sheet = solution.sheet
+  var rows: List<List<Text>> = [["Stream", "Route", "Weight", "Water", "Dry matter"]]
+  for at, stream in sheet.streams {
+    var row: List<Text> = [stream.name, route(sheet, stream)]
+    for kind in Kind.all {
+      row.push(match sheet.reading(at, kind) {
+        some(reading) => "{reading.value.exact()}{kind.unit}"
+        none => deduced(solution.figure(at, kind), kind, precision)
+      })
+    }
+
+    row.push(deduced(solution.in_kilograms(amount(at, :dry)), :weight, precision))
+    rows.push(row)
+  }
+
+  unicode.format_table(rows, [:left, :left, :right, :right, :right])
+}
+
+// What goes in and what comes out are added up separately, for the reader to compare.
+fn step_table(solution: Solution, precision: Precision) -> Text {
+  var rows: List<List<Text>> = [["Step", "State", "Dry in", "Dry out", "Water in", "Water out"]]
+  for step, name in solution.sheet.steps {
+    entering = streams_where(solution.sheet, stream => stream.to == step)
+    leaving = streams_where(solution.sheet, stream => stream.from == step)
+    is_solved =
+      (entering + leaving).all(at => Kind.all.all(kind => solution.figure(at, kind) != :unknown))
+
+    var row: List<Text> = [name, if is_solved { "solved" } else { "open" }]
+    for matter in Matter.all {
+      row.push(deduced(total(solution, entering, matter), :weight, precision))
+      row.push(deduced(total(solution, leaving, matter), :weight, precision))
+    }
+
+    rows.push(row)
+  }
+
+  unicode.format_table(rows, [:left, :left, :right, :right, :right, :right])
+}
+
+fn streams_where(sheet: Sheet, is_wanted: fn(Stream) -> Bool) -> List<Size> {
+  var found = List<Size>()
+  for at, stream in sheet.streams {
+    if is_wanted(stream) { found.push(at) }
+  }
+
+  found
+}
+
+fn total(solution: Solution, streams: [Size], matter: Matter) -> Figure {
+  solution.in_kilograms(Sum.total(streams.map(at => amount(at, matter))))
+}
+
+fn share(figure: Figure, precision: Precision) -> Text {
+  match figure {
+    :known(value) => "{number(value, precision)}%"
+    :unknown => "unknown"
+    :undefined => "undefined"
+  }
+}
+
+fn yield_lines(solution: Solution, precision: Precision) -> Text {
+  sheet = solution.sheet
+  yields = find_yields(sheet)
+  if yields.is_empty() {
+    return "There's no yield, as no product comes from a feed, apart from water.\n"
+  }
+
+  var text = ""
+  for found in yields {
+    by_weight = share(solution.flows.figure(found.by_weight()), precision)
+    dry = share(solution.flows.figure(found.of_dry_matter()), precision)
+    text.add("Yield of {names(sheet, found.products)} from {names(sheet, found.feeds)}: ")
+    text.add("{by_weight} by weight, {dry} by dry matter.\n")
+  }
+
+  if yields.size > 1 {
+    text.add("For one overall yield, write \"product\" beside its arrow.\n")
+  }
+
+  text
+}
+
+fn plan_lines(solution: Solution) -> Text {
+  plan = plan_measurements(solution)
+  if plan.is_empty() {
+    return "Every stream is settled, so there's nothing more to weigh.\n"
+  }
+
+  var text = "Measure next, in this order:\n"
+  for at, advice in plan {
+    text.add("  {at + 1}. {advice_text(solution.sheet, advice)}")
+  }
+
+  text
+}
+
+fn advice_text(sheet: Sheet, advice: Advice) -> Text {
+  name = sheet.streams[advice.measure.stream].name
+  var text = match advice.measure.kind {
+    :weight => "Weigh {name}.\n"
+    :moisture => "Test the water in {name}.\n"
+  }
+
+  for (kind, phrase) in [(Kind.weight, "the weight of"), (Kind.moisture, "the water in")] {
+    streams = advice.settles.filter(settled => settled.kind == kind).map(settled => settled.stream)
+    if not streams.is_empty() {
+      text.add("     That settles {phrase} {names(sheet, streams)}.\n")
+    }
+  }
+
+  text
+}
+
+pub fn conflict_report(sheet: Sheet, conflicts: [Conflict], precision: Precision) -> Text {
+  var text = ""
+  for at, conflict in conflicts {
+    rows = conflict.suspects.map(suspect => suspect_row(sheet, suspect, precision))
+    text.add("Conflict {at + 1}: these figures can't all be true.\n")
+    text.add("{unicode.format_table(rows, [:left, :right])}\n")
+  }
+
+  text
+    + "Nothing was adjusted or deduced. Check these figures, and look for a loss or a feed that\n"
+    + "has no arrow.\n"
+}
+
+fn suspect_row(sheet: Sheet, suspect: Suspect, precision: Precision) -> List<Text> {
+  reading = suspect.reading
+  allowed = match suspect.allowed {
+    :exactly(value) => "the others make it {with_gap(suspect, value, precision)}"
+    :at_most(limit) if limit == reading.value => "the others need it to be less"
+    :at_most(limit) => "the others allow at most {with_gap(suspect, limit, precision)}"
+    :at_least(limit) if limit == reading.value => "the others need it to be more"
+    :at_least(limit) => "the others need at least {with_gap(suspect, limit, precision)}"
+    :empty_stream => "the others leave nothing on this arrow"
+  }
+
+  [
+    "  {sheet.streams[reading.stream].name}",
+    "{reading.value.exact()}{reading.kind.long_unit}",
+    allowed,
+  ]
+}
+
+// The gap is given as well, since rounding could make the two figures look the same.
+fn with_gap(suspect: Suspect, value: Ratio, precision: Precision) -> Text {
+  reading = suspect.reading
+  unit = reading.kind.unit
+  gap = number(value.distance(reading.value), precision)
+  side = if value.compare(reading.value) < 0 { "less" } else { "more" }
+  "{number(value, precision)}{unit} ({gap}{unit} {side})"
+}
