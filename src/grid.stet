@@ -143,3 +143,16 @@ pub fn Grid.text(self) -> Text {
 
   "{lines.join("\n").trim_end()}\n"
 }
+
+// Writes ASCII text over whatever is there.
+pub fn Grid.write(edit self, start: Point, text: Str) {
+  require start.row >= 0 and start.column >= 0 and text.is_ascii()
+
+  @rows.grow_to(start.row + 1, :cells([]))
+  if edit @rows[start.row] is :cells(cells) {
+    cells.grow_to(start.column + text.size, " ")
+    for at, byte in text.bytes { cells[start.column + at] = "{Char(byte)}" }
+  } else {
+    panic("nothing is written in a comment")
+  }
+}

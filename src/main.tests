@@ -7,6 +7,14 @@ const dryer = """
                     vapour 100%
   """
 
+const sieve = """
+
+  meal 50 kg -------> [Sift] -------> fine
+                        |
+                        v
+                      coarse
+  """
+
 fn with_tool(scene: fn()) {
   scenarios.run(main, autostart: false, files: [("dryer", dryer)], scene)
 }
@@ -42,10 +50,7 @@ test "a solved sheet has its streams, its steps and its yield" with scenarios {
 
 test "an open sheet says what to measure" with scenarios {
   with_tool(() => {
-    run = run_command(
-      "",
-      input: "meal 50 kg --> [Sift] --> fine\n                 v\n               coarse",
-    )
+    run = run_command("", input: sieve)
     expect run.exit_code == 0
     expect results(run) == """
       Stream  Route        Weight  Water  Dry matter
@@ -88,6 +93,24 @@ test "conflicts are reported together, with a gap that rounding can't hide" with
       Nothing was adjusted or deduced. Check these figures, and look for a loss or a feed that
       has no arrow.
       """
+  })
+}
+
+test "figures and conflicts are written into the drawing" with scenarios {
+  with_tool(() => {
+    solved = run_command("", input: "\n8 kg 65% ---> [Grate] ---------> mash").stdout
+    expect solved.lines()[..3] == [
+      "                       \{=8 kg}",
+      "8 kg 65% ---> [Grate] ---------> mash",
+      "                       \{=65%}",
+    ]
+
+    conflicted = run_command("", input: "\n8 kg ---------> [Grate] ---------> 7 kg").stdout
+    expect conflicted.lines()[..3] == [
+      "   \{conflict 1}       \{conflict 1}",
+      "8 kg ---------> [Grate] ---------> 7 kg",
+      "       \{?%}               \{?%}",
+    ]
   })
 }
 

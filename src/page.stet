@@ -1,33 +1,84 @@
 // Everything between the text that's read and the text that's printed.
 import ./balance { solve }
-import ./conflicts { find_conflicts }
+import ./cone { Figure }
+import ./conflicts { Conflict, find_conflicts }
 import ./drawing { Drawing }
 import ./grid { Grid }
-import ./report { Precision, conflict_report, solution_report }
+import ./notes { Note, erase_notes, place_notes }
+import ./report { Precision, conflict_report, deduced, solution_report }
+import ./sheet { Kind, Sheet }
 
 // This line ends the drawing, so that a page that was printed can be read again.
 const results_heading = "== Results =="
 
 pub data Page { text: Text, has_conflicts: Bool }
 
-pub fn make_page(input: Str, precision: Precision) -> Page {
+fn read_drawing(input: Str) -> Drawing {
   lines = input.lines()
   end = lines.find_where(line => line.trim() == results_heading) else lines.size
-  drawing = Drawing(Grid.parse(lines[..end]))
-  picture = drawing.diagram.grid.text()
+  var grid = Grid.parse(lines[..end])
+  erase_notes(edit grid)
+  Drawing(grid)
+}
 
-  if solve(drawing.sheet) is some(solution) {
-    return Page {
-      text: joined(picture, solution_report(solution, precision)),
-      has_conflicts: false,
+pub fn make_page(input: Str, precision: Precision) -> Page {
+  drawing = read_drawing(input)
+  sheet = drawing.sheet
+  if solve(sheet) is some(solution) {
+    notes = figure_notes(sheet, (stream, kind) => solution.figure(stream, kind))
+    text = page_text(drawing, notes, solution_report(solution, precision))
+    return Page { text, has_conflicts: false }
+  }
+
+  conflicts = find_conflicts(sheet)
+  notes = conflict_notes(sheet, conflicts) + figure_notes(sheet, (_, _) => :unknown)
+  text = page_text(drawing, notes, conflict_report(sheet, conflicts, precision))
+  Page { text, has_conflicts: true }
+}
+
+// Returns a note for each figure that wasn't measured. An empty stream has no water figure.
+fn figure_notes(sheet: Sheet, figure_of: fn(Size, Kind) -> Figure) -> List<Note> {
+  var notes = List<Note>()
+  for arrow in 0..sheet.streams.size {
+    for kind in Kind.all {
+      if sheet.reading(arrow, kind) is not none { continue }
+      figure = figure_of(arrow, kind)
+      if figure != :undefined {
+        notes.push(Note { arrow, text: deduced(figure, kind, :rounded) })
+      }
     }
   }
 
-  conflicts = find_conflicts(drawing.sheet)
-  Page {
-    text: joined(picture, conflict_report(drawing.sheet, conflicts, precision)),
-    has_conflicts: true,
-  }
+  notes
 }
 
-fn joined(picture: Str, results: Str) -> Text { "{picture}\n{results_heading}\n\n{results}" }
+fn conflict_notes(sheet: Sheet, conflicts: [Conflict]) -> List<Note> {
+  var notes = List<Note>()
+  for arrow in 0..sheet.streams.size {
+    var numbers = List<Text>()
+    for at, conflict in conflicts {
+      if conflict.suspects.any(suspect => suspect.reading.stream == arrow) {
+        numbers.push("{at + 1}")
+      }
+    }
+
+    if not numbers.is_empty() {
+      notes.push(Note { arrow, text: "conflict {numbers.join(", ")}" })
+    }
+  }
+
+  notes
+}
+
+fn page_text(drawing: Drawing, notes: [Note], results: Str) -> Text {
+  annotated = place_notes(drawing, notes)
+  var text = "{annotated.grid.text()}\n{results_heading}\n\n"
+  for note in annotated.unplaced {
+    text.add(
+      "There's no room for {note.braced()} beside {drawing.sheet.streams[note.arrow].name}.\n"
+    )
+  }
+
+  if not annotated.unplaced.is_empty() { text.add("\n") }
+  text + results
+}

@@ -1,0 +1,120 @@
+// Notes are what this program writes into a drawing. They're in braces, and are rubbed out when the
+// drawing is read again, so that a deduced figure never turns into a measurement.
+import ./drawing { Drawing }
+import ./grid { Direction, Grid, Point, Problem, Span }
+import ./labels { contacts, is_stacked }
+
+pub data Note { arrow: Size, text: Text }
+
+// How far a note may stick out past each end of a level line.
+const overhang = 3
+
+pub fn Note.braced(self) -> Text { "\{{@text}}" }
+
+// Someone who types a measurement over a ? may leave the braces, and it mustn't be lost.
+pub fn erase_notes(edit grid: Grid) {
+  for at in grid.inked() {
+    if grid.symbol(at) != '{' { continue }
+    span = grid.bracketed(at, '}')
+    text = grid.text_at(span)
+    if not ["\{=", "\{~", "\{?", "\{conflict "].any(start => text.starts_with(start)) {
+      message = "braces are for deduced figures. If you measured {text}, take them off"
+      fail Problem { at, message }
+    }
+
+    grid.write(at, " ".repeat(span.width))
+  }
+}
+
+// A drawing with notes written in. `text_owners` has the arrow of each cell of a label or a note.
+pub data Annotated { grid: Grid, text_owners: Map<Point, Size>, unplaced: List<Note> }
+
+// Each note goes where a measurement that's typed in its place would count for the same arrow.
+pub fn place_notes(drawing: Drawing, notes: [Note]) -> Annotated {
+  var page = Annotated { grid: drawing.diagram.grid, text_owners: Map(), unplaced: [] }
+  for label in drawing.labels { page.claim_span(label.span, label.contact.arrow) }
+
+  // An arrow's first note is best at its middle, and each of the others under the one before.
+  var targets = drawing.diagram.arrows.map(arrow => arrow.points[(arrow.points.size - 1) / 2])
+  for note in notes {
+    text = note.braced()
+    spans = candidates(drawing, note.arrow, text.size)
+      .sorted_by(span => distance(span, targets[note.arrow]))
+    span = spans.first_where(
+      span => page.has_room(drawing, span, note.arrow) and is_tied(drawing, span, note.arrow)
+    ) else {
+      page.unplaced.push(note)
+      continue
+    }
+
+    page.grid.write(span.start, text)
+    page.claim_span(span, note.arrow)
+    targets[note.arrow] = span.start.moved(:right, span.width / 2).moved(:down)
+  }
+
+  page
+}
+
+fn Annotated.claim_span(edit self, span: Span, arrow: Size) {
+  for at in span.points() { @text_owners[at] = arrow }
+}
+
+// A row is about as tall as three columns are wide.
+fn distance(span: Span, target: Point) -> Int {
+  3 * (span.start.row - target.row).abs()
+    + (span.start.column + span.width / 2 - target.column).abs()
+}
+
+// Of those that are equally good, the earlier one wins: above before below, and right before left.
+fn candidates(drawing: Drawing, arrow: Size, width: Int) -> List<Span> {
+  var starts = List<Point>()
+  for at in drawing.diagram.arrows[arrow].points {
+    if drawing.diagram.runs(at, :right) {
+      for side in [Direction.up, Direction.down] {
+        starts.push(at.moved(side).moved(:left, width / 2))
+      }
+    }
+
+    if drawing.diagram.runs(at, :down) {
+      starts.extend([at.moved(:right, 2), at.moved(:left, width + 1)])
+    }
+  }
+
+  for label in drawing.labels.filter(label => label.contact.arrow == arrow) {
+    for side in [Direction.down, Direction.up] {
+      starts.push(label.span.start.moved(side))
+      starts.push(label.span.last().moved(side).moved(:left, width - 1))
+    }
+  }
+
+  starts.filter(start => start.row >= 0 and start.column >= 0).map(start => Span { start, width })
+}
+
+// The span has to be blank, and clear of all text but its own arrow's above and below.
+fn Annotated.has_room(self, drawing: Drawing, span: Span, arrow: Size) -> Bool {
+  padded = Span { start: span.start.moved(:left), width: span.width + 2 }
+  if not padded.points().all(at => @grid.is_blank(at)) { return false }
+  if @is_text(drawing, padded.start.moved(:left)) { return false }
+  if @is_text(drawing, padded.last().moved(:right)) { return false }
+
+  span.points().all(at => [at.moved(:up), at.moved(:down)].all(other => {
+    if @text_owners.get(other) is some(owner) {
+      owner == arrow
+    } else {
+      not @is_text(drawing, other)
+    }
+  }))
+}
+
+fn Annotated.is_text(self, drawing: Drawing, at: Point) -> Bool {
+  @grid.symbol(at) is not (' ' | '#') and not drawing.diagram.owners.has(at)
+}
+
+// Whether the span plainly belongs to this arrow, and touches no other.
+fn is_tied(drawing: Drawing, span: Span, arrow: Size) -> Bool {
+  found = contacts(drawing.diagram, span)
+  found.all(contact => contact.arrow == arrow)
+    and (found.any(contact => contact.closeness == :beside)
+      or (not found.is_empty() and found.size >= span.width - 2 * overhang)
+      or drawing.labels.any(label => label.contact.arrow == arrow and is_stacked(label.span, span)))
+}

@@ -1,0 +1,41 @@
+fn annotated(lines: [Str], notes: [(Size, Str)]) -> Annotated {
+  place_notes(Drawing(Grid.parse(lines)), notes.map(((arrow, text)) => Note { arrow, text }))
+}
+
+test "notes go above and below a level arrow, and beside an upright one" {
+  drawing = [
+    "",
+    "a --> [Peel] ---------------> b",
+    "        |",
+    "        |",
+    "        v",
+    "        c",
+  ]
+  page = annotated(drawing, [(1, "=8 kg"), (1, "?%"), (2, "=2 kg"), (2, "?%")])
+  expect page.unplaced.is_empty()
+  expect page.grid.text().lines() == [
+    "                 \{=8 kg}",
+    "a --> [Peel] ---------------> b",
+    "        |         \{?%}",
+    "        | \{=2 kg}",
+    "        v \{?%}",
+    "        c",
+  ]
+}
+
+test "a note that has no room is handed back, and nothing is written over" {
+  drawing = ["# above", "a -> [A] -> [B] -> b", "# below"]
+  page = annotated(drawing, [(1, "=8 kg")])
+  expect page.unplaced.size == 1 and page.grid.text().lines() == drawing
+}
+
+test "notes are rubbed out, and comments aren't" {
+  var grid = Grid.parse(["\{=8 kg} a \{~1.33%} \{? kg}\{conflict 1, 2} b", "# \{=8 kg}"])
+  erase_notes(edit grid)
+  expect grid.text() == "        a{" ".repeat(32)}b\n# \{=8 kg}\n"
+}
+
+test "a measurement that's left in braces is refused" {
+  var grid = Grid.parse(["a \{812 kg}"])
+  expect erase_notes(edit grid) fails Problem { at: Point { row: 0, column: 2 }, .. }
+}
