@@ -29,8 +29,8 @@ pub fn Diagram.new(take grid: Grid) -> Diagram {
   }
 
   if inked.first_where(at => not diagram.owners.has(at) and diagram.is_line(at)) is some(at) {
-    message = "this line isn't part of an arrow. An arrow is unbroken and ends in > < ^ or v, "
-      + "and a step is written [Peel]"
+    message = "this line isn't part of an arrow. Draw an arrow unbroken, with - | + and "
+      + "one of > < ^ v, and a step as [Peel]"
     fail Problem { at, message }
   }
 
@@ -55,9 +55,14 @@ fn Diagram.symbol(self, at: Point) -> u8 {
   if @owners.get(at) is some(:step(_)) { 'x' } else { @grid.symbol(at) }
 }
 
-// Returns the step that's within reach in that direction.
+// Returns what's within reach in that direction, or else the next cell, which may be a blank
+// between two words.
+pub fn Diagram.beyond(self, from: Point, direction: Direction) -> Point {
+  @grid.touched(from, direction) else from.moved(direction)
+}
+
 pub fn Diagram.step_beyond(self, from: Point, direction: Direction) -> Size? {
-  :step(step) = try @owners.get(try @grid.touched(from, direction)) else return none
+  :step(step) = try @owners.get(@beyond(from, direction)) else return none
   step
 }
 
@@ -95,10 +100,18 @@ fn Diagram.next(self, from: Point, direction: Direction) -> Point? {
   if @runs(at, direction) and not is_beside_corner { at } else { none }
 }
 
-// A - or a + that joins nothing is punctuation, as in "sun-dried".
+// A - or a + that joins nothing is punctuation, as in "sun-dried". An arrow that's drawn some other
+// way mustn't pass for text, or its stream would be left out of the balance.
 fn Diagram.is_line(self, at: Point) -> Bool {
   @symbol(at) == '|'
+    or @head_direction(at) is not none
+    or @grid.text_at(Span { start: at, width: 1 }).chars.any(is_arrow_or_box_drawing)
     or Direction.all.any(direction => @runs(at, direction) and @next(at, direction) is not none)
+}
+
+fn is_arrow_or_box_drawing(char: Char) -> Bool {
+  char is '\u{2190}'..='\u{21ff}' | '\u{2500}'..='\u{25ff}' | '\u{2794}'..='\u{27ff}'
+    | '\u{2b00}'..='\u{2b0d}'
 }
 
 // Traces an arrow back from its last head. It may have more heads on the way, to guide the eye.
@@ -107,8 +120,8 @@ fn Diagram.arrow_ending_at(self, head: Point) -> Arrow? {
   var back = facing.opposite()
   if @next(head, facing) is not none { return none }
 
-  // A head alone is an arrow if it's right above or below a step. Otherwise it's text.
-  is_stub = not facing.is_across() and @step_beyond(head, back) is not none
+  // A head alone is an arrow only if it touches a step.
+  is_stub = @step_beyond(head, back) is not none or @step_beyond(head, facing) is not none
   if @next(head, back) is none and not is_stub { return none }
 
   var points: List<Point> = [head], at = head

@@ -49,7 +49,7 @@ test "lines cross without joining" {
 }
 
 test "punctuation and the letter v are text" {
-  expect traced(["[Dry]", "vapour, sun-dried + sieved - > v"]) == ""
+  expect traced(["[Dry]", "vapour, sun-dried + sieved - v2"]) == ""
 }
 
 test "a step is within two blanks across, and none up or down" {
@@ -63,6 +63,12 @@ test "lines that can't be followed are refused" {
   expect traced(["[A] <--> [B]"]).starts_with("0,7: this line has heads that point both ways")
   expect traced(["[A] --+--> [B]", "      ^", "      |"]).starts_with("0,6: lines join or fork")
   expect traced(["+--> [B]"]) == "0,0: it isn't clear where this corner leads"
+}
+
+test "an arrow that's drawn some other way isn't skipped as text" {
+  drawing = each("[A] ===> waste", "[A] → waste", "[A] ──► waste", "[A]\n :\n v\nwaste")
+  expect traced(drawing.lines()).contains("this line isn't part of an arrow")
+  expect traced(["a > [A] > b"]) == ">A A>"
 }
 
 test "each step needs a name of its own" {

@@ -39,8 +39,8 @@ fn check_ends(diagram: Diagram, arrow: Arrow, labels: [Label]) {
 }
 
 fn check_loose_end(diagram: Diagram, end: End, labels: [Label]) {
-  touched = diagram.grid.touched(end.at, end.facing)
-  label = labels.first_where(label => touched is some(at) and label.span.points().has(at)) else {
+  touched = diagram.beyond(end.at, end.facing)
+  label = labels.first_where(label => label.span.points().has(touched)) else {
     message = "this end of an arrow has to touch a step, or words that say what it carries"
     fail Problem { at: end.at, message }
   }

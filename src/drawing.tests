@@ -34,6 +34,14 @@ test "an arrow can be weighed twice, and both figures are kept" {
     == ["0=5", "1=4", "2=9", "2=8"]
 }
 
+test "an arrow may point at the blank between two words" {
+  sheet = sheet_in(["raw roots", "   v", "[Go on]", "   v", "wet mash"])
+  expect sheet.streams == [
+    Stream { name: "raw roots", from: none, to: 0 },
+    Stream { name: "wet mash", from: 0, to: none },
+  ]
+}
+
 test "every stream gets a name that no other has" {
   drawing = [
     "5 kg --> [Peel] --> [Sift and sort] --> product",

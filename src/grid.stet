@@ -156,3 +156,16 @@ pub fn Grid.write(edit self, start: Point, text: Str) {
     panic("nothing is written in a comment")
   }
 }
+
+pub fn Grid.height(self) -> Size { @rows.size }
+
+// Pushes the rest of the row to the right. A comment is left alone.
+pub fn Grid.insert_cells(edit self, at: Point, count: Size, symbol: u8) {
+  if edit @rows[at.row] is :cells(cells) and at.column < cells.size {
+    for _ in 0..count { cells.insert(at.column, "{Char(symbol)}") }
+  }
+}
+
+pub fn Grid.insert_blank_row(edit self, row: Size) {
+  if row < @rows.size { @rows.insert(row, :cells([])) }
+}

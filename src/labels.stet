@@ -50,7 +50,7 @@ fn contact(diagram: Diagram, at: Point, looking: Direction, closeness: Closeness
 }
 
 // Returns the runs of text in reading order. Two blanks end one.
-fn phrases(diagram: Diagram) -> List<Span> {
+pub fn phrases(diagram: Diagram) -> List<Span> {
   var spans = List<Span>()
   for at in diagram.grid.inked() {
     if diagram.owners.has(at) { continue }

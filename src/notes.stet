@@ -93,7 +93,10 @@ fn candidates(drawing: Drawing, arrow: Size, width: Int) -> List<Span> {
 // The span has to be blank, and clear of all text but its own arrow's above and below.
 fn Annotated.has_room(self, drawing: Drawing, span: Span, arrow: Size) -> Bool {
   padded = Span { start: span.start.moved(:left), width: span.width + 2 }
-  if not padded.points().all(at => @grid.is_blank(at)) { return false }
+  if not padded.points().all(at => @grid.is_blank(at) and not drawing.diagram.owners.has(at)) {
+    return false
+  }
+
   if @is_text(drawing, padded.start.moved(:left)) { return false }
   if @is_text(drawing, padded.last().moved(:right)) { return false }
 

@@ -4,9 +4,10 @@ import ./cone { Figure }
 import ./conflicts { Conflict, find_conflicts }
 import ./drawing { Drawing }
 import ./grid { Grid }
-import ./notes { Note, erase_notes, place_notes }
+import ./notes { Note, erase_notes }
 import ./report { Precision, conflict_report, deduced, solution_report }
 import ./sheet { Kind, Sheet }
+import ./stretch { annotate }
 
 // This line ends the drawing, so that a page that was printed can be read again.
 const results_heading = "== Results =="
@@ -71,7 +72,7 @@ fn conflict_notes(sheet: Sheet, conflicts: [Conflict]) -> List<Note> {
 }
 
 fn page_text(drawing: Drawing, notes: [Note], results: Str) -> Text {
-  annotated = place_notes(drawing, notes)
+  annotated = annotate(drawing, notes)
   var text = "{annotated.grid.text()}\n{results_heading}\n\n"
   for note in annotated.unplaced {
     text.add(
