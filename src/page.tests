@@ -1,0 +1,117 @@
+// Draws random processes on a lattice of steps, and follows them from text to text.
+import ./grid { Point }
+import ./ratio { Ratio }
+import ./sheet { Reading }
+
+type Gap = Int where 0 <= it <= 6
+
+// Two rows of three steps. Each column is fed from above and drains below, and the steps of a row
+// may be joined either way, which makes loops.
+data Lattice { across: Gap, down: Gap, joins: [Bool?; 4], goes_up: [Bool; 3], weights: [u16?; 3] }
+
+fn Lattice.text(self) -> Text {
+  var grid = Grid.parse([])
+  pitch = 13 + @across
+  for column in 0..3 {
+    left = column * pitch
+    weight = @weights[column].map(kilograms => " {kilograms}kg") else ""
+    grid.write(Point { row: 0, column: left }, "in{column}{weight}")
+
+    // A column that's joined to nothing has to run downward, or its top step would have no way out.
+    goes_up =
+      @goes_up[column] and column < 2 and @joins[column] == true and @joins[column + 2] == false
+    var row = 1
+    for name in ["[A{column}]", "[B{column}]", "out{column}"] {
+      for at in 0..=@down { grid.write(Point { row: row + at, column: left + 1 }, "|") }
+      is_up = goes_up and name.starts_with("[B")
+      head = Point { row: if is_up { row } else { row + @down }, column: left + 1 }
+      grid.write(head, if is_up { "^" } else { "v" })
+      grid.write(Point { row: row + @down + 1, column: left }, name)
+      row += @down + 2
+    }
+  }
+
+  for at, join in @joins {
+    goes_right = join else continue
+    line = "-".repeat(pitch - 7)
+    start = Point { row: (at / 2 + 1) * (@down + 2), column: at % 2 * pitch + 5 }
+    grid.write(start, if goes_right { "{line}>" } else { "<{line}" })
+  }
+
+  grid.text()
+}
+
+test "a page keeps its sheet, has room for every note, and reads back as itself" (
+  lattice: Lattice,
+) {
+  set_time_limit(120s)
+  input = lattice.text()
+  page = make_page(input, :rounded)
+  expect read_drawing(page.text).sheet == read_drawing(input).sheet
+  expect not page.text.contains("no room")
+  expect make_page(page.text, :rounded) == page
+}
+
+test "a weight that's typed over a note counts for that note's arrow" (lattice: Lattice) {
+  set_time_limit(120s)
+  drawing = read_drawing(lattice.text())
+  notes = List.filled_by(drawing.sheet.streams.size, arrow => Note {
+    arrow,
+    text: "={arrow + 70_000} kg",
+  })
+
+  annotated = annotate(drawing, notes)
+  expect annotated.unplaced.is_empty()
+
+  for note in notes {
+    added = Reading { stream: note.arrow, kind: :weight, value: Ratio.of(note.arrow + 70_000) }
+
+    // A shorter label may no longer reach its arrow, but it never counts for another.
+    for (label, is_short) in [("000{note.text[1..]}", false), ("{note.text[1..]}   ", true)] {
+      typed = annotated.grid.text().replace(note.braced(), label)
+      readings = read_drawing(typed).sheet.readings catch problem {
+        expect is_short and problem.message.contains("isn't beside an arrow")
+        continue
+      }
+
+      expect readings.has(added)
+      expect readings.filter(other => other != added) == drawing.sheet.readings
+    }
+  }
+}
+
+const sample: [u8] = embed "../examples/cassava.txt"
+
+table Scribble | symbol: Str {
+  blank        | " "
+  dash         | "-"
+  bar          | "|"
+  corner       | "+"
+  right        | ">"
+  left         | "<"
+  up           | "^"
+  down         | "v"
+  bracket      | "["
+  brace        | "\{"
+  hash         | "#"
+  digit        | "9"
+}
+
+test "a damaged drawing is refused, or gives a page that reads back as itself" (
+  scribbles: List<(u16, Scribble)>,
+) {
+  set_time_limit(120s)
+  var grid = Grid.parse((sample.utf8() else panic("it's text")).lines()[1..])
+  inked = grid.inked()
+  for (position, scribble) in scribbles.first_items(3) {
+    at = inked[Int(position) * 7 % inked.size]
+    grid.write(at.moved(:right, position % 2), scribble.symbol)
+  }
+
+  page = make_page(grid.text(), :rounded) catch _ { return }
+  expect make_page(page.text, :rounded) == page
+}
+
+test "any text is read or refused" (text: Text) {
+  _ = make_page(text, :exact) catch _ { return }
+}
