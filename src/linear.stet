@@ -57,9 +57,13 @@ pub fn Sum.at(self, values: [Integer]) -> Integer {
 }
 
 // Divides out what the factors have in common, so that they don't grow with every elimination.
-fn Sum.reduced(self) -> Sum {
+fn Sum.reduced(take self) -> Sum {
   var common = Integer.from_int(0)
-  for term in @terms { common = gcd(common, term.factor) }
+  for term in @terms {
+    common = gcd(common, term.factor)
+    if common.to_int() == 1 { return self }
+  }
+
   Sum { terms: @terms.map(term => Term { ..term, factor: divide(term.factor, common) }) }
 }
 
@@ -74,7 +78,7 @@ pub fn Sum.solved_for(self, variable: Size) -> Sum {
 fn Sum.eliminate(edit self, variable: Size, equation: Sum) {
   factor = @factor_of(variable) else return
   lead = equation.factor_of(variable) else panic("the equation is solved for the variable")
-  self = @times(lead).minus(equation.times(factor)).reduced()
+  self = collected(@times(lead).terms + equation.times(factor.neg()).terms).reduced()
 }
 
 // A set of equations in solved form. A variable is either free, or has a row, which is an equation
