@@ -82,6 +82,30 @@ test "a weight that's typed over a note counts for that note's arrow" (lattice: 
 
 const sample: [u8] = embed "../examples/cassava.txt"
 
+fn sample_text() -> Str { sample.utf8() else panic("it's text") }
+
+// By hand: 290 kg of dry matter reaches the press, and 0.55 c + 0.05 (800 - c) = 290 gives 500 kg
+// of cake. Its 275 kg of dry matter makes 312.5 kg of flour at 12% water, whatever is reworked.
+test "the cassava example is solved but for its loop, and one weighing finishes it" {
+  page = make_page(sample_text(), :rounded).text
+  for part in [
+    "\{=500 kg}",
+    "\{=312.5 kg}",
+    "~31.3% by weight, ~78.6% by dry",
+    "1. Weigh rework.",
+  ] {
+    expect page.contains(part)
+  }
+
+  finished = make_page(page.replace("rework 12% water", "rework 40 kg 12%"), :rounded).text
+  expect finished.contains("\{=352.5 kg}") and finished.contains("Every stream is settled")
+}
+
+test "a short weight of flour is a conflict, and there's room to mark it" {
+  page = make_page(sample_text().replace("--> flour", "--> flour 300 kg"), :rounded)
+  expect page.has_conflicts and not page.text.contains("\{=") and not page.text.contains("no room")
+}
+
 table Scribble | symbol: Str {
   blank        | " "
   dash         | "-"
@@ -101,7 +125,7 @@ test "a damaged drawing is refused, or gives a page that reads back as itself" (
   scribbles: List<(u16, Scribble)>,
 ) {
   set_time_limit(120s)
-  var grid = Grid.parse((sample.utf8() else panic("it's text")).lines()[1..])
+  var grid = Grid.parse(sample_text().lines()[1..])
   inked = grid.inked()
   for (position, scribble) in scribbles.first_items(3) {
     at = inked[Int(position) * 7 % inked.size]

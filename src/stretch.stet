@@ -40,15 +40,18 @@ fn proposals(drawing: Drawing, note: Note) -> List<Stretch> {
   var rows = List<Int>(), columns = List<Int>()
   points = drawing.diagram.arrows[note.arrow].points
   for at in [points[points.size / 2], points[points.size - 1], points[0]] {
-    for offset in [0, 1] {
-      rows.push_unique(at.row + offset)
-      columns.push_unique(at.column + offset)
+    // A cut right beside a level arrow may part a label from it, so try a row farther off as well.
+    for offset in [0, 1, 2, -1] {
+      if at.row + offset >= 0 { rows.push_unique(at.row + offset) }
     }
+
+    for offset in [0, 1] { columns.push_unique(at.column + offset) }
   }
 
-  widest = note.braced().size + 4
+  // This leaves room for a neighbour's note too.
+  widest = note.braced().size + 16
   var stretches = List<Stretch>()
-  for (height, width) in [(1, 4), (2, 8), (3, widest)] {
+  for (height, width) in [(1, 4), (2, 8), (3, 12), (4, widest)] {
     for before in columns {
       stretches.push(Stretch { rows: none, columns: Cut { before, count: width } })
     }
