@@ -17,3 +17,24 @@
 5. A figure counts for the arrow that I wrote it beside. If that's unclear, I'm asked to move it.
 6. A weighing that I'm sent to make settles what I was told it would.
 7. The drawing that comes back is still my drawing, and what was deduced never passes for measured.
+
+## Other rules
+- Any step may separate its material, so two arrows out of one step needn't be equally wet.
+- A water figure means that a sample was taken, so it's a conflict if the other figures leave that
+  arrow empty. That doesn't apply to 100%, or to an arrow that's weighed at 0 kg.
+- An empty stream has no water percentage. It's shown as `-`, and gets no note for it.
+- An arrow may have two weights or two water figures. If they differ, that's a conflict.
+- Conflicts are looked for around each step, and then among the figures that are left. Those in no
+  listed conflict agree with each other, but mending one conflict may bring another to light.
+- Each weighing in the advice is the one that settles the most figures, given those before it. Pure
+  water that leaves is weighed only if nothing else will do. Water tests come after all weighings.
+- If several outlets could be the farthest from a feed, and none is marked, each gets a yield.
+- A deduced figure is rounded half up to one decimal place, or to three digits if that's more.
+- A label belongs first to a loose end that points at it, then to an upright line within one space
+  or a level line that it lies wholly along, and last to any other line that it touches.
+- Text that's beside no arrow and has no digits is left alone, as a title.
+- A number in a label needs a unit. A decimal comma, a range, a figure for dry matter and a
+  percentage of something else are refused, as is a measurement that's left in braces.
+- Two steps can't share a name. Streams that share one are told apart by their routes.
+- Arrows are lengthened, and rows added, to make room for notes. A note that still has no room is
+  listed under the drawing.
