@@ -8,6 +8,8 @@
   gives the size of the gap, and the reader judges it.
 - **What is the overall yield?** The spec doesn't say. Here it's the product's weight over the weight
   of all the feeds, apart from those marked 100% water. The same ratio is given for dry matter.
+- **Should a note that has changed be pointed out?** If I turn `{=1000 kg}` into `{=950 kg}`, that
+  looks just like a note from before I corrected another figure. So it's rubbed out like any other.
 
 ## Rules that must always hold
 1. In every solved step, the dry matter and the water that go in are exactly what comes out.
@@ -34,7 +36,8 @@
   or a level line that it lies wholly along, and last to any other line that it touches.
 - Text that's beside no arrow and has no digits is left alone, as a title.
 - A number in a label needs a unit. A decimal comma, a range, a figure for dry matter and a
-  percentage of something else are refused, as is a measurement that's left in braces.
+  percentage of something else are refused.
+- Anything in braces is refused, unless it's letter for letter a note that the program could write.
 - Two steps can't share a name. Streams that share one are told apart by their routes.
 - Arrows are lengthened, and rows added, to make room for notes. A note that still has no room is
   listed under the drawing.

@@ -130,6 +130,20 @@ test "what can't be read is refused, with nothing printed" with scenarios {
   })
 }
 
+fn refusal(input: Str) -> Text {
+  run = run_command("", input: input)
+  expect run.exit_code == 2 and run.stdout == ""
+  copy run.stderr.trim_prefix("flowsheet: ").trim_end()
+}
+
+test "a loss that's typed into a note isn't rubbed out with it" with scenarios {
+  with_tool(() => {
+    expect refusal("roots 1000 kg --> [Grate] --> mash \{? 950 kg}")
+      == "line 1, column 36: braces are for deduced figures. If you measured \{? 950 kg}, write "
+        + "just the figure"
+  })
+}
+
 test "a reader that goes away ends the tool with 141" with scenarios {
   with_tool(() => {
     process = start_command("dryer")

@@ -3,6 +3,8 @@
 import ./drawing { Drawing }
 import ./grid { Direction, Grid, Point, Problem, Span }
 import ./labels { contacts, is_stacked }
+import ./ratio { Ratio }
+import ./sheet { Kind }
 
 pub data Note { arrow: Size, text: Text }
 
@@ -17,13 +19,27 @@ pub fn erase_notes(edit grid: Grid) {
     if grid.symbol(at) != '{' { continue }
     span = grid.bracketed(at, '}')
     text = grid.text_at(span)
-    if not ["\{=", "\{~", "\{?", "\{conflict "].any(start => text.starts_with(start)) {
-      message = "braces are for deduced figures. If you measured {text}, take them off"
+    if not is_note(text[1..text.size - 1]) {
+      message = "braces are for deduced figures. If you measured {text}, write just the figure"
       fail Problem { at, message }
     }
 
     grid.write(at, " ".repeat(span.width))
   }
+}
+
+// Whether this program could have written the text, letter for letter.
+fn is_note(text: Str) -> Bool {
+  if text.strip_prefix("conflict ") is some(numbers) {
+    return numbers.split_text(", ").all(number => number.parse_digits(10) is not none)
+  }
+
+  Kind.all.any(kind => text.strip_suffix(kind.unit) is some(figure) and is_note_figure(figure))
+}
+
+fn is_note_figure(figure: Str) -> Bool {
+  number = (figure.strip_prefix("=") else figure.strip_prefix("~")) else return figure == "?"
+  Ratio.parse(number) is some(value) and value.rounded() == number
 }
 
 // A drawing with notes written in. `text_owners` has the arrow of each cell of a label or a note.

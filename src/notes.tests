@@ -1,3 +1,5 @@
+import ./report { deduced }
+
 fn annotated(lines: [Str], notes: [(Size, Str)]) -> Annotated {
   place_notes(Drawing(Grid.parse(lines)), notes.map(((arrow, text)) => Note { arrow, text }))
 }
@@ -36,6 +38,31 @@ test "notes are rubbed out, and comments aren't" {
 }
 
 test "a measurement that's left in braces is refused" {
-  var grid = Grid.parse(["a \{812 kg}"])
+  typed = each(
+    "812 kg",
+    "? 950 kg",
+    "?950 kg",
+    "? kg 950 kg",
+    "?60%",
+    "?% 60%",
+    "=1000 kg 950 kg",
+    "=950 kg weighed",
+    "=950kg",
+    "=1,250 kg",
+    "=950.25 kg",
+    "~1 t",
+    "~60% water",
+    "conflict 1 950 kg",
+    "conflict 1, 60%",
+    "",
+  )
+  var grid = Grid.parse(["a \{{typed}}"])
   expect erase_notes(edit grid) fails Problem { at: Point { row: 0, column: 2 }, .. }
+}
+
+test "any figure that's deduced is rubbed out again" (top: u32, bottom: u32, kind: Kind) {
+  text = deduced(:known(Ratio.of(top, Int(bottom) + 1)), kind, :rounded)
+  var grid = Grid.parse([Note { arrow: 0, text }.braced()])
+  erase_notes(edit grid)
+  expect grid.inked().is_empty()
 }
