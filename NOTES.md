@@ -37,6 +37,8 @@
 - Text that's beside no arrow and has no digits is left alone, as a title.
 - A number in a label needs a unit. A decimal comma, a range, a figure for dry matter and a
   percentage of something else are refused.
+- A name may have digits, as `TME419` does, but one that runs into a weight, as `roots1000kg` does,
+  is refused. Whatever is in a step's brackets is its name, even a figure.
 - Anything in braces is refused, unless it's letter for letter a note that the program could write.
 - Two steps can't share a name. Streams that share one are told apart by their routes.
 - Arrows are lengthened, and rows added, to make room for notes. A note that still has no room is

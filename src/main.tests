@@ -144,6 +144,15 @@ test "a loss that's typed into a note isn't rubbed out with it" with scenarios {
   })
 }
 
+test "a weight isn't taken for part of a name, and then deduced" with scenarios {
+  with_tool(() => {
+    expect refusal("roots1000kg --> [Grate] --> mash 350 kg")
+      == "line 1, column 1: \"roots1000kg\" runs into a weight: put a space before the number"
+    expect results(run_command("", input: "TME419 --> [Grate] --> mash 350 kg"))
+      .contains("TME419  into Grate    =350 kg")
+  })
+}
+
 test "a reader that goes away ends the tool with 141" with scenarios {
   with_tool(() => {
     process = start_command("dryer")

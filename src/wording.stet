@@ -1,5 +1,6 @@
 // Reads the words of one label, such as "roots 1,000 kg, 65% water". Every number has to be
 // understood, since one that was skipped or misread would give a confident wrong answer.
+import unicode
 import ./ratio { Ratio }
 import ./sheet { Kind }
 
@@ -67,11 +68,12 @@ pub fn read_wording(text: Str) -> Wording {
       if words.get(at) is some(after) and is_filler(unit, after) { at += 1 }
     } else if lower == "product" {
       is_product = true
-    } else if word is "%" | "kg" {
+    } else if lower is "%" | "kg" | "kgs" {
       fail BadWording { message: "\"{word}\" has no number" }
     } else if word is "<" | ">" | "~" | "+" | "±" {
       fail BadWording { message: "\"{word}\" can't be used: give each figure as one number" }
     } else {
+      refuse_weight_in_name(word, unit)
       name.push(word)
     }
   }
@@ -83,6 +85,35 @@ pub fn read_wording(text: Str) -> Wording {
 }
 
 fn is_unit(word: Str) -> Bool { word == "%" or kilograms_in(word) is not none }
+
+// A name may have digits, as TME419 does, but not digits with a unit after them. Such a weight is
+// refused and not read, since nothing says where the name ends in TME4191000kg.
+fn refuse_weight_in_name(word: Str, next: Str) {
+  chars = "{word.lower_ascii()} {next}".char_list()
+  for at in 0..word.char_count() {
+    if unicode.is_digit(chars[at]) and looks_like_weight_unit(letters_after(chars, at)) {
+      fail BadWording { message: "\"{word}\" runs into a weight: put a space before the number" }
+    }
+  }
+}
+
+// Returns the next run of letters, or nothing if a digit comes first.
+fn letters_after(chars: [Char], at: Size) -> Text {
+  var letters = ""
+  for char in chars[at + 1..] {
+    if unicode.is_letter(char) {
+      letters.push_char(char)
+    } else if unicode.is_digit(char) or not letters.is_empty() {
+      break
+    }
+  }
+
+  letters
+}
+
+fn looks_like_weight_unit(word: Str) -> Bool {
+  word is "g" | "t" or ["kg", "kilo", "gram", "ton", "lb"].any(start => word.starts_with(start))
+}
 
 fn read_figure(number: Str, unit: Str) -> (Kind, Ratio) {
   value = Ratio.parse(number)

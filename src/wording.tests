@@ -49,6 +49,70 @@ test "a number that isn't one exact weight or water figure is refused" {
   expect read_wording(text) fails BadWording { .. }
 }
 
+test "a weight that runs into a name is refused" {
+  text = each(
+    "roots1000kg",
+    "roots1000KG",
+    "roots1,000kg",
+    "roots1.5t",
+    "roots500g, 65%",
+    "roots-1000kg",
+    "roots_1000_kg",
+    "roots/2tonnes",
+    "roots1000kg.",
+    "roots1000kgwet",
+    "roots1000kilos",
+    "roots2000lb",
+    "roots１０００kg",
+    "TME4191000kg",
+    "roots1 t",
+    "roots-7 t.",
+    "roots500 g",
+    "roots1000 KG",
+  )
+  expect read_wording(text) fails BadWording { .. }
+}
+
+test "a variety's name stays a name" {
+  name =
+    each("TME419", "TMS30572", "TMS98/0505", "TMS-IBA980581", "NR8082a", "TME419 tubers", "H2O")
+  expect understood(name) == name
+  expect understood("{name} 1000kg 65%") == "{name}|1000 kg|65%"
+  expect understood("1 t of {name}") == "{name}|1000 kg"
+}
+
+table Piece | text: Str | is_figure: Bool {
+  name      | "roots"   | false
+  variety   | "TME419"  | false
+  unknown   | "?"       | false
+  kilograms | "7kg"     | true
+  tonnes    | "7 t"     | true
+  grams     | "7G"      | true
+  percent   | "7%"      | true
+}
+
+table Joint | text: Str {
+  nothing   | ""
+  space     | " "
+  comma     | ","
+  dash      | "-"
+  slash     | "/"
+  colon     | ":"
+  stop      | "."
+}
+
+test "however a label is run together, no figure is dropped" (pieces: [(Piece, Joint); 3]) {
+  // A one-letter unit with a word run on to it, as in x7Groots, is past telling from a name.
+  text = pieces
+    .map(((piece, joint)) => {
+      is_short = piece is :tonnes | :grams
+      "{piece.text}{if is_short and joint == :nothing { " " } else { joint.text }}"
+    })
+    .join("")
+  wording = read_wording(text) catch _ { return }
+  expect wording.figures.size == pieces.count(((piece, _)) => piece.is_figure)
+}
+
 test "a share of something else isn't taken for water" {
   text = each(
     "25% starch",
