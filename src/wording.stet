@@ -22,14 +22,16 @@ fn is_number(word: Str) -> Bool {
   word == "?" or (word.bytes.any(byte => byte.is_digit()) and not word[0].is_letter())
 }
 
-// Splits at punctuation, and between a number and its unit.
-fn words_of(text: Str) -> List<Text> {
+fn words_of(text: Str) -> List<Text> { tokens_of(text).filter(token => token != ",") }
+
+// Splits at punctuation, which is kept as a comma, and between a number and its unit.
+fn tokens_of(text: Str) -> List<Text> {
   var spaced = "", previous = ' '
   chars = text.char_list()
   for at, char in chars {
     is_in_number = previous.is_digit() and chars.get(at + 1)?.is_digit() == true
     if char is '(' | ')' | ';' | ':' | '@' | '=' or (char == ',' and not is_in_number) {
-      spaced.add(" ")
+      spaced.add(" , ")
     } else if char is '%' | '?' {
       spaced.add(" {char} ")
     } else {
@@ -43,8 +45,8 @@ fn words_of(text: Str) -> List<Text> {
   for word in spaced.words() {
     if is_number(word) and word.bytes.find_where(byte => byte.is_letter()) is some(unit) {
       words.extend([word[..unit], word[unit..]])
-    } else if word != "-" {
-      words.push(word)
+    } else {
+      words.push(if word == "-" { "," } else { word })
     }
   }
 
@@ -53,7 +55,8 @@ fn words_of(text: Str) -> List<Text> {
 
 pub fn read_wording(text: Str) -> Wording {
   words = words_of(text)
-  refuse_dry_figures(words.map(word => word.lower_ascii()))
+  refuse_dry_figures(text, has_figure: words.any(word => is_number(word)))
+  refuse_shares_and_ranges(text)
 
   var name = List<Text>(), figures = List<(Kind, Ratio)>(), is_product = false, at = 0
   while words.get(at) is some(word) {
@@ -143,14 +146,69 @@ fn is_filler(unit: Str, after: Str) -> Bool {
 }
 
 // A figure for dry matter, or on a dry basis, would otherwise be taken for one of the whole stream.
-fn refuse_dry_figures(words: [Text]) {
+// So beside a figure, "dry" can only be part of a name, as in "dry flour".
+fn refuse_dry_figures(text: Str, has_figure: Bool) {
+  // This reads "d.m." as "dm", and "dry-weight" as two words.
+  words = tokens_of(text.lower_ascii().replace(".", "").replace("-", " ").replace("/", " "))
   for at, word in words {
-    ends_figure = at > 0 and at == words.size - 1 and is_unit(words[at - 1])
-    is_about_figure = ends_figure or (words.get(at + 1) is some(next) and is_number(next))
-    if word is "matter" | "dm" | "db" | "basis" or (word is "dry" | "solids" and is_about_figure) {
+    next = words.get(at + 1) else ","
+    is_dry_matter = word is "matter" | "dm" | "db" | "basis"
+      or (word.strip_prefix("dry") is some(rest)
+        and is_measure(if rest == "" { next } else { rest }))
+    is_doubtful = word is "solids" | "dmc" | "dw" | "ds" | "ts"
+      or (word is "dry" | "solid" and (not is_name_word(next) or follows_named_figure(words, at)))
+    if is_dry_matter or (is_doubtful and has_figure) {
       fail BadWording {
-        message: "give the whole weight and its share of water, not a figure for dry matter",
+        message: "give the whole weight and its share of water, not a figure for dry matter. If "
+          + "\"{word}\" is part of a name, use another word",
       }
     }
   }
 }
+
+fn is_measure(word: Str) -> Bool {
+  word is "weight" | "wt" | "mass" | "matter" | "solids" | "substance" | "content" | "equivalent"
+}
+
+fn is_name_word(word: Str) -> Bool {
+  not (word is "," | "of" | "at" or is_number(word) or is_unit(word) or is_water(word))
+    and not is_measure(word)
+}
+
+// In "roots 350 kg dry …" the stream has its name already, so the rest is about the figure.
+fn follows_named_figure(words: [Text], at: Size) -> Bool {
+  figure = words[..at].find_last_where(word => is_unit(word)) else return false
+  words[..figure].any(word => is_name_word(word))
+}
+
+fn is_share(word: Str) -> Bool {
+  word is "yield" | "recovery" | "share" | "loss" | "losses" | "lost" | "removed"
+}
+
+// Refuses "loss 5%", "20% water removed", "20% water of roots" and "60% to 65%".
+fn refuse_shares_and_ranges(text: Str) {
+  words = words_of(text.lower_ascii().replace(" - ", " to "))
+  for at, word in words {
+    if not is_unit(word) { continue }
+    (before, next, later) = (word_at(words, at - 2), word_at(words, at + 1), word_at(words, at + 2))
+    other_unit = word_at(words, at + 3)
+    if next == "to"
+        and is_number(later)
+        and is_unit(other_unit)
+        and (other_unit == "%") == (word == "%") {
+      fail BadWording { message: "a range can't be used: give each figure as one number" }
+    }
+
+    is_other_share = if is_water(next) {
+      is_share(later) or later == "of"
+    } else {
+      is_share(before) or (before == "content" and not is_water(word_at(words, at - 3)))
+    }
+
+    if word == "%" and is_other_share {
+      fail BadWording { message: "a percentage has to be the share of water in its own stream" }
+    }
+  }
+}
+
+fn word_at(words: [Text], at: Int) -> Str { words.get(at) else "" }

@@ -33,6 +33,9 @@ test "a number that isn't one exact weight or water figure is refused" {
     "< 5 kg",
     "~5 kg",
     "5-6 kg",
+    "5 kg to 6 kg",
+    "900 g - 1 kg",
+    "60% - 65%",
     "12,5 kg",
     "1 000 kg",
     "2 x 50 kg",
@@ -124,8 +127,49 @@ test "a share of something else isn't taken for water" {
     "solids 35%",
     "14% moisture, dry basis",
     "350 kg dry",
+    "loss 5%",
+    "yield: 25%",
+    "starch content 25%",
+    "moisture loss 20%",
+    "20% water removed",
+    "20% water of roots",
   )
   expect read_wording(text) fails BadWording { .. }
+}
+
+test "a weight of dry matter isn't taken for the whole weight" {
+  text = each(
+    "roots 350 kg dry weight, 65%",
+    "350 kg dry weight",
+    "dry weight 350 kg",
+    "Dry Wt. 350 kg",
+    "350 kg dry-mass",
+    "350 kg dryweight",
+    "350 kg (dry) roots",
+    "350 kg dry, roots",
+    "350 kg roots, dry",
+    "roots 350 kg dry stuff",
+    "roots 350 kg oven-dry",
+    "350 kg of solids",
+    "solids content 350 kg",
+    "solid content 350 kg",
+    "roots 350 kg d.m.",
+    "roots 350 kg DW",
+  )
+  expect read_wording(text) fails BadWording { .. }
+}
+
+test "words like those are still allowed in a name" {
+  expect understood("350 kg dry flour") == "dry flour|350 kg"
+  expect understood("350 kg of dry flour, 12.5%") == "dry flour|350 kg|12.5%"
+  expect understood("12% water, dry flour") == "dry flour|12%"
+  expect understood("sun-dried chips 350 kg") == "sun-dried chips|350 kg"
+  expect understood("solid waste 20 kg") == "solid waste|20 kg"
+  expect understood("to dryer 20 kg") == "to dryer|20 kg"
+  expect understood("loss 20 kg, 100% water") == "loss|20 kg|100%"
+  expect understood("loss 100% water") == "loss|100%"
+  expect understood("peels - 20 kg - 70%") == "peels|20 kg|70%"
+  expect understood("solids") == "solids"
 }
 
 test "any text is read or refused" (text: Text) { _ = understood(text) }
