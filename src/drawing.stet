@@ -1,9 +1,9 @@
 // Turns a drawing into a sheet. Each arrow becomes the stream with the same number.
 import ./diagram { Arrow, Diagram, End }
 import ./grid { Grid, Point, Problem }
-import ./labels { Label, attach_labels }
+import ./labels { Label, attach_labels, is_stacked }
 import ./sheet { Reading, Sheet, Stream }
-import ./wording { read_wording }
+import ./wording { Line, read_lines }
 
 pub data Drawing { diagram: Diagram, labels: List<Label>, sheet: Sheet }
 
@@ -59,13 +59,13 @@ fn check_loose_end(diagram: Diagram, end: End, labels: [Label]) {
 
 fn add_stream(edit sheet: Sheet, diagram: Diagram, arrow: Arrow, labels: [Label]) {
   var stream = Stream { name: "", from: arrow.tail.step, to: arrow.head.step }, names = List<Text>()
-  for label in labels {
-    at = label.span.start
-    wording = read_wording(diagram.grid.text_at(label.span)) catch bad {
-      fail Problem { at, message: bad.message }
-    }
+  wordings = read_lines(labels.map(label => line_of(diagram, labels, label))) catch bad {
+    fail Problem { at: labels[bad.line].span.start, message: bad.message }
+  }
 
+  for line, wording in wordings {
     if wording.is_product and stream.to is not none {
+      at = labels[line].span.start
       fail Problem { at, message: "only an arrow that leaves the process can be the product" }
     }
 
@@ -78,6 +78,17 @@ fn add_stream(edit sheet: Sheet, diagram: Diagram, arrow: Arrow, labels: [Label]
 
   stream.name = if names.is_empty() { route(sheet, stream) } else { names.join(" ") }
   sheet.streams.push(stream)
+}
+
+fn line_of(diagram: Diagram, labels: [Label], label: Label) -> Line {
+  var above = List<Size>()
+  for at, other in labels {
+    if other.span.start.row < label.span.start.row and is_stacked(other.span, label.span) {
+      above.push(at)
+    }
+  }
+
+  Line { text: diagram.grid.text_at(label.span), above }
 }
 
 // Says where a stream goes, as in "Peel to Grate".

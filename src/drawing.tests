@@ -76,3 +76,59 @@ test "a drawing that isn't a process is refused" {
   expect refusal(["product --> [A] --> b"]).starts_with("0,0: only an arrow that leaves")
   expect refusal(["a --> [A] --> 5 lb"]) == "0,14: 5 needs a unit: kg, g, t or %"
 }
+
+// Returns a drawing whose outlet has these lines of label.
+fn with_outlet(label: Str) -> List<Text> {
+  lines: List<Text> = ["a --> [A]", "       v"]
+  lines + label.split('/').map(line => "      {line}")
+}
+
+fn outlet_refusal(label: Str) -> Text { refusal(with_outlet(label).map(line => line[..])) }
+
+test "a label that goes on in the next line is refused as it would be in one" {
+  expect outlet_refusal("35%/solids").starts_with("3,6: give the whole weight and its share")
+  expect outlet_refusal("peels 20%/of roots").starts_with("3,6: a percentage has to be of water")
+
+  label = each(
+    "solids/35%",
+    "35%/dry",
+    "350 kg/dry/roots",
+    "roots 350 kg/dry weight",
+    "dry/weight/350 kg",
+    "350 kg/roots/(dry)",
+    "20%/of roots",
+    "20% water/of roots",
+    "20%/by weight",
+    "roots 25%/starch",
+    "25%/starch/roots",
+    "roots/25%/starch",
+    "loss/5%",
+    "20% water/removed",
+    "60% to/65%",
+    "roots1/t",
+  )
+  expect outlet_refusal(label) != "accepted"
+}
+
+test "so is one that goes on across its arrow" {
+  (above, below) = each(("35%", "solids"), ("350 kg", "dry"), ("peels 20%", "of roots"))
+  drawing = ["          {above}", "a --> [A] -----------> b", "          {below}"]
+  expect refusal(drawing.map(line => line[..])).starts_with("2,10: ")
+}
+
+test "a name and its figures may be stacked in any order" {
+  label = each(
+    "roots/8 kg/65%",
+    "8 kg/65%/roots",
+    "65%/8 kg/roots",
+    "8 kg/65%/dry flour",
+    "8 kg/65% water/fresh/roots",
+    "roots 8 kg 65%/water",
+    "moisture/65%/roots 8 kg",
+    "8 kg/of roots/65%",
+    "TME419/8 kg/65%/product",
+  )
+  sheet = sheet_in(with_outlet(label).map(line => line[..]))
+  expect sheet.readings.map(reading => "{reading.value.exact()}{reading.kind.unit}").sorted()
+    == ["65%", "8 kg"]
+}

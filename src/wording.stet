@@ -1,4 +1,4 @@
-// Reads the words of one label, such as "roots 1,000 kg, 65% water". Every number has to be
+// Reads the words beside an arrow, such as "roots 1,000 kg, 65% water". Every number has to be
 // understood, since one that was skipped or misread would give a confident wrong answer.
 import unicode
 import ./ratio { Ratio }
@@ -6,7 +6,7 @@ import ./sheet { Kind }
 
 pub data Wording { name: Text, figures: List<(Kind, Ratio)>, is_product: Bool }
 
-pub data BadWording { message: Text }
+data BadWording { message: Text }
 
 table kilograms_in(unit: Str) -> Ratio? {
   "g"                        => Ratio.of(1, 1000)
@@ -53,7 +53,49 @@ fn tokens_of(text: Str) -> List<Text> {
   words
 }
 
-pub fn read_wording(text: Str) -> Wording {
+// One of an arrow's labels. `above` has the positions of those that are right above it.
+pub data Line { text: Text, above: List<Size> }
+
+pub data BadLine { line: Size, message: Text }
+
+// Reads all of an arrow's labels, in reading order. Each is also checked against the others, since
+// "35%" means something else with "solids" under it.
+pub fn read_lines(lines: [Line]) -> List<Wording> {
+  var wordings = List<Wording>()
+  for at, line in lines {
+    wordings.push(read_wording(line.text) catch bad {
+      fail BadLine { line: at, message: bad.message }
+    })
+  }
+
+  for at in 0..lines.size {
+    check_in_context(lines, wordings, at) catch bad {
+      fail BadLine { line: at, message: bad.message }
+    }
+  }
+
+  wordings
+}
+
+fn check_in_context(lines: [Line], wordings: [Wording], at: Size) {
+  line = lines[at]
+  refuse_dry_figures(line.text, has_figure: wordings.any(wording => not wording.figures.is_empty()))
+
+  first = words_of(line.text).first() else return
+  is_after_percentage = lines[..at].any(earlier => earlier.text.has('%'))
+  if is_after_percentage and first.lower_ascii() is "of" | "by" | "per" { fail not_of_water(first) }
+
+  // Words under a bare percentage can be the stream's name, but only if it has no other.
+  names = wordings.count(wording => not wording.name.is_empty() and not is_water(wording.name))
+  for upper in line.above.map(above => copy lines[above].text) {
+    last = words_of(upper).last() else continue
+    if last == "%" and names > 1 and not can_follow_percentage(first) { fail not_of_water(first) }
+    if not is_number(first) { refuse_weight_in_name(last, first.lower_ascii()) }
+    refuse_shares_and_ranges("{upper} {line.text}")
+  }
+}
+
+fn read_wording(text: Str) -> Wording {
   words = words_of(text)
   refuse_dry_figures(text, has_figure: words.any(word => is_number(word)))
   refuse_shares_and_ranges(text)
@@ -136,13 +178,18 @@ fn read_figure(number: Str, unit: Str) -> (Kind, Ratio) {
 fn is_filler(unit: Str, after: Str) -> Bool {
   lower = after.lower_ascii()
   if unit != "%" { return lower is "of" | "at" }
-  if not is_water(after) and not is_number(after) and lower != "product" {
-    fail BadWording {
-      message: "a percentage has to be of water, so write \"% water\" and not \"% {after}\"",
-    }
-  }
-
+  if not can_follow_percentage(after) { fail not_of_water(after) }
   is_water(after)
+}
+
+fn can_follow_percentage(word: Str) -> Bool {
+  is_water(word) or is_number(word) or word.lower_ascii() == "product"
+}
+
+fn not_of_water(after: Str) -> BadWording {
+  BadWording {
+    message: "a percentage has to be of water, so write \"% water\" and not \"% {after}\"",
+  }
 }
 
 // A figure for dry matter, or on a dry basis, would otherwise be taken for one of the whole stream.
@@ -185,7 +232,8 @@ fn is_share(word: Str) -> Bool {
   word is "yield" | "recovery" | "share" | "loss" | "losses" | "lost" | "removed"
 }
 
-// Refuses "loss 5%", "20% water removed", "20% water of roots" and "60% to 65%".
+// Refuses "loss 5%", "20% water removed", "20% water of roots" and "60% to 65%". A stream
+// that's called "loss" may still be marked 100%.
 fn refuse_shares_and_ranges(text: Str) {
   words = words_of(text.lower_ascii().replace(" - ", " to "))
   for at, word in words {
@@ -205,7 +253,7 @@ fn refuse_shares_and_ranges(text: Str) {
       is_share(before) or (before == "content" and not is_water(word_at(words, at - 3)))
     }
 
-    if word == "%" and is_other_share {
+    if word == "%" and is_other_share and word_at(words, at - 1) != "100" {
       fail BadWording { message: "a percentage has to be the share of water in its own stream" }
     }
   }
