@@ -45,6 +45,14 @@ test "a sample can't have come from an empty stream" {
     == ["in weight >= 9, out weight <= 9, peels moisture empty"]
 }
 
+test "a water figure doesn't conflict with a weight of 0 kg, even if that's the second weight" {
+  var sheet = sheet_of(["in - Peel - 70", "out Peel - - -"])
+  weights = [5, 0].map(value => Reading { stream: 0, kind: :weight, value: Ratio.of(value) })
+  sheet.readings.extend(weights)
+  expect find_conflicts(sheet).map(found => found.suspects.map(suspect => suspect.reading))
+    == [weights]
+}
+
 test "by the model, each group conflicts with nothing to spare, and the rest agree" (
   routes: List<Route>,
   samplings: List<Sampling>,

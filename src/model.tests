@@ -155,9 +155,7 @@ pub fn model_of(sheet: Sheet, readings: [Reading]) -> Model? {
   for reading in readings {
     is_exempt = reading.kind == :moisture
       and (reading.value == Ratio.of(100)
-        or sheet.readings.first_where(
-          other => other.stream == reading.stream and other.kind == :weight
-        )?.value == Ratio.of(0))
+        or sheet.readings.has(Reading { ..reading, kind: :weight, value: Ratio.of(0) }))
     if not is_exempt and model.figure(reading.stream, reading.kind) == :undefined { return none }
   }
 

@@ -26,6 +26,8 @@ pub fn divide(dividend: Integer, divisor: Integer) -> Integer {
 
 pub fn Ratio.is_zero(self) -> Bool { @numerator.is_zero() }
 
+pub fn Ratio.is_hundred(self) -> Bool { @numerator.compare(@denominator.mul_int(100)) == 0 }
+
 // Returns -1, 0 or 1, as this is less than, equal to or greater than `other`.
 pub fn Ratio.compare(self, other: Ratio) -> Int {
   @numerator.mul(other.denominator).compare(other.numerator.mul(@denominator))

@@ -27,7 +27,7 @@ pub fn Sheet.is_pure_water(self, stream: Size) -> Bool {
 // would explain away a step that takes in 65% water and gives out 60%. But 100% just says what a
 // stream is made of, and a stream that's weighed at 0 kg is meant to be empty.
 pub fn Sheet.is_sample(self, reading: Reading) -> Bool {
-  reading.kind == :moisture
-    and reading.value != Ratio.of(100)
-    and @reading(reading.stream, :weight)?.value != Ratio.of(0)
+  reading.kind == :moisture and not reading.value.is_hundred() and not @readings.any(other => {
+    other.stream == reading.stream and other.kind == :weight and other.value.is_zero()
+  })
 }
