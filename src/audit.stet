@@ -14,6 +14,10 @@ spec fn amount(flow: [Integer], stream: Int, matter: Matter) -> Int {
   if 0 <= at < flow.size { flow[at].value() } else { 0 }
 }
 
+pub spec fn whole_amount(flow: [Integer], stream: Int) -> Int {
+  amount(flow, stream, :dry) + amount(flow, stream, :water)
+}
+
 // The total that the first `count` streams bring into a step.
 spec fn entering(streams: [Stream], count: Int, flow: [Integer], step: Int, matter: Matter) -> Int {
   if not 0 < count <= streams.size { return 0 }
@@ -37,7 +41,7 @@ spec fn is_conserved(streams: [Stream], flow: [Integer], step: Int, matter: Matt
 // Both sides are multiplied out, so that nothing is divided.
 spec fn is_as_measured(reading: Reading, flow: [Integer], kilogram: Int) -> Bool {
   water = amount(flow, reading.stream, :water)
-  weight = amount(flow, reading.stream, :dry) + water
+  weight = whole_amount(flow, reading.stream)
   numerator = reading.value.numerator.value()
   denominator = reading.value.denominator.value()
   match reading.kind {
@@ -46,7 +50,20 @@ spec fn is_as_measured(reading: Reading, flow: [Integer], kilogram: Int) -> Bool
   }
 }
 
-pub spec fn is_sound(sheet: Sheet, flow: [Integer]) -> Bool {
+// A water figure below 100% was taken from a sample, unless its stream is weighed at 0 kg.
+pub spec fn needs_material(sheet: Sheet, reading: Reading) -> Bool {
+  reading.kind == :moisture
+    and reading.value.numerator.value() != 100 * reading.value.denominator.value()
+    and not any other in sheet.readings {
+      other.stream == reading.stream
+        and other.kind == :weight
+        and other.value.numerator.value() == 0
+    }
+}
+
+// What it means for a flow to be possible, given some of the sheet's readings. The claims about
+// figures and conflicts all rest on this, so it's written from NOTES.md and uses none of the code.
+pub spec fn fits(sheet: Sheet, readings: [Reading], flow: [Integer]) -> Bool {
   flow.size == 2 * sheet.streams.size + 1
     and flow[flow.size - 1].value() > 0
     and every value in flow { value.value() >= 0 }
@@ -54,8 +71,9 @@ pub spec fn is_sound(sheet: Sheet, flow: [Integer]) -> Bool {
       is_conserved(sheet.streams, flow, step, :dry)
         and is_conserved(sheet.streams, flow, step, :water)
     }
-    and every reading in sheet.readings {
+    and every reading in readings {
       is_as_measured(reading, flow, flow[flow.size - 1].value())
+        and (not needs_material(sheet, reading) or whole_amount(flow, reading.stream) != 0)
     }
 }
 
@@ -86,15 +104,23 @@ fn matches(reading: Reading, flow: [Integer], kilogram: Integer) -> Bool {
   }
 }
 
+fn is_empty_sample(sheet: Sheet, reading: Reading, flow: [Integer]) -> Bool {
+  claim result == (needs_material(sheet, reading) and whole_amount(flow, reading.stream) == 0)
+
+  dry = flow[position(reading.stream, :dry)]
+  dry.add(flow[position(reading.stream, :water)]).is_zero() and sheet.is_sample(reading)
+}
+
 fn is_negative(number: Integer) -> Bool {
   claim result == (number.value() < 0)
 
   number.compare(Integer.from_int(0)) < 0
 }
 
-// Whether every step balances, every reading is kept as written, and no amount is negative.
-pub fn passes(sheet: Sheet, flow: [Integer]) -> Bool {
-  claim result == is_sound(sheet, flow)
+// Whether every step balances, every reading is kept as written, no sample is of an empty stream,
+// and no amount is negative.
+pub fn passes(sheet: Sheet, readings: [Reading], flow: [Integer]) -> Bool {
+  claim result == fits(sheet, readings, flow)
 
   if flow.size != 2 * sheet.streams.size + 1 { return false }
   kilogram = flow[flow.size - 1]
@@ -105,5 +131,7 @@ pub fn passes(sheet: Sheet, flow: [Integer]) -> Bool {
     if not step_balances(sheet.streams, flow, step, :water) { return false }
   }
 
-  sheet.readings.all(reading => matches(reading, flow, kilogram))
+  readings.all(
+    reading => matches(reading, flow, kilogram) and not is_empty_sample(sheet, reading, flow)
+  )
 }

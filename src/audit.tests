@@ -1,3 +1,4 @@
+import ./model { sheet_of }
 import ./ratio { Ratio }
 
 // 10 kg at 60% water goes into a press, and cake and juice come out.
@@ -15,7 +16,7 @@ fn press_passes(flow: [Int]) -> Bool {
     ],
   }
 
-  passes(press, flow.map(value => Integer.from_int(value)))
+  passes(press, press.readings, flow.map(value => Integer.from_int(value)))
 }
 
 test "a sound flow passes, at any scale" {
@@ -31,4 +32,11 @@ test "each kind of wrong answer is caught" {
   expect not press_passes([2, 3, 1, 2, 1, 1, 1])   // The weight was changed.
   expect not press_passes([5, 5, 3, 2, 2, 3, 1])   // The moisture was changed.
   expect not press_passes([0, 0, 0, 0, 0, 0, 0])   // A kilogram is nothing.
+}
+
+test "a sample can't be of an empty stream, but steam or a stream of 0 kg can be empty" {
+  (juice, is_sound) = each(("- 95", false), ("- 100", true), ("0 95", true))
+  sheet = sheet_of(["mash - Press 10 60", "cake Press - - -", "juice Press - {juice}"])
+  flow = [4, 6, 4, 6, 0, 0, 1].map(value => Integer.from_int(value))
+  expect passes(sheet, sheet.readings, flow) == is_sound
 }

@@ -37,6 +37,8 @@ fn gains(sheet: Sheet, matter: Matter) -> List<Sum> {
 
 // Returns the flows that the steps and these readings allow, or none if the readings conflict.
 pub fn possible_flows(sheet: Sheet, readings: [Reading]) -> Cone? {
+  claim if result is some(flows) { audit.fits(sheet, readings, flows.inside) }
+
   var equations = Equations(2 * sheet.streams.size + 1)
   for reading in readings {
     equations.add(measured(sheet, reading.stream, reading.kind).excess_over(reading.value))
@@ -49,19 +51,23 @@ pub fn possible_flows(sheet: Sheet, readings: [Reading]) -> Cone? {
     sheet.is_sample(reading) and weight(reading.stream).at(flows.inside).is_zero()
   })
 
-  if has_empty_sample or kilogram(sheet).at(flows.inside).is_zero() { none } else { flows }
+  if has_empty_sample or kilogram(sheet).at(flows.inside).is_zero() { return none }
+  if not audit.passes(sheet, readings, flows.inside) {
+    panic("the solver's flow doesn't fit the sheet")
+  }
+
+  flows
 }
 
 // Every known figure is read from one flow, and that flow has passed the audit.
 pub type Solution { pub readonly sheet: Sheet, pub readonly flows: Cone }
-  claim audit.is_sound(@sheet, @flows.inside)
+  claim audit.fits(@sheet, @sheet.readings, @flows.inside)
 
 // Returns none if the sheet's readings conflict.
 pub fn solve(sheet: Sheet) -> Solution? {
   claim if result is some(solution) { solution.sheet == sheet }
 
   flows = try possible_flows(sheet, sheet.readings)
-  if not audit.passes(sheet, flows.inside) { panic("the solver's flow doesn't fit the sheet") }
   Solution { sheet, flows }
 }
 
