@@ -1,16 +1,33 @@
 // Linear equations in whole numbers, each of the form "this sum is zero". With no constant term,
 // an equation can be multiplied through, so elimination needs no fractions.
+//
+// The claims say that no solution is ever lost, so whatever `implies` reports is true of them all.
+// That none is gained is only tested.
 import big { Integer }
-import ./ratio { divide, gcd }
+import ./ratio { divide_exactly, gcd }
 
 pub data Term { variable: Size, factor: Integer }
 
 // The terms are in order of their variables, and none has a factor of zero.
 pub type Sum { pub readonly terms: List<Term> = [] }
+  claim every term in @terms { term.factor.value() != 0 }
+
+pub spec fn value_of(variable: Int, values: [Integer]) -> Int {
+  if 0 <= variable < values.size { values[variable].value() } else { 0 }
+}
+
+spec fn Term.value(self, values: [Integer]) -> Int { @factor.value() * value_of(@variable, values) }
+
+spec fn total_of(terms: [Term], values: [Integer]) -> Int { terms.sum(term => term.value(values)) }
+
+// What the sum comes to when the variables have these values.
+pub spec fn Sum.value(self, values: [Integer]) -> Int { total_of(@terms, values) }
 
 pub fn Sum.zero() -> Sum { Sum {} }
 
 pub fn Sum.of(variable: Size) -> Sum {
+  claim every values: List<Integer> { result.value(values) == value_of(variable, values) }
+
   Sum { terms: [Term { variable, factor: Integer.from_int(1) }] }
 }
 
@@ -23,13 +40,24 @@ pub fn Sum.factor_of(self, variable: Size) -> read Integer? {
 
 pub fn Sum.total(sums: [Sum]) -> Sum { collected(sums.flat_map(sum => copy sum.terms)) }
 
-pub fn Sum.plus(self, other: Sum) -> Sum { collected(copy @terms + other.terms) }
+pub fn Sum.plus(self, other: Sum) -> Sum {
+  claim every values: List<Integer> { result.value(values) == @value(values) + other.value(values) }
+
+  collected(copy @terms + other.terms)
+}
 
 // Adds up the terms that have the same variable.
 fn collected(take loose: List<Term>) -> Sum {
+  claim every values: List<Integer> { result.value(values) == total_of(old loose, values) }
+
   loose.sort_by(term => term.variable)
+  spec sorted = loose
   var terms = List<Term>()
-  for term in take loose {
+  for at, term in take loose {
+    invariant every values: List<Integer> {
+      total_of(terms, values) == total_of(sorted[..at], values)
+    }
+
     if edit terms.last() is some(last) and last.variable == term.variable {
       last.factor = last.factor.add(term.factor)
     } else {
@@ -42,15 +70,25 @@ fn collected(take loose: List<Term>) -> Sum {
 }
 
 pub fn Sum.times(self, factor: Integer) -> Sum {
+  claim every values: List<Integer> { result.value(values) == factor.value() * @value(values) }
+
   if factor.is_zero() { return Sum.zero() }
-  Sum { terms: @terms.map(term => Term { ..term, factor: term.factor.mul(factor) }) }
+  terms = @terms.map(term => Term { ..term, factor: term.factor.mul(factor) })
+  proof scaled_total(terms, @terms, factor.value())
+  Sum { terms }
 }
 
 pub fn Sum.negated(self) -> Sum { @times(Integer.from_int(-1)) }
 
-pub fn Sum.minus(self, other: Sum) -> Sum { @plus(other.negated()) }
+pub fn Sum.minus(self, other: Sum) -> Sum {
+  claim every values: List<Integer> { result.value(values) == @value(values) - other.value(values) }
+
+  @plus(other.negated())
+}
 
 pub fn Sum.at(self, values: [Integer]) -> Integer {
+  claim result.value() == @value(values)
+
   var total = Integer.from_int(0)
   for term in @terms { total = total.add(term.factor.mul(values[term.variable])) }
   total
@@ -58,17 +96,38 @@ pub fn Sum.at(self, values: [Integer]) -> Integer {
 
 // Divides out what the factors have in common, so that they don't grow with every elimination.
 fn Sum.reduced(take self) -> Sum {
+  claim every values: List<Integer> {
+    (result.value(values) == 0) == ((old self).value(values) == 0)
+  }
+
   var common = Integer.from_int(0)
   for term in @terms {
     common = gcd(common, term.factor)
     if common.to_int() == 1 { return self }
   }
 
-  Sum { terms: @terms.map(term => Term { ..term, factor: divide(term.factor, common) }) }
+  terms = @terms.map(term => Term { ..term, factor: divide_exactly(term.factor, common) })
+  proof scaled_total(@terms, terms, common.value())
+  Sum { terms }
+}
+
+proof fn scaled_total(large: [Term], small: [Term], factor: Int) {
+  require large.size == small.size
+  require every at, term in large {
+    term.variable == small[at].variable and term.factor.value() == factor * small[at].factor.value()
+  }
+
+  claim every values: List<Integer> { total_of(large, values) == factor * total_of(small, values) }
+
+  if large.size > 0 {
+    scaled_total(large[..large.size - 1], small[..small.size - 1], factor)
+  }
 }
 
 // Returns the multiple of this sum that's in lowest terms, with a positive factor for `variable`.
 pub fn Sum.solved_for(self, variable: Size) -> Sum {
+  claim every values: List<Integer> { (result.value(values) == 0) == (@value(values) == 0) }
+
   factor = @factor_of(variable) else panic("the variable is in the sum")
   if factor.negative { @negated().reduced() } else { @reduced() }
 }
@@ -76,6 +135,10 @@ pub fn Sum.solved_for(self, variable: Size) -> Sum {
 // Uses an equation that's solved for `variable` to take that variable out. Wherever the equation
 // holds, the result is a positive multiple of this sum.
 fn Sum.eliminate(edit self, variable: Size, equation: Sum) {
+  claim every values: List<Integer> {
+    if equation.value(values) == 0 { (@value(values) == 0) == ((old self).value(values) == 0) }
+  }
+
   factor = @factor_of(variable) else return
   lead = equation.factor_of(variable) else panic("the equation is solved for the variable")
   self = collected(@times(lead).terms + equation.times(factor.neg()).terms).reduced()
@@ -85,7 +148,15 @@ fn Sum.eliminate(edit self, variable: Size, equation: Sum) {
 // between it and free variables only.
 pub type Equations { pub readonly rows: List<Sum?> }
 
+pub spec fn Equations.hold(self, values: [Integer]) -> Bool {
+  every row in @rows {
+    if row is some(sum) { sum.value(values) == 0 }
+  }
+}
+
 pub fn Equations.new(variable_count: Size) -> Equations {
+  claim every values: List<Integer> { result.hold(values) }
+
   Equations { rows: List<Sum?>.filled(variable_count, none) }
 }
 
@@ -96,8 +167,16 @@ pub fn Equations.new_variable(edit self) -> Size {
 
 // Rewrites a sum in terms of the free variables, up to a positive multiple.
 pub fn Equations.simplified(self, sum: Sum) -> Sum {
+  claim every values: List<Integer> {
+    if @hold(values) { (result.value(values) == 0) == (sum.value(values) == 0) }
+  }
+
   var rest = copy sum
   for term in sum.terms {
+    invariant every values: List<Integer> {
+      if @hold(values) { (rest.value(values) == 0) == (sum.value(values) == 0) }
+    }
+
     if @rows[term.variable] is some(row) { rest.eliminate(term.variable, row) }
   }
 
@@ -105,9 +184,19 @@ pub fn Equations.simplified(self, sum: Sum) -> Sum {
 }
 
 // Whether the sum is zero in every solution.
-pub fn Equations.implies(self, sum: Sum) -> Bool { @simplified(sum).is_zero() }
+pub fn Equations.implies(self, sum: Sum) -> Bool {
+  claim every values: List<Integer> {
+    if result and @hold(values) { sum.value(values) == 0 }
+  }
+
+  @simplified(sum).is_zero()
+}
 
 pub fn Equations.add(edit self, sum: Sum) {
+  claim every values: List<Integer> {
+    if (old self).hold(values) and sum.value(values) == 0 { @hold(values) }
+  }
+
   equation = @simplified(sum)
   first = equation.terms.first() else return
   @solve_for(first.variable, equation)
@@ -116,13 +205,25 @@ pub fn Equations.add(edit self, sum: Sum) {
 // Frees a variable that has a row, and solves that row for another of its variables. The solutions
 // stay the same.
 pub fn Equations.exchange(edit self, freed: Size, solved: Size) {
+  claim every values: List<Integer> {
+    if (old self).hold(values) { @hold(values) }
+  }
+
   row = @rows[freed].take() else panic("the variable has a row")
   @solve_for(solved, row)
 }
 
 fn Equations.solve_for(edit self, variable: Size, equation: Sum) {
+  claim every values: List<Integer> {
+    if (old self).hold(values) and equation.value(values) == 0 { @hold(values) }
+  }
+
   row = equation.solved_for(variable)
   for edit slot in @rows {
+    invariant every values: List<Integer> {
+      if (old self).hold(values) and row.value(values) == 0 { @hold(values) }
+    }
+
     if edit slot is some(other) { other.eliminate(variable, row) }
   }
 
@@ -137,11 +238,13 @@ pub fn Equations.solution_along(self, chosen: Size) -> List<Integer> {
   // Choose a value that every row can divide by its leading factor.
   var multiple = Integer.from_int(1)
   dependents = @dependents(chosen)
-  for (_, lead, _) in dependents { multiple = multiple.mul(divide(lead, gcd(lead, multiple))) }
+  for (_, lead, _) in dependents {
+    multiple = multiple.mul(divide_exactly(lead, gcd(lead, multiple)))
+  }
 
   var values = List.filled(@rows.size, Integer.from_int(0))
   for (variable, lead, factor) in dependents {
-    values[variable] = divide(multiple, lead).mul(factor).neg()
+    values[variable] = divide_exactly(multiple, lead).mul(factor).neg()
   }
 
   values[chosen] = multiple

@@ -6,11 +6,20 @@ import system
 pub type Ratio { pub readonly numerator: Integer, pub readonly denominator: Integer }
   where not denominator.negative and not denominator.is_zero()
 
+// Whether this is `part` over `whole`. It's multiplied out, so that nothing is divided.
+pub spec fn Ratio.is_quotient(self, part: Int, whole: Int) -> Bool {
+  part * @denominator.value() == @numerator.value() * whole
+}
+
 pub fn Ratio.new(numerator: Integer, denominator: Integer) -> Ratio {
   require denominator.sign() > 0
+  claim result.is_quotient(numerator.value(), denominator.value())
 
   common = gcd(numerator, denominator)
-  Ratio { numerator: divide(numerator, common), denominator: divide(denominator, common) }
+  Ratio {
+    numerator: divide_exactly(numerator, common),
+    denominator: divide_exactly(denominator, common),
+  }
 }
 
 pub fn Ratio.of(numerator: Int, denominator: Int = 1) -> Ratio {
@@ -19,8 +28,18 @@ pub fn Ratio.of(numerator: Int, denominator: Int = 1) -> Ratio {
 
 pub fn gcd(a: Integer, b: Integer) -> Integer { a.magnitude.gcd(b.magnitude).to_integer() }
 
+// `big` doesn't prove that a gcd divides its arguments, so this makes sure that nothing is left
+// over.
+pub fn divide_exactly(dividend: Integer, divisor: Integer) -> Integer {
+  claim divisor.value() != 0 and result.value() * divisor.value() == dividend.value()
+
+  division = dividend.div_rem_truncated(divisor) else panic("the divisor isn't zero")
+  if not division.remainder.is_zero() { panic("the divisor is a factor") }
+  take division.quotient
+}
+
 // Rounds to the nearest whole number, and a half away from zero.
-pub fn divide(dividend: Integer, divisor: Integer) -> Integer {
+fn divide(dividend: Integer, divisor: Integer) -> Integer {
   dividend.div_rounded(divisor, :half_up) else panic("the divisor isn't zero")
 }
 
