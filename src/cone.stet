@@ -1,7 +1,7 @@
 // The solutions of some equations in which no variable is negative. They form a cone: the sum of
 // two of them is another, and so is any positive multiple of one.
 import big { Integer }
-import ./linear { Equations, Sum }
+import ./linear { Equations, Sum, value_of }
 import ./ratio { Ratio }
 
 pub type Cone {
@@ -11,14 +11,40 @@ pub type Cone {
   // A solution in which every variable that can be positive is.
   pub readonly inside: List<Integer>,
 }
+  // What's zero inside the cone is zero throughout it.
+  claim every values: List<Integer> {
+    if @equations.hold(values) {
+      every variable, value in @inside {
+        if value.value() == 0 { value_of(variable, values) == 0 }
+      }
+    }
+  }
+
+pub spec fn solves(values: [Integer], equations: Equations) -> Bool {
+  equations.hold(values) and every value in values { value.value() >= 0 }
+}
 
 pub fn Cone.new(take equations: Equations) -> Cone {
+  claim every values: List<Integer> {
+    if solves(values, old equations) { result.equations.hold(values) }
+  }
+
   var inside = List.filled(equations.rows.size, Integer.from_int(0))
   for variable in reverse 0..inside.size {
+    invariant every values: List<Integer> {
+      if solves(values, old equations) { equations.hold(values) }
+    }
+
     if not inside[variable].is_zero() { continue }
     solution = positive_solution(edit equations, variable) else continue
     for at, value in solution {
       if not value.is_zero() { inside[at] = inside[at].add(value) }
+    }
+  }
+
+  for variable, value in inside {
+    if value.is_zero() and not equations.implies(Sum.of(variable)) {
+      panic("a variable that's left at zero could be positive")
     }
   }
 
@@ -29,9 +55,17 @@ pub fn Cone.new(take equations: Equations) -> Cone {
 // adds equations which say that `target` is zero. This is the dual simplex method. It always picks
 // the lowest variable (Bland's rule), because any other choice might go round in circles.
 fn positive_solution(edit equations: Equations, target: Size) -> List<Integer>? {
+  claim every values: List<Integer> {
+    if solves(values, old equations) { equations.hold(values) }
+  }
+
   if equations.rows[target] is not none and not free_or_zero(edit equations, target) { return none }
 
   loop {
+    invariant every values: List<Integer> {
+      if solves(values, old equations) { equations.hold(values) }
+    }
+
     negative = equations.rows.find_where(row => row?.factor_of(target)?.negative == false)
       else return equations.solution_along(target)
     if not free_or_zero(edit equations, negative) { return none }
@@ -41,21 +75,39 @@ fn positive_solution(edit equations: Equations, target: Size) -> List<Integer>? 
 // Frees a variable that has a row, in exchange for one that can raise it. If nothing can, the row
 // says that a sum of amounts is zero, so this records that each of them is, and returns false.
 fn free_or_zero(edit equations: Equations, variable: Size) -> Bool {
+  claim every values: List<Integer> {
+    if solves(values, old equations) { equations.hold(values) }
+  }
+
   row = copy equations.rows[variable] else panic("the variable has a row")
   if row.terms.first_where(term => term.factor.negative) is some(raiser) {
     equations.exchange(variable, raiser.variable)
     return true
   }
 
-  for term in row.terms { equations.add(Sum.of(term.variable)) }
+  proof row.has_only_zeros()
+  for term in row.terms {
+    invariant every values: List<Integer> {
+      if solves(values, old equations) { equations.hold(values) }
+    }
+
+    equations.add(Sum.of(term.variable))
+  }
+
   false
 }
 
 // Something that can be measured, such as a weight or a share of water. `whole` is never negative.
 pub data Quotient { part: Sum, whole: Sum }
 
+pub spec fn Quotient.equals(self, value: Ratio, values: [Integer]) -> Bool {
+  value.is_quotient(@part.value(values), @whole.value(values))
+}
+
 // Returns a sum that's zero where the quotient equals `value`, and positive where it's greater.
 pub fn Quotient.excess_over(self, value: Ratio) -> Sum {
+  claim every values: List<Integer> { (result.value(values) == 0) == @equals(value, values) }
+
   @part.times(value.denominator).minus(@whole.times(value.numerator))
 }
 
@@ -68,6 +120,13 @@ pub fn Quotient.at(self, values: [Integer]) -> Ratio? {
 pub type Figure = known(Ratio) | unknown | undefined
 
 pub fn Cone.figure(self, quotient: Quotient) -> Figure {
+  claim (result == :undefined) == (quotient.whole.value(@inside) == 0)
+  claim if result is :known(value) {
+    quotient.equals(value, @inside) and every values: List<Integer> {
+      if @equations.hold(values) { quotient.equals(value, values) }
+    }
+  }
+
   value = quotient.at(@inside) else return :undefined
   if @equations.implies(quotient.excess_over(value)) { :known(value) } else { :unknown }
 }

@@ -94,6 +94,17 @@ pub fn Sum.at(self, values: [Integer]) -> Integer {
   total
 }
 
+// If amounts that can't be negative add up to nothing, then each of them is zero.
+pub proof fn Sum.has_only_zeros(self) {
+  require every term in @terms { term.factor.value() > 0 }
+
+  claim every values: List<Integer> {
+    if @value(values) == 0 and every value in values { value.value() >= 0 } {
+      every term in @terms { value_of(term.variable, values) == 0 }
+    }
+  }
+}
+
 // Divides out what the factors have in common, so that they don't grow with every elimination.
 fn Sum.reduced(take self) -> Sum {
   claim every values: List<Integer> {
