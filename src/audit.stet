@@ -3,13 +3,14 @@
 // A flow is a list of whole numbers: each stream's dry matter and then its water, and last of all
 // the number that stands for one kilogram.
 import big { Integer }
-import ./sheet { Reading, Sheet, Stream }
+import ./ratio { Ratio }
+import ./sheet { Kind, Reading, Sheet, Stream }
 
 pub type Matter = dry | water
 
 pub fn position(stream: Size, matter: Matter) -> Int { 2 * stream + Int(matter) }
 
-spec fn amount(flow: [Integer], stream: Int, matter: Matter) -> Int {
+pub spec fn amount(flow: [Integer], stream: Int, matter: Matter) -> Int {
   at = if matter == :dry { 2 * stream } else { 2 * stream + 1 }
   if 0 <= at < flow.size { flow[at].value() } else { 0 }
 }
@@ -19,14 +20,26 @@ pub spec fn whole_amount(flow: [Integer], stream: Int) -> Int {
 }
 
 // The total that the first `count` streams bring into a step.
-spec fn entering(streams: [Stream], count: Int, flow: [Integer], step: Int, matter: Matter) -> Int {
+pub spec fn entering(
+  streams: [Stream],
+  count: Int,
+  flow: [Integer],
+  step: Int,
+  matter: Matter,
+) -> Int {
   if not 0 < count <= streams.size { return 0 }
   enters = streams[count - 1].to is some(to) and to == step
   last = if enters { amount(flow, count - 1, matter) } else { 0 }
   entering(streams, count - 1, flow, step, matter) + last
 }
 
-spec fn leaving(streams: [Stream], count: Int, flow: [Integer], step: Int, matter: Matter) -> Int {
+pub spec fn leaving(
+  streams: [Stream],
+  count: Int,
+  flow: [Integer],
+  step: Int,
+  matter: Matter,
+) -> Int {
   if not 0 < count <= streams.size { return 0 }
   leaves = streams[count - 1].from is some(from) and from == step
   last = if leaves { amount(flow, count - 1, matter) } else { 0 }
@@ -38,15 +51,14 @@ spec fn is_conserved(streams: [Stream], flow: [Integer], step: Int, matter: Matt
     == leaving(streams, streams.size, flow, step, matter)
 }
 
-// Both sides are multiplied out, so that nothing is divided.
-spec fn is_as_measured(reading: Reading, flow: [Integer], kilogram: Int) -> Bool {
-  water = amount(flow, reading.stream, :water)
-  weight = whole_amount(flow, reading.stream)
-  numerator = reading.value.numerator.value()
-  denominator = reading.value.denominator.value()
-  match reading.kind {
-    :weight => weight * denominator == numerator * kilogram
-    :moisture => 100 * water * denominator == numerator * weight
+pub spec fn kilogram_in(flow: [Integer]) -> Int { flow.last()?.value() else 0 }
+
+// Whether a stream has this weight or water figure. An empty stream has any water figure.
+pub spec fn has_figure(flow: [Integer], stream: Int, kind: Kind, value: Ratio) -> Bool {
+  weight = whole_amount(flow, stream)
+  match kind {
+    :weight => value.is_quotient(weight, kilogram_in(flow))
+    :moisture => value.is_quotient(100 * amount(flow, stream, :water), weight)
   }
 }
 
@@ -65,16 +77,21 @@ pub spec fn needs_material(sheet: Sheet, reading: Reading) -> Bool {
 // figures and conflicts all rest on this, so it's written from NOTES.md and uses none of the code.
 pub spec fn fits(sheet: Sheet, readings: [Reading], flow: [Integer]) -> Bool {
   flow.size == 2 * sheet.streams.size + 1
-    and flow[flow.size - 1].value() > 0
+    and kilogram_in(flow) > 0
     and every value in flow { value.value() >= 0 }
     and every step in 0..sheet.steps.size {
       is_conserved(sheet.streams, flow, step, :dry)
         and is_conserved(sheet.streams, flow, step, :water)
     }
     and every reading in readings {
-      is_as_measured(reading, flow, flow[flow.size - 1].value())
+      has_figure(flow, reading.stream, reading.kind, reading.value)
         and (not needs_material(sheet, reading) or whole_amount(flow, reading.stream) != 0)
     }
+}
+
+// Whether these readings can't all be true.
+pub spec fn is_impossible(sheet: Sheet, readings: [Reading]) -> Bool {
+  every flow: List<Integer> { not fits(sheet, readings, flow) }
 }
 
 fn step_balances(streams: [Stream], flow: [Integer], step: Size, matter: Matter) -> Bool {
@@ -92,9 +109,10 @@ fn step_balances(streams: [Stream], flow: [Integer], step: Size, matter: Matter)
   gain.is_zero()
 }
 
-fn matches(reading: Reading, flow: [Integer], kilogram: Integer) -> Bool {
-  claim result == is_as_measured(reading, flow, kilogram.value())
+fn matches(reading: Reading, flow: [Integer]) -> Bool {
+  claim result == has_figure(flow, reading.stream, reading.kind, reading.value)
 
+  kilogram = flow[flow.size - 1]
   water = flow[position(reading.stream, :water)]
   weight = flow[position(reading.stream, :dry)].add(water)
   value = reading.value
@@ -123,15 +141,12 @@ pub fn passes(sheet: Sheet, readings: [Reading], flow: [Integer]) -> Bool {
   claim result == fits(sheet, readings, flow)
 
   if flow.size != 2 * sheet.streams.size + 1 { return false }
-  kilogram = flow[flow.size - 1]
-  if kilogram.sign() <= 0 or flow.any(is_negative) { return false }
+  if flow[flow.size - 1].sign() <= 0 or flow.any(is_negative) { return false }
 
   for step in 0..sheet.steps.size {
     if not step_balances(sheet.streams, flow, step, :dry) { return false }
     if not step_balances(sheet.streams, flow, step, :water) { return false }
   }
 
-  readings.all(
-    reading => matches(reading, flow, kilogram) and not is_empty_sample(sheet, reading, flow)
-  )
+  readings.all(reading => matches(reading, flow) and not is_empty_sample(sheet, reading, flow))
 }

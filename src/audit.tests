@@ -1,5 +1,4 @@
 import ./model { sheet_of }
-import ./ratio { Ratio }
 
 // 10 kg at 60% water goes into a press, and cake and juice come out.
 fn press_passes(flow: [Int]) -> Bool {

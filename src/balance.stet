@@ -1,16 +1,31 @@
 // Balances dry matter and water at every step of a sheet, all at once, so that loops need no
 // special care. The variables are laid out as audit.stet describes.
 import big { Integer }
-import ./audit { Matter }
+import ./audit { Matter, entering, fits, has_figure, kilogram_in, leaving, whole_amount }
 import ./cone { Cone, Figure, Quotient }
 import ./linear { Equations, Sum }
-import ./sheet { Kind, Reading, Sheet }
+import ./ratio { Ratio }
+import ./sheet { Kind, Reading, Sheet, Stream }
 
-pub fn kilogram(sheet: Sheet) -> Sum { Sum.of(2 * sheet.streams.size) }
+pub fn kilogram(sheet: Sheet) -> Sum {
+  claim every flow: List<Integer> {
+    if flow.size == 2 * sheet.streams.size + 1 { result.value(flow) == kilogram_in(flow) }
+  }
 
-pub fn amount(stream: Size, matter: Matter) -> Sum { Sum.of(audit.position(stream, matter)) }
+  Sum.of(2 * sheet.streams.size)
+}
 
-pub fn weight(stream: Size) -> Sum { amount(stream, :dry).plus(amount(stream, :water)) }
+pub fn amount(stream: Size, matter: Matter) -> Sum {
+  claim every flow: List<Integer> { result.value(flow) == audit.amount(flow, stream, matter) }
+
+  Sum.of(audit.position(stream, matter))
+}
+
+pub fn weight(stream: Size) -> Sum {
+  claim every flow: List<Integer> { result.value(flow) == whole_amount(flow, stream) }
+
+  amount(stream, :dry).plus(amount(stream, :water))
+}
 
 pub fn percentage(part: Sum, take whole: Sum) -> Quotient {
   Quotient { part: part.times(Integer.from_int(100)), whole }
@@ -18,16 +33,39 @@ pub fn percentage(part: Sum, take whole: Sum) -> Quotient {
 
 // Returns what a reading of this kind measures.
 pub fn measured(sheet: Sheet, stream: Size, kind: Kind) -> Quotient {
+  claim every flow: List<Integer> {
+    if flow.size == 2 * sheet.streams.size + 1 {
+      every value: Ratio {
+        result.equals(value, flow) == has_figure(flow, stream, kind, value)
+      }
+    }
+  }
+
   match kind {
     :weight => Quotient { part: weight(stream), whole: kilogram(sheet) }
     :moisture => percentage(amount(stream, :water), weight(stream))
   }
 }
 
+spec fn are_gains(sums: [Sum], streams: [Stream], count: Int, matter: Matter) -> Bool {
+  every flow: List<Integer> {
+    every step, sum in sums {
+      sum.value(flow)
+        == entering(streams, count, flow, step, matter)
+          - leaving(streams, count, flow, step, matter)
+    }
+  }
+}
+
 // Returns what enters each step, less what leaves it.
 fn gains(sheet: Sheet, matter: Matter) -> List<Sum> {
+  claim result.size == sheet.steps.size
+  claim are_gains(result, sheet.streams, sheet.streams.size, matter)
+
   var sums = List.filled(sheet.steps.size, Sum.zero())
   for at, stream in sheet.streams {
+    invariant sums.size == sheet.steps.size and are_gains(sums, sheet.streams, at, matter)
+
     if stream.to is some(step) { sums[step] = sums[step].plus(amount(at, matter)) }
     if stream.from is some(step) { sums[step] = sums[step].minus(amount(at, matter)) }
   }
@@ -35,23 +73,59 @@ fn gains(sheet: Sheet, matter: Matter) -> List<Sum> {
   sums
 }
 
-// Returns the flows that the steps and these readings allow, or none if the readings conflict.
-pub fn possible_flows(sheet: Sheet, readings: [Reading]) -> Cone? {
-  claim if result is some(flows) { audit.fits(sheet, readings, flows.inside) }
+// Whether every possible flow solves these equations.
+pub spec fn allows_all(equations: Equations, sheet: Sheet, readings: [Reading]) -> Bool {
+  every flow: List<Integer> {
+    if fits(sheet, readings, flow) { equations.hold(flow) }
+  }
+}
+
+fn equations_of(sheet: Sheet, readings: [Reading]) -> Equations {
+  claim result.rows.size == 2 * sheet.streams.size + 1 and allows_all(result, sheet, readings)
 
   var equations = Equations(2 * sheet.streams.size + 1)
   for reading in readings {
+    invariant allows_all(equations, sheet, readings)
+
     equations.add(measured(sheet, reading.stream, reading.kind).excess_over(reading.value))
   }
 
-  for gain in gains(sheet, :dry) + gains(sheet, :water) { equations.add(gain) }
+  for matter in Matter.all {
+    invariant allows_all(equations, sheet, readings)
 
-  flows = Cone(equations)
-  has_empty_sample = readings.any(reading => {
-    sheet.is_sample(reading) and weight(reading.stream).at(flows.inside).is_zero()
-  })
+    for gain in gains(sheet, matter) {
+      invariant allows_all(equations, sheet, readings)
 
-  if has_empty_sample or kilogram(sheet).at(flows.inside).is_zero() { return none }
+      equations.add(gain)
+    }
+  }
+
+  equations
+}
+
+fn is_always_empty(flows: Cone, stream: Size) -> Bool {
+  claim every flow: List<Integer> {
+    if result and flows.equations.hold(flow) { whole_amount(flow, stream) == 0 }
+  }
+
+  flows.inside[audit.position(stream, :dry)].is_zero()
+    and flows.inside[audit.position(stream, :water)].is_zero()
+}
+
+// Returns the flows that the steps and these readings allow, or none if the readings conflict.
+pub fn possible_flows(sheet: Sheet, readings: [Reading]) -> Cone? {
+  claim match result {
+    some(flows) =>
+      fits(sheet, readings, flows.inside) and allows_all(flows.equations, sheet, readings)
+    none => audit.is_impossible(sheet, readings)
+  }
+
+  flows = Cone(equations_of(sheet, readings))
+  if kilogram(sheet).at(flows.inside).is_zero() { return none }
+  for reading in readings {
+    if sheet.is_sample(reading) and is_always_empty(flows, reading.stream) { return none }
+  }
+
   if not audit.passes(sheet, readings, flows.inside) {
     panic("the solver's flow doesn't fit the sheet")
   }
@@ -61,11 +135,13 @@ pub fn possible_flows(sheet: Sheet, readings: [Reading]) -> Cone? {
 
 // Every known figure is read from one flow, and that flow has passed the audit.
 pub type Solution { pub readonly sheet: Sheet, pub readonly flows: Cone }
-  claim audit.fits(@sheet, @sheet.readings, @flows.inside)
+  claim fits(@sheet, @sheet.readings, @flows.inside)
+  claim allows_all(@flows.equations, @sheet, @sheet.readings)
 
 // Returns none if the sheet's readings conflict.
 pub fn solve(sheet: Sheet) -> Solution? {
   claim if result is some(solution) { solution.sheet == sheet }
+  claim (result is none) == audit.is_impossible(sheet, sheet.readings)
 
   flows = try possible_flows(sheet, sheet.readings)
   Solution { sheet, flows }

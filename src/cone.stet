@@ -25,6 +25,7 @@ pub spec fn solves(values: [Integer], equations: Equations) -> Bool {
 }
 
 pub fn Cone.new(take equations: Equations) -> Cone {
+  claim result.inside.size == (old equations).rows.size
   claim every values: List<Integer> {
     if solves(values, old equations) { result.equations.hold(values) }
   }

@@ -1,4 +1,5 @@
 // Everything between the text that's read and the text that's printed.
+import ./audit { is_impossible }
 import ./balance { solve }
 import ./cone { Figure }
 import ./conflicts { Conflict, find_conflicts }
@@ -23,6 +24,10 @@ fn read_drawing(input: Str) -> Drawing {
 }
 
 pub fn make_page(input: Str, precision: Precision) -> Page {
+  claim if succeeds and read_drawing(input) returns drawing {
+    result.has_conflicts == is_impossible(drawing.sheet, drawing.sheet.readings)
+  }
+
   drawing = read_drawing(input)
   sheet = drawing.sheet
   if solve(sheet) is some(solution) {
