@@ -133,7 +133,7 @@ pub fn possible_flows(sheet: Sheet, readings: [Reading]) -> Cone? {
   flows
 }
 
-// Every known figure is read from one flow, and that flow has passed the audit.
+// `flows` has one flow that passed the audit, and equations that every other possible flow solves.
 pub type Solution { pub readonly sheet: Sheet, pub readonly flows: Cone }
   claim fits(@sheet, @sheet.readings, @flows.inside)
   claim allows_all(@flows.equations, @sheet, @sheet.readings)
@@ -147,10 +147,86 @@ pub fn solve(sheet: Sheet) -> Solution? {
   Solution { sheet, flows }
 }
 
+pub spec fn Solution.allows(self, flow: [Integer]) -> Bool { fits(@sheet, @sheet.readings, flow) }
+
 pub fn Solution.figure(self, stream: Size, kind: Kind) -> Figure {
+  // A known figure is that of the audited flow, where all the steps balance at once.
+  claim if result is :known(value) {
+    has_figure(@flows.inside, stream, kind, value)
+      and (kind == :weight or whole_amount(@flows.inside, stream) > 0)
+  }
+
+  // Nothing is guessed: no possible flow has another value.
+  claim if result is :known(value) {
+    every flow: List<Integer> {
+      if @allows(flow) { has_figure(flow, stream, kind, value) }
+    }
+  }
+
+  // Only a stream that has to be empty goes without a water figure.
+  claim if result == :undefined {
+    kind == :moisture and every flow: List<Integer> {
+      if @allows(flow) { whole_amount(flow, stream) == 0 }
+    }
+  }
+
   @flows.figure(measured(@sheet, stream, kind))
 }
 
-pub fn Solution.in_kilograms(self, sum: Sum) -> Figure {
+pub fn Solution.dry_matter(self, stream: Size) -> Figure {
+  claim if result is :known(value) {
+    every flow: List<Integer> {
+      if @allows(flow) {
+        value.is_quotient(audit.amount(flow, stream, :dry), kilogram_in(flow))
+      }
+    }
+  }
+
+  @in_kilograms(amount(stream, :dry))
+}
+
+// Returns what goes into a step and what comes out, each added up on its own.
+pub fn Solution.step_totals(self, step: Size, matter: Matter) -> (Figure, Figure) {
+  require step < @sheet.steps.size
+
+  spec streams = @sheet.streams
+  claim every flow: List<Integer> {
+    if @allows(flow) and result.0 is :known(value) {
+      value.is_quotient(entering(streams, streams.size, flow, step, matter), kilogram_in(flow))
+    }
+  }
+
+  claim every flow: List<Integer> {
+    if @allows(flow) and result.1 is :known(value) {
+      value.is_quotient(leaving(streams, streams.size, flow, step, matter), kilogram_in(flow))
+    }
+  }
+
+  // No step is shown with a loss or a gain, however small.
+  claim if result is (:known(input), :known(output)) {
+    input.is_quotient(output.numerator.value(), output.denominator.value())
+  }
+
+  var input = Sum.zero(), output = Sum.zero()
+  for at, stream in @sheet.streams {
+    invariant every flow: List<Integer> {
+      input.value(flow) == entering(streams, at, flow, step, matter)
+        and output.value(flow) == leaving(streams, at, flow, step, matter)
+    }
+
+    if stream.to == step { input = input.plus(amount(at, matter)) }
+    if stream.from == step { output = output.plus(amount(at, matter)) }
+  }
+
+  (@in_kilograms(input), @in_kilograms(output))
+}
+
+fn Solution.in_kilograms(self, sum: Sum) -> Figure {
+  claim if result is :known(value) {
+    every flow: List<Integer> {
+      if @allows(flow) { value.is_quotient(sum.value(flow), kilogram_in(flow)) }
+    }
+  }
+
   @flows.figure(Quotient { part: sum, whole: kilogram(@sheet) })
 }

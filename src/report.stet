@@ -1,11 +1,10 @@
 // Writes the results in words and tables.
 import unicode
 import ./audit { Matter }
-import ./balance { Solution, amount }
+import ./balance { Solution }
 import ./cone { Figure }
 import ./conflicts { Conflict, Suspect }
 import ./drawing { route }
-import ./linear { Sum }
 import ./plan { Advice, plan_measurements }
 import ./ratio { Ratio }
 import ./sheet { Kind, Sheet, Stream }
@@ -63,7 +62,7 @@ fn stream_table(solution: Solution, precision: Precision) -> Text {
       })
     }
 
-    row.push(deduced(solution.in_kilograms(amount(at, :dry)), :weight, precision))
+    row.push(deduced(solution.dry_matter(at), :weight, precision))
     rows.push(row)
   }
 
@@ -74,15 +73,13 @@ fn stream_table(solution: Solution, precision: Precision) -> Text {
 fn step_table(solution: Solution, precision: Precision) -> Text {
   var rows: List<List<Text>> = [["Step", "State", "Dry in", "Dry out", "Water in", "Water out"]]
   for step, name in solution.sheet.steps {
-    entering = streams_where(solution.sheet, stream => stream.to == step)
-    leaving = streams_where(solution.sheet, stream => stream.from == step)
-    is_solved =
-      (entering + leaving).all(at => Kind.all.all(kind => solution.figure(at, kind) != :unknown))
+    streams = streams_where(solution.sheet, stream => stream.to == step or stream.from == step)
+    is_solved = streams.all(at => Kind.all.all(kind => solution.figure(at, kind) != :unknown))
 
     var row: List<Text> = [name, if is_solved { "solved" } else { "open" }]
     for matter in Matter.all {
-      row.push(deduced(total(solution, entering, matter), :weight, precision))
-      row.push(deduced(total(solution, leaving, matter), :weight, precision))
+      (input, output) = solution.step_totals(step, matter)
+      row.extend([deduced(input, :weight, precision), deduced(output, :weight, precision)])
     }
 
     rows.push(row)
@@ -98,10 +95,6 @@ fn streams_where(sheet: Sheet, is_wanted: fn(Stream) -> Bool) -> List<Size> {
   }
 
   found
-}
-
-fn total(solution: Solution, streams: [Size], matter: Matter) -> Figure {
-  solution.in_kilograms(Sum.total(streams.map(at => amount(at, matter))))
 }
 
 fn share(figure: Figure, precision: Precision) -> Text {
