@@ -1,4 +1,6 @@
 // Finds the readings that can't all be true. It never picks which of them is wrong.
+import big { Integer }
+import ./audit { fits, has_figure, is_impossible, whole_amount }
 import ./balance { measured, possible_flows }
 import ./ratio { Ratio }
 import ./sheet { Reading, Sheet }
@@ -11,12 +13,56 @@ pub data Suspect { reading: Reading, allowed: Allowed }
 // These readings disagree, and would agree without any one of them.
 pub data Conflict { suspects: List<Suspect> }
 
-// The readings that aren't in any of the conflicts agree with each other.
+spec fn Conflict.readings(self) -> [Reading] { @suspects.map(suspect => suspect.reading) }
+
+// Whether these are readings of the sheet, and can't all be true.
+spec fn is_conflict(sheet: Sheet, group: [Reading]) -> Bool {
+  is_impossible(sheet, group) and every reading in group { sheet.readings.has(reading) }
+}
+
+// Whether the rest of the group agree, and allow what the suspect says. Limits are only tested.
+spec fn is_explained(sheet: Sheet, group: [Reading], suspect: Suspect) -> Bool {
+  reading = suspect.reading
+  others = group.filter(other => other != reading)
+  not is_impossible(sheet, others) and every flow: List<Integer> {
+    if fits(sheet, others, flow) {
+      match suspect.allowed {
+        :exactly(value) => has_figure(flow, reading.stream, reading.kind, value)
+        :empty_stream => whole_amount(flow, reading.stream) == 0
+        :at_most(_) | :at_least(_) => true
+      }
+    }
+  }
+}
+
 pub fn find_conflicts(sheet: Sheet) -> List<Conflict> {
+  claim result.is_empty() == not is_impossible(sheet, sheet.readings)
+  claim every conflict in result {
+    is_conflict(sheet, conflict.readings())
+      and every each in conflict.suspects { is_explained(sheet, conflict.readings(), each) }
+  }
+
+  var conflicts = List<Conflict>()
+  for group in conflicting_groups(sheet) { conflicts.push(explained(sheet, group)) }
+  conflicts
+}
+
+spec fn ungrouped(readings: [Reading], groups: [List<Reading>]) -> [Reading] {
+  readings.filter(reading => not groups.any(group => group.has(reading)))
+}
+
+fn conflicting_groups(sheet: Sheet) -> List<List<Reading>> {
+  claim every group in result { is_conflict(sheet, group) }
+
+  // The readings that aren't in any of the groups agree with each other.
+  claim not is_impossible(sheet, ungrouped(sheet.readings, result))
+
   // Look around each step first. That gives the groups that are easiest to follow, and finds both
   // of two neighbouring losses, which share a reading.
   var groups = List<List<Reading>>()
   for step in 0..sheet.steps.size {
+    invariant every group in groups { is_conflict(sheet, group) }
+
     nearby = sheet.readings.filter(reading => {
       stream = sheet.streams[reading.stream]
       stream.from == step or stream.to == step
@@ -27,15 +73,34 @@ pub fn find_conflicts(sheet: Sheet) -> List<Conflict> {
 
   rest = sheet.readings.filter(reading => not groups.any(group => group.has(reading)))
   groups.append(separate_groups(sheet, rest))
-  groups.map(group => Conflict { suspects: group.map(reading => suspect(sheet, group, reading)) })
+  groups
 }
 
-fn agree(sheet: Sheet, readings: [Reading]) -> Bool { possible_flows(sheet, readings) is not none }
+fn agree(sheet: Sheet, readings: [Reading]) -> Bool {
+  claim result == not is_impossible(sheet, readings)
+
+  possible_flows(sheet, readings) is not none
+}
 
 // Takes out one conflicting group after another, until the rest agree.
 fn separate_groups(sheet: Sheet, take readings: List<Reading>) -> List<List<Reading>> {
+  claim every group in result {
+    is_impossible(sheet, group) and every reading in group { (old readings).has(reading) }
+  }
+
+  claim not is_impossible(sheet, ungrouped(old readings, result))
+
   var groups = List<List<Reading>>()
   while not agree(sheet, readings) {
+    invariant every group in groups {
+      is_impossible(sheet, group) and every reading in group { (old readings).has(reading) }
+    }
+
+    invariant every reading in readings { (old readings).has(reading) }
+    invariant every reading in old readings {
+      readings.has(reading) or groups.any(group => group.has(reading))
+    }
+
     group = needed_for_conflict(sheet, [], readings)
     readings.retain(reading => not group.has(reading))
     groups.push(group)
@@ -47,6 +112,9 @@ fn separate_groups(sheet: Sheet, take readings: List<Reading>) -> List<List<Read
 // Given that `kept` and `candidates` conflict, returns just enough of the candidates for that, by
 // halves (Junker's QuickXplain).
 fn needed_for_conflict(sheet: Sheet, kept: [Reading], candidates: [Reading]) -> List<Reading> {
+  claim every reading in result { candidates.has(reading) }
+  claim if is_impossible(sheet, kept + candidates) { is_impossible(sheet, kept + result) }
+
   if not agree(sheet, kept) { return [] }
   if candidates.size <= 1 { return copy candidates }
 
@@ -55,7 +123,16 @@ fn needed_for_conflict(sheet: Sheet, kept: [Reading], candidates: [Reading]) -> 
   needed_for_conflict(sheet, kept + late, candidates[..middle]) + late
 }
 
+fn explained(sheet: Sheet, group: [Reading]) -> Conflict {
+  claim result.readings() == group
+  claim every each in result.suspects { is_explained(sheet, group, each) }
+
+  Conflict { suspects: group.map(reading => suspect(sheet, group, reading)) }
+}
+
 fn suspect(sheet: Sheet, group: [Reading], reading: Reading) -> Suspect {
+  claim result.reading == reading and is_explained(sheet, group, result)
+
   flows = possible_flows(sheet, group.filter(other => other != reading))
     else panic("a conflict needs every one of its readings")
   quotient = measured(sheet, reading.stream, reading.kind)
