@@ -38,7 +38,20 @@ pub fn Sum.factor_of(self, variable: Size) -> read Integer? {
   if term.variable == variable { term.factor } else { none }
 }
 
-pub fn Sum.total(sums: [Sum]) -> Sum { collected(sums.flat_map(sum => copy sum.terms)) }
+pub fn Sum.total(sums: [Sum]) -> Sum {
+  claim every values: List<Integer> { result.value(values) == sums.sum(sum => sum.value(values)) }
+
+  var terms = List<Term>()
+  for at, sum in sums {
+    invariant every values: List<Integer> {
+      total_of(terms, values) == sums[..at].sum(each => each.value(values))
+    }
+
+    terms.extend(sum.terms)
+  }
+
+  collected(terms)
+}
 
 pub fn Sum.plus(self, other: Sum) -> Sum {
   claim every values: List<Integer> { result.value(values) == @value(values) + other.value(values) }

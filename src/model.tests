@@ -162,16 +162,38 @@ pub fn model_of(sheet: Sheet, readings: [Reading]) -> Model? {
   model
 }
 
-// Returns the figure's value in each extreme flow. None stands for a weight with no limit.
-pub fn Model.extremes(self, stream: Size, kind: Kind) -> List<Ratio?> {
+// Returns a part over its whole in each extreme flow. None stands for a value with no limit.
+fn Model.ratios(self, part_and_whole_in: fn([Int]) -> (Int, Int)) -> List<Ratio?> {
   @flows
-    .map(flow => part_and_whole(flow, stream, kind))
+    .map(flow => part_and_whole_in(flow))
     .filter(pair => pair != (0, 0))
     .map(((part, whole)) => if whole == 0 { none } else { some(Ratio.of(part, whole)) })
 }
 
-pub fn Model.figure(self, stream: Size, kind: Kind) -> Figure {
-  values = @extremes(stream, kind)
+fn common_value(values: [Ratio?]) -> Figure {
   value = values.filter_map(value => value).first() else return :undefined
   if values.all(other => other == value) { :known(value) } else { :unknown }
+}
+
+pub fn Model.extremes(self, stream: Size, kind: Kind) -> List<Ratio?> {
+  @ratios(flow => part_and_whole(flow, stream, kind))
+}
+
+pub fn Model.figure(self, stream: Size, kind: Kind) -> Figure {
+  common_value(@extremes(stream, kind))
+}
+
+// `offsets` are the places that count within a stream's part of a flow.
+pub table Counted | offsets: List<Int> {
+  dry             | [0]
+  water           | [1]
+  both            | [0, 1]
+}
+
+fn total(flow: [Int], streams: [Size], counted: Counted) -> Int {
+  streams.sum(stream => counted.offsets.sum(offset => flow[2 * stream + offset]))
+}
+
+pub fn Model.percentage(self, part: [Size], whole: [Size], counted: Counted) -> Figure {
+  common_value(@ratios(flow => (100 * total(flow, part, counted), total(flow, whole, counted))))
 }

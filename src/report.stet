@@ -114,8 +114,8 @@ fn yield_lines(solution: Solution, precision: Precision) -> Text {
 
   var text = ""
   for found in yields {
-    by_weight = share(solution.flows.figure(found.by_weight()), precision)
-    dry = share(solution.flows.figure(found.of_dry_matter()), precision)
+    by_weight = share(found.by_weight(solution), precision)
+    dry = share(found.of_dry_matter(solution), precision)
     text.add("Yield of {names(sheet, found.products)} from {names(sheet, found.feeds)}: ")
     text.add("{by_weight} by weight, {dry} by dry matter.\n")
   }

@@ -1,18 +1,54 @@
 // The overall yield: how much product comes out for the raw material that goes in.
-import ./balance { amount, percentage, weight }
-import ./cone { Quotient }
+import big { Integer }
+import ./audit { whole_amount }
+import ./balance { Solution, amount, percentage, weight }
+import ./cone { Figure }
 import ./linear { Sum }
 import ./sheet { Sheet }
 
 pub data Yield { products: List<Size>, feeds: List<Size> }
 
-fn Yield.share(self, sum_of: fn(Size) -> Sum) -> Quotient {
-  percentage(Sum.total(@products.map(sum_of)), Sum.total(@feeds.map(sum_of)))
+pub fn Yield.by_weight(self, solution: Solution) -> Figure {
+  claim every flow: List<Integer> {
+    if solution.allows(flow) and result is :known(percent) {
+      percent.is_quotient(
+        100 * @products.sum(stream => whole_amount(flow, stream)),
+        @feeds.sum(stream => whole_amount(flow, stream)),
+      )
+    }
+  }
+
+  solution.flows.figure(percentage(total_weight(@products), total_weight(@feeds)))
 }
 
-pub fn Yield.by_weight(self) -> Quotient { @share(weight) }
+pub fn Yield.of_dry_matter(self, solution: Solution) -> Figure {
+  claim every flow: List<Integer> {
+    if solution.allows(flow) and result is :known(percent) {
+      percent.is_quotient(
+        100 * @products.sum(stream => audit.amount(flow, stream, :dry)),
+        @feeds.sum(stream => audit.amount(flow, stream, :dry)),
+      )
+    }
+  }
 
-pub fn Yield.of_dry_matter(self) -> Quotient { @share(stream => amount(stream, :dry)) }
+  solution.flows.figure(percentage(total_dry_matter(@products), total_dry_matter(@feeds)))
+}
+
+fn total_weight(streams: [Size]) -> Sum {
+  claim every flow: List<Integer> {
+    result.value(flow) == streams.sum(stream => whole_amount(flow, stream))
+  }
+
+  Sum.total(streams.map(weight))
+}
+
+fn total_dry_matter(streams: [Size]) -> Sum {
+  claim every flow: List<Integer> {
+    result.value(flow) == streams.sum(stream => audit.amount(flow, stream, :dry))
+  }
+
+  Sum.total(streams.map(stream => amount(stream, :dry)))
+}
 
 // Returns one yield for the streams that are marked as the product. If none is, the product is
 // the outlet farthest from the feed, and where that could be several, each gets its own yield.

@@ -1,6 +1,7 @@
 import ./balance { solve }
-import ./model { sheet_of }
+import ./model { Route, Sampling, model_of, process_of, sheet_of }
 import ./ratio { Ratio }
+import ./sheet { Reading }
 
 fn named(sheet: Sheet) -> List<Text> {
   find_yields(sheet).map(found => {
@@ -47,6 +48,93 @@ test "a yield can be known with nothing weighed" {
   sheet = sheet_of(["cake - Dry - 45", "flour Dry - - 12", "vapour Dry - - 100"])
   solution = solve(sheet) else panic("the readings agree")
   found = find_yields(sheet)[0]
-  expect solution.flows.figure(found.by_weight()) == :known(Ratio.of(125, 2))
-  expect solution.flows.figure(found.of_dry_matter()) == :known(Ratio.of(100))
+  expect found.by_weight(solution) == :known(Ratio.of(125, 2))
+  expect found.of_dry_matter(solution) == :known(Ratio.of(100))
+}
+
+// Returns how many arrows lie between a step and each of the others, if there's a way at all.
+fn distances_from(sheet: Sheet, start: Size) -> List<Int?> {
+  var distances = List<Int?>.filled(sheet.steps.size, none)
+  distances[start] = 0
+  for _ in sheet.steps {
+    for stream in sheet.streams {
+      (some(from), some(to)) = (stream.from, stream.to) else continue
+      distance = distances[from] else continue
+      distances[to] = min(distance + 1, distances[to] else distance + 1)
+    }
+  }
+
+  distances
+}
+
+// The yields that NOTES.md and README.md describe, worked out another way.
+fn expected_yields(sheet: Sheet) -> List<Yield> {
+  all = List.filled_by(sheet.streams.size, at => Size(at))
+  material = all.filter(stream => {
+    not sheet.readings.has(Reading { stream, kind: :moisture, value: Ratio.of(100) })
+  })
+
+  feeds = material.filter(at => sheet.streams[at].from is none)
+  marked = all.filter(at => sheet.streams[at].is_product)
+  if feeds.is_empty() { return [] }
+  if not marked.is_empty() { return [Yield { products: marked, feeds }] }
+
+  outlets = material.filter(at => sheet.streams[at].to is none)
+  var is_farthest = List.filled(outlets.size, false)
+  for feed in feeds {
+    steps = distances_from(sheet, sheet.streams[feed].to else panic("a feed enters a step"))
+    distances = outlets.map(at => steps[sheet.streams[at].from else panic("an outlet leaves one")])
+    longest = distances.filter_map(distance => distance).max() else continue
+    for at, distance in distances {
+      if distance == longest { is_farthest[at] = true }
+    }
+  }
+
+  var yields = List<Yield>()
+  for at, outlet in outlets {
+    if is_farthest[at] { yields.push(Yield { products: [outlet], feeds }) }
+  }
+
+  yields
+}
+
+test "agrees with the model on which yields there are, and on their figures" (
+  routes: List<Route>,
+  samplings: List<Sampling>,
+  marks: List<u8>,
+) {
+  var sheet = process_of(routes).sheet(samplings, with_mistakes: false)
+  for mark in marks.first_items(2) {
+    if edit sheet.streams.get(mark % 16) is some(stream) and stream.to is none {
+      stream.is_product = true
+    }
+  }
+
+  yields = find_yields(sheet)
+  expect yields == expected_yields(sheet)
+
+  solution = solve(sheet) else panic("true readings agree")
+  slow = model_of(sheet, sheet.readings) else panic("true readings agree")
+  for found in yields {
+    expect found.by_weight(solution) == slow.percentage(found.products, found.feeds, :both)
+    dry = found.of_dry_matter(solution)
+    expect dry == slow.percentage(found.products, found.feeds, :dry)
+
+    // However the product is chosen, no more dry matter comes out than went in.
+    if dry is :known(percent) { expect percent.compare(Ratio.of(100)) <= 0 }
+  }
+}
+
+test "wash water isn't a feed, so the yield by weight can pass 100%" {
+  sheet = sheet_of(["chips - Soak 80 10", "water - Soak 20 100", "mash Soak - - -"])
+  solution = solve(sheet) else panic("the readings agree")
+  found = find_yields(sheet)[0]
+  expect found.by_weight(solution) == :known(Ratio.of(125))
+  expect found.of_dry_matter(solution) == :known(Ratio.of(100))
+}
+
+test "a feed of nothing has no yield" {
+  sheet = sheet_of(["chips - Soak 0 -", "water - Soak 20 100", "mash Soak - - -"])
+  solution = solve(sheet) else panic("the readings agree")
+  expect find_yields(sheet)[0].by_weight(solution) == :undefined
 }
