@@ -194,6 +194,10 @@ fn total(flow: [Int], streams: [Size], counted: Counted) -> Int {
   streams.sum(stream => counted.offsets.sum(offset => flow[2 * stream + offset]))
 }
 
+pub fn Model.kilograms(self, streams: [Size], counted: Counted) -> Figure {
+  common_value(@ratios(flow => (total(flow, streams, counted), flow[flow.size - 1])))
+}
+
 pub fn Model.percentage(self, part: [Size], whole: [Size], counted: Counted) -> Figure {
   common_value(@ratios(flow => (100 * total(flow, part, counted), total(flow, whole, counted))))
 }

@@ -1,5 +1,6 @@
 // Draws random processes on a lattice of steps, and follows them from text to text.
 import ./grid { Point }
+import ./model { Route, Sampling, model_of, process_of }
 import ./ratio { Ratio }
 import ./sheet { Reading }
 
@@ -78,6 +79,44 @@ test "a weight that's typed over a note counts for that note's arrow" (lattice: 
       expect readings.filter(other => other != added) == drawing.sheet.readings
     }
   }
+}
+
+test "a weight that's deduced is written beside its own arrow, and no other is" (lattice: Lattice) {
+  set_time_limit(120s)
+  sheet = read_drawing(lattice.text()).sheet
+  slow = model_of(sheet, sheet.readings) else panic("only the feeds are weighed")
+
+  // Taking the braces off makes each deduced weight a label of the same width.
+  var text = make_page(lattice.text(), :rounded).text
+  var expected = List<Reading>()
+  for stream in 0..sheet.streams.size {
+    :known(value) = slow.figure(stream, :weight) else continue
+    expected.push(Reading { stream, kind: :weight, value })
+    text = text.replace("\{={value.exact()} kg}", "000{value.exact()} kg")
+  }
+
+  expect not text.contains("\{=") and not text.contains("\{~")
+  expect read_drawing(text).sheet.readings == expected
+}
+
+test "a conflict is marked on the arrows of its readings, and on no others" (
+  routes: List<Route>,
+  samplings: List<Sampling>,
+) {
+  sheet = process_of(routes).sheet(samplings, with_mistakes: true)
+  conflicts = find_conflicts(sheet)
+  var marked = Set<(Size, Text)>(), expected = Set<(Size, Text)>()
+  for note in conflict_notes(sheet, conflicts) {
+    for number in note.text.trim_prefix("conflict ").split_text(", ") {
+      marked.add((note.arrow, number))
+    }
+  }
+
+  for at, conflict in conflicts {
+    for suspect in conflict.suspects { expected.add((suspect.reading.stream, "{at + 1}")) }
+  }
+
+  expect marked == expected
 }
 
 const sample: [u8] = embed "../examples/cassava.txt"

@@ -1,0 +1,126 @@
+// The proofs end at the figures. These tests follow them into the printed words, on random sheets.
+import ./balance { solve }
+import ./conflicts { find_conflicts }
+import ./model { Counted, Model, Route, Sampling, model_of, process_of, sheet_of }
+
+fn named_sheet(routes: [Route], samplings: [Sampling], with_mistakes: Bool) -> Sheet {
+  var sheet = process_of(routes).sheet(samplings, with_mistakes)
+  for at, edit stream in sheet.streams { stream.name = "s{at}" }
+  sheet
+}
+
+fn plain_lines(text: Str) -> List<Text> { text.lines().map(line => line.words().list().join(" ")) }
+
+fn cell(figure: Figure, unit: Str) -> Text {
+  match figure {
+    :known(value) => "={value.exact()}{unit}"
+    :unknown => "?{unit}"
+    :undefined => "-"
+  }
+}
+
+fn stream_row(sheet: Sheet, slow: Model, stream: Size) -> Text {
+  cells = [(Kind.weight, " kg"), (Kind.moisture, "%")].map(((kind, unit)) => {
+    text = cell(slow.figure(stream, kind), unit)
+    is_measured = sheet.readings.any(reading => reading.stream == stream and reading.kind == kind)
+    copy if is_measured { text.trim_prefix("=") } else { text[..] }
+  })
+
+  dry = cell(slow.kilograms([stream], :dry), " kg")
+  "s{stream} {route(sheet, sheet.streams[stream])} {cells.join(" ")} {dry}"
+}
+
+fn step_row(sheet: Sheet, slow: Model, step: Size) -> Text {
+  all = List.filled_by(sheet.streams.size, at => Size(at))
+  inputs = all.filter(at => sheet.streams[at].to == step)
+  outputs = all.filter(at => sheet.streams[at].from == step)
+  is_open = (inputs + outputs).any(at => {
+    slow.kilograms([at], :dry) == :unknown or slow.kilograms([at], :water) == :unknown
+  })
+
+  var row = "{sheet.steps[step]} {if is_open { "open" } else { "solved" }}"
+  for counted in [Counted.dry, Counted.water] {
+    for side in [inputs, outputs] { row.add(" {cell(slow.kilograms(side, counted), " kg")}") }
+  }
+
+  row
+}
+
+fn yield_cell(figure: Figure) -> Text {
+  match figure {
+    :known(value) => "{value.exact()}%"
+    :unknown => "unknown"
+    :undefined => "undefined"
+  }
+}
+
+test "the tables and the yields show the model's figures, and mark just the deduced ones" (
+  routes: List<Route>,
+  samplings: List<Sampling>,
+) {
+  sheet = named_sheet(routes, samplings, with_mistakes: false)
+  slow = model_of(sheet, sheet.readings) else panic("true readings agree")
+  lines = plain_lines(solution_report(solve(sheet) else panic("true readings agree"), :exact))
+
+  for stream in 0..sheet.streams.size {
+    expect lines[stream + 1] == stream_row(sheet, slow, stream)
+  }
+
+  for step in 0..sheet.steps.size {
+    expect lines[sheet.streams.size + step + 3] == step_row(sheet, slow, step)
+  }
+
+  expect lines.filter(line => line.starts_with("Yield")) == find_yields(sheet).map(found => {
+    weight = yield_cell(slow.percentage(found.products, found.feeds, :both))
+    dry = yield_cell(slow.percentage(found.products, found.feeds, :dry))
+    "Yield of {names(sheet, found.products)} from {names(sheet, found.feeds)}: {weight} by weight, "
+      + "{dry} by dry matter."
+  })
+}
+
+test "every reading of a conflict is printed as it was written, in its own group" (
+  routes: List<Route>,
+  samplings: List<Sampling>,
+) {
+  sheet = named_sheet(routes, samplings, with_mistakes: true)
+  conflicts = find_conflicts(sheet)
+  groups =
+    conflict_report(sheet, conflicts, :rounded).split_text("\n\n").map(group => plain_lines(group))
+  expect groups.size == conflicts.size + 1
+  for at, conflict in conflicts {
+    expect groups[at].size == conflict.suspects.size + 1
+    for row, suspect in conflict.suspects {
+      reading = suspect.reading
+      unit = if reading.kind == :weight { " kg" } else { "% water" }
+      expect groups[at][row + 1].starts_with("s{reading.stream} {reading.value.exact()}{unit} the")
+    }
+  }
+}
+
+fn conflict_rows(rows: [Str]) -> List<Text> {
+  sheet = sheet_of(rows)
+  plain_lines(conflict_report(sheet, find_conflicts(sheet), :exact))
+    .filter(line => line.contains("the others"))
+}
+
+test "a limit is worded as a limit, on the right side" {
+  expect conflict_rows(["in - Peel 9 -", "out Peel - 10 -", "peels Peel - - -"]) == [
+    "in 9 kg the others need at least 10 kg (1 kg more)",
+    "out 10 kg the others allow at most 9 kg (1 kg less)",
+  ]
+  expect conflict_rows(["in - Peel 9 -", "out Peel - 9 -", "peels Peel - - 70"]) == [
+    "in 9 kg the others need it to be more",
+    "out 9 kg the others need it to be less",
+    "peels 70% water the others leave nothing on this arrow",
+  ]
+}
+
+test "the advice says which weights and which water figures a weighing settles" {
+  rows = ["cake - Dry 500 45", "vapour Dry - - 100", "chips Dry Mill - -", "flour Mill - - -"]
+  expect plain_lines(plan_lines(solve(sheet_of(rows)) else panic("the readings agree"))) == [
+    "Measure next, in this order:",
+    "1. Weigh chips.",
+    "That settles the weight of vapour and flour.",
+    "That settles the water in chips and flour.",
+  ]
+}
