@@ -1,4 +1,4 @@
-import ./model { Route, Sampling, model_of, process_of, sheet_of }
+import ./model { LongRoute, Route, Sampling, large_process, model_of, process_of, sheet_of }
 
 fn shown(figure: Figure) -> Text {
   match figure {
@@ -75,6 +75,43 @@ test "agrees with the model on every figure and every conflict" (
   for stream in 0..sheet.streams.size {
     for kind in Kind.all {
       expect solution.figure(stream, kind) == slow.figure(stream, kind)
+    }
+  }
+}
+
+// Returns a flow a little way from the solution's own, in each direction that's left free.
+fn nearby_flows(solution: Solution) -> List<List<Integer>> {
+  var flows = List<List<Integer>>()
+  for variable, row in solution.flows.equations.rows {
+    if row is not none { continue }
+    direction = solution.flows.equations.solution_along(variable)
+    var scale = Integer.from_int(1)
+    for value in direction { scale = scale.add(value.abs()) }
+    flows.push(
+      List.filled_by(direction.size, at => solution.flows.inside[at].mul(scale).add(direction[at]))
+    )
+  }
+
+  flows
+}
+
+test "on a large sheet, a figure is unknown only if two flows that pass the audit differ on it" (
+  routes: [LongRoute; 6],
+  samples: [(u8, Kind); 40],
+  count: u8,
+) {
+  set_time_limit(120s)
+  (_, sheet) = large_process(routes, samples, count)
+  solution = solve(sheet) else panic("true readings agree")
+  others = nearby_flows(solution)
+  expect others.all(flow => audit.passes(sheet, sheet.readings, flow))
+
+  for stream in 0..sheet.streams.size {
+    for kind in Kind.all {
+      quotient = measured(sheet, stream, kind)
+      value = quotient.at(solution.flows.inside)
+      expect (solution.figure(stream, kind) == :unknown)
+        == others.any(flow => quotient.at(flow) != value)
     }
   }
 }

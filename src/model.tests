@@ -86,6 +86,38 @@ pub fn Process.sheet(self, samplings: [Sampling], with_mistakes: Bool) -> Sheet 
   sheet
 }
 
+// Some material that goes through four of twelve steps.
+pub data LongRoute { stops: [u8; 4], dry: u16, water: u16 }
+
+// Returns a process that's too large for the model, and a sheet with some of its true figures.
+pub fn large_process(
+  routes: [LongRoute; 6],
+  samples: [(u8, Kind); 40],
+  count: u8,
+) -> (Process, Sheet) {
+  var totals = Map<(Size?, Size?), (Int, Int)>()
+  for route in routes {
+    var from: Size? = none
+    for at in 0..=4 {
+      to: Size? = route.stops.get(at).map(stop => Size((stop + 3 * at) % 12))
+      edit total = totals.get_or_insert((from, to), (0, 0))
+      total = (total.0 + route.dry, total.1 + route.water)
+      from = to
+    }
+  }
+
+  streams = totals.keys().map(((from, to)) => Stream { name: "", from, to })
+  process = Process { streams, amounts: totals.values() }
+  var readings = List<Reading>()
+  for at, (offset, kind) in samples.first_items(count % 41) {
+    if process.measure((at + offset) % streams.size, kind) is some(reading) {
+      readings.push(reading)
+    }
+  }
+
+  (process, Sheet { steps: List.filled_by(12, step => "S{step}"), streams, readings })
+}
+
 // Each flow has every stream's dry matter and water, and then the size of a kilogram.
 pub data Model { flows: List<List<Int>> }
 

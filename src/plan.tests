@@ -1,5 +1,5 @@
 import ./balance { solve }
-import ./model { Route, Sampling, model_of, process_of, sheet_of }
+import ./model { LongRoute, Route, Sampling, large_process, model_of, process_of, sheet_of }
 
 fn planned(rows: [Str]) -> List<Text> {
   sheet = sheet_of(rows)
@@ -28,6 +28,16 @@ test "the weighing that settles the most comes first" {
 test "steam isn't put on the scale" {
   expect planned(["vapour Dry - - 100", "cake - Dry 500 45", "flour Dry - - -"])
     == ["flour weight, vapour weight, flour moisture"]
+}
+
+test "wash water that goes in may be weighed like anything else" {
+  expect planned(["rinse - Soak - 100", "chips - Soak 80 10", "mash Soak - - -"])
+    == ["rinse weight, mash weight, mash moisture"]
+}
+
+test "a weighing comes before a water test that would settle more" {
+  rows = ["a - Grate 9 -", "b Grate Sift - -", "c Sift - - -", "d - Dry - 20", "e Dry - - -"]
+  expect planned(rows) == ["d weight, e weight", "a moisture, b moisture, c moisture"]
 }
 
 test "a water test is asked for when weighing can't help" {
@@ -61,4 +71,27 @@ test "by the model, following the plan settles what it says, and in the end ever
   for stream in 0..sheet.streams.size {
     expect Kind.all.all(kind => last.figure(stream, kind) != :unknown)
   }
+}
+
+// The solver can be the judge here, as what it calls known is proved to be settled.
+test "on a large sheet too, the plan keeps its promises, with the weighings first" (
+  routes: [LongRoute; 6],
+  samples: [(u8, Kind); 40],
+  count: u8,
+) {
+  set_time_limit(120s)
+  (process, start) = large_process(routes, samples, count)
+  var sheet = copy start, solution = solve(start) else panic("true readings agree")
+  plan = plan_measurements(solution)
+  expect plan.map(advice => advice.measure.kind == :moisture).is_sorted()
+  for advice in plan {
+    if process.measure(advice.measure.stream, advice.measure.kind) is some(reading) {
+      sheet.readings.push(reading)
+    }
+
+    solution = solve(sheet) else panic("true readings agree")
+    expect advice.settles.all(settled => solution.figure(settled.stream, settled.kind) != :unknown)
+  }
+
+  expect unknown_quantities(solution).is_empty()
 }
