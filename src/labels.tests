@@ -50,5 +50,6 @@ test "a label that could belong to two arrows is refused" {
 test "a stray title is left alone, but a stray figure is refused" {
   expect attached(["Flour line", "", "--> [A]"]) == ""
   expect attached(["5 kg", "", "--> [A]"]).starts_with("\"5 kg\" isn't beside an arrow")
+  expect attached(["peels 5 kg", "", "--> [A]"]).starts_with("\"peels 5 kg\" isn't beside an arrow")
   expect attached(["[A]", " |   5 kg", " v"]).starts_with("\"5 kg\" isn't beside an arrow")
 }

@@ -5,7 +5,7 @@ import ./cone { Figure }
 import ./conflicts { Conflict, find_conflicts }
 import ./drawing { Drawing }
 import ./grid { Grid }
-import ./notes { Note, erase_notes }
+import ./notes { Annotated, Note, erase_notes }
 import ./report { Precision, conflict_report, deduced, solution_report }
 import ./sheet { Kind, Sheet }
 import ./stretch { annotate }
@@ -32,13 +32,13 @@ pub fn make_page(input: Str, precision: Precision) -> Page {
   sheet = drawing.sheet
   if solve(sheet) is some(solution) {
     notes = figure_notes(sheet, (stream, kind) => solution.figure(stream, kind))
-    text = page_text(drawing, notes, solution_report(solution, precision))
+    text = page_text(sheet, annotate(drawing, notes), solution_report(solution, precision))
     return Page { text, has_conflicts: false }
   }
 
   conflicts = find_conflicts(sheet)
   notes = conflict_notes(sheet, conflicts) + figure_notes(sheet, (_, _) => :unknown)
-  text = page_text(drawing, notes, conflict_report(sheet, conflicts, precision))
+  text = page_text(sheet, annotate(drawing, notes), conflict_report(sheet, conflicts, precision))
   Page { text, has_conflicts: true }
 }
 
@@ -76,13 +76,10 @@ fn conflict_notes(sheet: Sheet, conflicts: [Conflict]) -> List<Note> {
   notes
 }
 
-fn page_text(drawing: Drawing, notes: [Note], results: Str) -> Text {
-  annotated = annotate(drawing, notes)
+fn page_text(sheet: Sheet, annotated: Annotated, results: Str) -> Text {
   var text = "{annotated.grid.text()}\n{results_heading}\n\n"
   for note in annotated.unplaced {
-    text.add(
-      "There's no room for {note.braced()} beside {drawing.sheet.streams[note.arrow].name}.\n"
-    )
+    text.add("There's no room for {note.braced()} beside {sheet.streams[note.arrow].name}.\n")
   }
 
   if not annotated.unplaced.is_empty() { text.add("\n") }

@@ -1,6 +1,7 @@
 // Draws random processes on a lattice of steps, and follows them from text to text.
 import ./grid { Point }
 import ./model { Route, Sampling, model_of, process_of }
+import ./notes { place_notes }
 import ./ratio { Ratio }
 import ./sheet { Reading }
 
@@ -143,6 +144,39 @@ test "the cassava example is solved but for its loop, and one weighing finishes 
 test "a short weight of flour is a conflict, and there's room to mark it" {
   page = make_page(sample_text().replace("--> flour", "--> flour 300 kg"), :rounded)
   expect page.has_conflicts and not page.text.contains("\{=") and not page.text.contains("no room")
+}
+
+// Returns the comments and the words of a drawing, without its notes, brackets and lines.
+fn writing(text: Str) -> List<Text> {
+  var found = List<Text>()
+  for line in read_drawing(text).diagram.grid.text().lines() {
+    if line.starts_with("#") {
+      found.push(line)
+    } else {
+      for word in line.split_in(ascii_set(" -|+<>^[]")) {
+        if word is not ("" | "v") { found.push(word) }
+      }
+    }
+  }
+
+  found
+}
+
+test "titles, comments and labels all come back, in their order" (lattice: Lattice) {
+  set_time_limit(120s)
+  input = "# Batch 7, weighed  by Ada\nThe co-op's flour line, as it ran on Tuesday\n\n"
+    + "{lattice.text()}\nChecked by Bo\n# 12 kg spilt?\n"
+  page = make_page(input, :rounded).text
+  expect writing(page) == writing(input)
+  expect page.contains("# Batch 7, weighed  by Ada\n") and page.contains("\n# 12 kg spilt?\n")
+  expect page.contains("The co-op's flour line, as it ran on Tuesday")
+}
+
+test "a note that finds no room is listed under the drawing" {
+  drawing = read_drawing("#\na -> [A] -> b\n#")
+  annotated = place_notes(drawing, [Note { arrow: 1, text: "=8 kg" }])
+  expect page_text(drawing.sheet, annotated, "tables\n")
+    == "#\na -> [A] -> b\n#\n\n== Results ==\n\nThere's no room for \{=8 kg} beside b.\n\ntables\n"
 }
 
 table Scribble | symbol: Str {

@@ -15,6 +15,11 @@ test "a label can have a name, a weight and a water figure" {
   expect understood("grade2") == "grade2"
 }
 
+test "every unit is worth what it says" {
+  expect understood(each("2000000 g", "2000 kg", "2000 kgs", "2 t", "2 tonne", "2 Tonnes"))
+    == "|2000 kg"
+}
+
 test "water is a name only if it's all that the stream is" {
   expect understood("water 65%") == "|65%"
   expect understood("wash water 100%") == "wash water|100%"

@@ -26,6 +26,12 @@ echo 'roots 80 kg --> [Grate] --> mash 75 kg' > in
 expect_exit 1 "$PROGRAM" in
 expect_text out 'the others make it 75 kg (5 kg less)'
 
+# A report that's lost mustn't pass for one that was written.
+if [ -w /dev/full ]; then
+  expect_exit 3 sh -c '"$PROGRAM" in > /dev/full'
+  expect_text err 'the output is incomplete'
+fi
+
 expect_exit 2 "$PROGRAM" missing
 expect_text err 'no such file or folder'
 
