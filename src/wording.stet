@@ -196,7 +196,8 @@ fn not_of_water(after: Str) -> BadWording {
 // So beside a figure, "dry" can only be part of a name, as in "dry flour".
 fn refuse_dry_figures(text: Str, has_figure: Bool) {
   // This reads "d.m." as "dm", and "dry-weight" as two words.
-  words = tokens_of(text.lower_ascii().replace(".", "").replace("-", " ").replace("/", " "))
+  parts = text.lower_ascii().replace(".", "").split_in(ascii_set("-/_")).map(part => copy part)
+  words = tokens_of(parts.join(" "))
   for at, word in words {
     next = words.get(at + 1) else ","
     is_dry_matter = word is "matter" | "dm" | "db" | "basis"
@@ -235,7 +236,7 @@ fn is_share(word: Str) -> Bool {
 // Refuses "loss 5%", "20% water removed", "20% water of roots" and "60% to 65%". A stream
 // that's called "loss" may still be marked 100%.
 fn refuse_shares_and_ranges(text: Str) {
-  words = words_of(text.lower_ascii().replace(" - ", " to "))
+  words = words_of(text.lower_ascii().replace(" - ", " to ").replace(" – ", " to "))
   for at, word in words {
     if not is_unit(word) { continue }
     (before, next, later) = (word_at(words, at - 2), word_at(words, at + 1), word_at(words, at + 2))

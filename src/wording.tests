@@ -41,6 +41,7 @@ test "a number that isn't one exact weight or water figure is refused" {
     "5 kg to 6 kg",
     "900 g - 1 kg",
     "60% - 65%",
+    "60% – 65%",
     "12,5 kg",
     "1 000 kg",
     "2 x 50 kg",
@@ -150,6 +151,7 @@ test "a weight of dry matter isn't taken for the whole weight" {
     "Dry Wt. 350 kg",
     "350 kg dry-mass",
     "350 kg dryweight",
+    "350 kg dry_weight",
     "350 kg (dry) roots",
     "350 kg dry, roots",
     "350 kg roots, dry",
