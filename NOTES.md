@@ -25,7 +25,8 @@
 - A water figure means that a sample was taken, so it's a conflict if the other figures leave that
   arrow empty. That doesn't apply to 100%, or to an arrow that's weighed at 0 kg.
 - An empty stream has no water percentage. It's shown as `-`, and gets no note for it.
-- An arrow may have two weights or two water figures. If they differ, that's a conflict.
+- An arrow may have two weights or two water figures. If they differ, that's a conflict, though
+  not between the water figures of an arrow that's weighed at 0 kg.
 - Conflicts are looked for around each step, and then among the figures that are left. Those in no
   listed conflict agree with each other, but mending one conflict may bring another to light.
 - Each weighing in the advice is the one that settles the most figures, given those before it. Pure

@@ -59,6 +59,13 @@ test "a disagreement in moisture isn't explained by saying that nothing flows" {
   expect solved(["in - Grate - 65", "out Grate - - 60"]) == "conflict"
 }
 
+test "two water figures that differ conflict, unless their arrow is weighed at 0 kg" {
+  weight = each("9", "-", "0")
+  var sheet = sheet_of(["in - Grate {weight} 65", "out Grate - - -"])
+  sheet.readings.push(Reading { stream: 0, kind: :moisture, value: Ratio.of(60) })
+  expect (solve(sheet) is none) == (weight != "0")
+}
+
 test "agrees with the model on every figure and every conflict" (
   routes: List<Route>,
   samplings: List<Sampling>,
