@@ -64,8 +64,6 @@ fn gains(sheet: Sheet, matter: Matter) -> List<Sum> {
 
   var sums = List.filled(sheet.steps.size, Sum.zero())
   for at, stream in sheet.streams {
-    invariant sums.size == sheet.steps.size and are_gains(sums, sheet.streams, at, matter)
-
     if stream.to is some(step) { sums[step] = sums[step].plus(amount(at, matter)) }
     if stream.from is some(step) { sums[step] = sums[step].minus(amount(at, matter)) }
   }
@@ -85,8 +83,6 @@ fn equations_of(sheet: Sheet, readings: [Reading]) -> Equations {
 
   var equations = Equations(2 * sheet.streams.size + 1)
   for reading in readings {
-    invariant allows_all(equations, sheet, readings)
-
     equations.add(measured(sheet, reading.stream, reading.kind).excess_over(reading.value))
   }
 

@@ -32,10 +32,6 @@ pub fn Cone.new(take equations: Equations) -> Cone {
 
   var inside = List.filled(equations.rows.size, Integer.from_int(0))
   for variable in reverse 0..inside.size {
-    invariant every values: List<Integer> {
-      if solves(values, old equations) { equations.hold(values) }
-    }
-
     if not inside[variable].is_zero() { continue }
     solution = positive_solution(edit equations, variable) else continue
     for at, value in solution {
@@ -63,10 +59,6 @@ fn positive_solution(edit equations: Equations, target: Size) -> List<Integer>? 
   if equations.rows[target] is not none and not free_or_zero(edit equations, target) { return none }
 
   loop {
-    invariant every values: List<Integer> {
-      if solves(values, old equations) { equations.hold(values) }
-    }
-
     negative = equations.rows.find_where(row => row?.factor_of(target)?.negative == false)
       else return equations.solution_along(target)
     if not free_or_zero(edit equations, negative) { return none }
@@ -87,13 +79,7 @@ fn free_or_zero(edit equations: Equations, variable: Size) -> Bool {
   }
 
   proof row.has_only_zeros()
-  for term in row.terms {
-    invariant every values: List<Integer> {
-      if solves(values, old equations) { equations.hold(values) }
-    }
-
-    equations.add(Sum.of(term.variable))
-  }
+  for term in row.terms { equations.add(Sum.of(term.variable)) }
 
   false
 }

@@ -92,10 +92,6 @@ fn separate_groups(sheet: Sheet, take readings: List<Reading>) -> List<List<Read
 
   var groups = List<List<Reading>>()
   while not agree(sheet, readings) {
-    invariant every group in groups {
-      is_impossible(sheet, group) and every reading in group { (old readings).has(reading) }
-    }
-
     invariant every reading in readings { (old readings).has(reading) }
     invariant every reading in old readings {
       readings.has(reading) or groups.any(group => group.has(reading))

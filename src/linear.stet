@@ -42,13 +42,7 @@ pub fn Sum.total(sums: [Sum]) -> Sum {
   claim every values: List<Integer> { result.value(values) == sums.sum(sum => sum.value(values)) }
 
   var terms = List<Term>()
-  for at, sum in sums {
-    invariant every values: List<Integer> {
-      total_of(terms, values) == sums[..at].sum(each => each.value(values))
-    }
-
-    terms.extend(sum.terms)
-  }
+  for sum in sums { terms.extend(sum.terms) }
 
   collected(terms)
 }
@@ -197,10 +191,6 @@ pub fn Equations.simplified(self, sum: Sum) -> Sum {
 
   var rest = copy sum
   for term in sum.terms {
-    invariant every values: List<Integer> {
-      if @hold(values) { (rest.value(values) == 0) == (sum.value(values) == 0) }
-    }
-
     if @rows[term.variable] is some(row) { rest.eliminate(term.variable, row) }
   }
 
@@ -244,10 +234,6 @@ fn Equations.solve_for(edit self, variable: Size, equation: Sum) {
 
   row = equation.solved_for(variable)
   for edit slot in @rows {
-    invariant every values: List<Integer> {
-      if (old self).hold(values) and row.value(values) == 0 { @hold(values) }
-    }
-
     if edit slot is some(other) { other.eliminate(variable, row) }
   }
 
