@@ -42,9 +42,13 @@ pub fn find_conflicts(sheet: Sheet) -> List<Conflict> {
       and every each in conflict.suspects { is_explained(sheet, conflict.readings(), each) }
   }
 
-  var conflicts = List<Conflict>()
-  for group in conflicting_groups(sheet) { conflicts.push(explained(sheet, group)) }
-  conflicts
+  // The readings that aren't in any of the conflicts agree with each other.
+  claim not is_impossible(
+    sheet,
+    sheet.readings.filter(reading => not result.any(conflict => conflict.readings().has(reading))),
+  )
+
+  conflicting_groups(sheet).map(group => explained(sheet, group))
 }
 
 spec fn ungrouped(readings: [Reading], groups: [List<Reading>]) -> [Reading] {
@@ -53,8 +57,6 @@ spec fn ungrouped(readings: [Reading], groups: [List<Reading>]) -> [Reading] {
 
 fn conflicting_groups(sheet: Sheet) -> List<List<Reading>> {
   claim every group in result { is_conflict(sheet, group) }
-
-  // The readings that aren't in any of the groups agree with each other.
   claim not is_impossible(sheet, ungrouped(sheet.readings, result))
 
   // Look around each step first. That gives the groups that are easiest to follow, and finds both
