@@ -41,8 +41,8 @@
 - On an arrow that has a figure, `solids` means dry matter, and so does `dry` unless it leads a name
   in the same line, as in `dry flour`. `loss 5%` and `yield 25%` are refused, but `starch 25%` is
   starch with 25% water.
-- Words right under a bare percentage are the stream's name if it has no other, and are refused if it
-  has. A line that comes after a percentage can't begin with `of`, `by` or `per`.
+- Words right under a bare percentage are the stream's name if it has no other, and are refused if
+  it has. A line that comes after a percentage can't begin with `of`, `by` or `per`.
 - A name may have digits, as `TME419` does, but one that runs into a weight, as `roots1000kg` does,
   is refused. Whatever is in a step's brackets is its name, even a figure.
 - Anything in braces is refused, unless it's letter for letter a note that the program could write.

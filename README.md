@@ -53,8 +53,9 @@ results under the drawing are given in full, as fractions if need be. With no fi
 standard input.
 
 Your file is never changed. Save the output under another name, write a new measurement in place of
-a `{? kg}`, without the braces, and run it again. Everything in braces, and everything from
-`== Results ==` down, is worked out afresh.
+a `{? kg}`, without the braces, and run it again. The notes in braces, and everything from
+`== Results ==` down, are worked out afresh. A figure that's left in braces, as in `{? 950 kg}`, is
+refused, but one that looks just like a note, as `{=950 kg}` does, is rubbed out.
 
 If measurements can't all be true, they're listed together, and nothing is adjusted or deduced. So
 `echo 'roots 800 kg --> [Grate] --> mash 780 kg' | out/flowsheet` reports:
@@ -78,7 +79,7 @@ drawing can't be read, and 3 if the output couldn't be written.
   side. It can go on in the lines right above or below it. Two spaces in a row end a label.
 - **A weight** is in `kg`, `g` or `t`, as in `1,250.5 kg`. **Water** is a percentage of the whole wet
   weight: `65% water`, `65% moisture` or just `65%`. Mark steam and wash water as `100%`. Other words
-  name the stream.
+  name the stream, with a space before any figure.
 - **The product** is the outlet that's farthest from the feed. To choose another, or to add several
   up, write `product` beside them.
 - A line that starts with `#` is a comment. Use spaces, not tabs.
@@ -87,19 +88,44 @@ A figure that's beside no arrow, or as close to one as to another, is refused wi
 column. So is a line that leads nowhere.
 
 ## What's proved, checked and tested
-**Checked on every run:** before anything is deduced, the solver's answer goes through a separate
-check that each step's dry matter and water balance exactly, that every measurement that was read
-is kept as written, and that no amount is negative. It's proved that this check passes just those
-answers, and that there's no solution without it. Turning that answer into the printed figures is
-only tested. A stretched drawing is read again, and is kept only if it has the same steps, arrows
-and measurements.
+A *possible flow* gives each arrow some dry matter and water, none of it negative, so that every
+step balances exactly, every measurement is kept as written, and no water sample is of an empty
+stream. `fits` in src/audit.stet defines that. The proofs start from the steps, arrows and
+measurements that were read, and end at exact fractions. They don't say that a run finishes, or
+that it never panics.
+
+**Proved:**
+- Nothing is guessed. A weight, water figure, amount of dry matter, step total or yield that's
+  called known has that value in every possible flow. (A percentage says nothing about a flow in
+  which it would be a share of nothing.)
+- If what goes into a step and what comes out are both known, they're exactly equal.
+- Where a conflict says that "the others make it" some figure, every flow that they allow has it.
+
+**Checked on every run.** It's proved that these checks are enough, and that no answer skips them.
+If one failed, the program would panic and print no figures.
+- Whenever measurements are found to agree, a separate audit confirms a possible flow. So the known
+  figures all belong to one flow that balances, and no conflict is missed. The measurements that are
+  in no listed conflict agree with each other, and so do a conflict's without any one of them.
+- Each amount that the solver leaves at zero has to be zero by its equations, which are proved to
+  lose no possible flow. So a conflict is reported only if there's no possible flow, each listed
+  group is of your own measurements and can't all be true, and a stream is called empty only if it
+  has to be.
+- Dividing out a common factor leaves no remainder. All of the above relies on that.
+
+A stretched drawing is also checked, by reading it again. It's kept only if it has the same steps,
+arrows and measurements.
 
 **Only tested:**
-- That a figure is filled in just when the measurements determine it, that each conflict is real and
-  has no figure to spare, and that the advice settles what it says. These are compared with a slow,
-  independent model on random small processes.
-- Reading the drawing, attaching labels, placing the deduced figures, rounding and the yield, on
-  examples, and all but the yield on random input too.
+- That every figure which the measurements determine is filled in, and that the advice settles what
+  it says. These are compared with a slow, independent model on random small processes. On larger
+  ones, each unknown figure has to differ between two audited flows, and the advice is followed.
+- The "at most" and "at least" in a conflict, and which streams count as feed and product, against
+  models on random small processes. The order of the advice is tested mostly on examples.
+- Getting the figures into the tables and beside the right arrows, against the model, and rounding
+  them. That the drawing comes back with all its words, and reads back as itself.
+- Reading the drawing and its labels, on examples and random input. Dry matter and percentages of
+  other things are recognized by English words such as `dry`, `solids` and `loss`, so check the
+  table of streams if you word them another way.
 
 A line of 100 steps is solved in a fraction of a second. A conflict that runs the whole length of it
 takes about 15 seconds to explain, and one through 20 steps a tenth of a second.
