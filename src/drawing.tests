@@ -132,3 +132,26 @@ test "a name and its figures may be stacked in any order" {
   expect sheet.readings.map(reading => "{reading.value.exact()}{reading.kind.unit}").sorted()
     == ["65%", "8 kg"]
 }
+
+test "a weight under an outlet's name isn't given to the loop that runs below it" {
+  drawing = [
+    "a --> [Mill] --> [Dry] --> [Sift] --> flour",
+    "        ^          v         |",
+    "        |         dust       |",
+    "        |         5 kg       |",
+    "        +--------------------+",
+  ]
+  expect refusal(drawing).starts_with("3,18: \"5 kg\" is as close to one arrow as to another")
+}
+
+test "two lines of a label aren't shared between the arrows above and below them" {
+  drawing = [
+    "100 kg --> [Peel]",
+    "             v",
+    "           mash",
+    "           80 kg",
+    "             v",
+    "           [Dry] --> flour",
+  ]
+  expect refusal(drawing).contains("is as close to one arrow as to another")
+}
