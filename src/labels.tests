@@ -53,3 +53,58 @@ test "a stray title is left alone, but a stray figure is refused" {
   expect attached(["peels 5 kg", "", "--> [A]"]).starts_with("\"peels 5 kg\" isn't beside an arrow")
   expect attached(["[A]", " |   5 kg", " v"]).starts_with("\"5 kg\" isn't beside an arrow")
 }
+
+// The ways to begin a label of several lines, which then grows down from row 11, column 11.
+table Anchor  | row: Int | column: Int | line: Str {
+  upright_end | 10       | 11          | "v"
+  level_end   | 11       | 7           | "-->"
+  level_side  | 10       | 11          | "------>"
+}
+
+type Offset = Int where 0 <= it <= 3
+
+// Another arrow, which runs under the label, runs down beside it, or starts right under it.
+type Neighbour = under(Offset) | beside(Offset) | onward
+
+test "the lines of a label all count for one arrow, whatever runs past them" (
+  anchor: Anchor,
+  widths: [Offset; 4],
+  extra_lines: Offset,
+  neighbour: Neighbour,
+) {
+  lines = widths.first_items(extra_lines + 1).map(width => "x".repeat(2 * width + 1))
+  var grid = Grid.parse([])
+  grid.write(Point { row: anchor.row, column: anchor.column }, anchor.line)
+  if anchor == :upright_end { grid.write(Point { row: 9, column: 11 }, "|") }
+  for at, line in lines { grid.write(Point { row: 11 + at, column: 11 }, line) }
+
+  below = 11 + lines.size
+  match neighbour {
+    :under(offset) => grid.write(Point { row: below, column: 10 + offset }, "------------>")
+    :beside(gap) => {
+      column = 11 + (lines.map(line => line.size).max() else panic("there's a line")) + gap
+      for row in 12..20 {
+        grid.write(Point { row, column }, if row < 19 { "|" } else { "v" })
+      }
+    }
+    :onward => {
+      grid.write(Point { row: below, column: 11 }, "|")
+      grid.write(Point { row: below + 1, column: 11 }, "v")
+    }
+  }
+
+  labels = attach_labels(Diagram(grid)) catch problem {
+    expect problem.message.contains("is as close to one arrow as to another")
+    expect neighbour != :beside(3)  // That one is out of reach.
+    return
+  }
+
+  expect labels.size == lines.size
+  expect labels.all(label => label.contact.arrow == labels[0].contact.arrow)
+}
+
+test "labels that are plainly separate may lie on each other" {
+  expect attached(["a --> [A]", "b <----+"]) == "a=0, b=1"
+  expect attached(["[A] --> flour", " | 200 kg, 70%", " v"]) == "flour=0, 200 kg, 70%=1"
+  expect attached(["[A] ---------->", " v    800 kg", "peels 200 kg"]) == "800 kg=0, peels 200 kg=1"
+}
