@@ -35,6 +35,9 @@
 - A deduced figure is rounded half up to one decimal place, or to three digits if that's more.
 - A label belongs first to a loose end that points at it, then to an upright line within one space
   or a level line that it lies wholly along, and last to any other line that it touches.
+- Text is refused if it could also be the next line of another arrow's label that's right above or
+  below it. That's so if it's straight on from the end of an upright arrow, or if it's only in that
+  last class, or if it starts in the same column and no loose end points at it.
 - Text that's beside no arrow and has no digits is left alone, as a title.
 - A number in a label needs a unit. A decimal comma, a range, a figure for dry matter and a
   percentage of something else are refused.

@@ -4,7 +4,8 @@ import ./grid { Direction, Point, Problem, Span }
 
 // From the closest to the loosest. Text is beside an arrow if it's within a blank of an upright
 // line, or wholly along a level one. It's near if it's two blanks off, or only partly along.
-pub type Closeness = at_end | beside | near
+// Text that's only stacked touches no arrow, but goes on from a label that does.
+pub type Closeness = at_end | beside | near | stacked
 
 // `at` is the part of the arrow that's touched.
 pub data Contact { arrow: Size, closeness: Closeness, at: Point }
@@ -86,11 +87,6 @@ pub fn attach_labels(diagram: Diagram) -> List<Label> {
     }
   }
 
-  // A phrase that's only near an arrow may as well be another line of some other arrow's label.
-  for label in labels.filter(label => label.contact.closeness == :near) {
-    _ = only_arrow(diagram, label.span, [label.contact] + stacked_contacts(labels, label.span))
-  }
-
   loop {
     joining = loose.filter_map(span => {
       found = stacked_contacts(labels, span)
@@ -106,12 +102,34 @@ pub fn attach_labels(diagram: Diagram) -> List<Label> {
     labels.append(joining)
   }
 
+  for label in labels {
+    rivals = labels.filter(other => could_continue(label, other)).map(other => other.contact)
+    _ = only_arrow(diagram, label.span, [label.contact] + rivals)
+  }
+
   for span in loose { refuse_stray_figure(diagram, span) }
   labels.sorted_by(label => (label.span.start.row, label.span.start.column))
 }
 
 fn stacked_contacts(labels: [Label], span: Span) -> List<Contact> {
-  labels.filter(label => is_stacked(label.span, span)).map(label => label.contact)
+  labels
+    .filter(label => is_stacked(label.span, span))
+    .map(label => Contact { ..label.contact, closeness: :stacked })
+}
+
+// Whether a reader might take this label for one more line of the other, whichever arrow it
+// touches.
+fn could_continue(label: Label, other: Label) -> Bool {
+  if not is_stacked(label.span, other.span) { return false }
+
+  // The label at an upright arrow's end can only grow away from the arrow.
+  is_past_end = other.contact.closeness == :at_end
+    and other.span.start.row - other.contact.at.row == label.span.start.row - other.span.start.row
+  match label.contact.closeness {
+    :at_end => is_past_end
+    :beside => is_past_end or label.span.start.column == other.span.start.column
+    :near | :stacked => true
+  }
 }
 
 fn only_arrow(diagram: Diagram, span: Span, found: [Contact]) -> Contact {
