@@ -155,3 +155,17 @@ test "two lines of a label aren't shared between the arrows above and below them
   ]
   expect refusal(drawing).contains("is as close to one arrow as to another")
 }
+
+test "a stream that's drawn through its label isn't cut into an outlet and a feed" {
+  expect refusal(["1000 kg --> [Peel] --> mash  800 kg --> [Dry] --> flour"])
+    .starts_with("0,23: this label is between")
+
+  drawing = [
+    "100 kg --> [Peel]",
+    "             v",
+    "           mash",
+    "           80 kg",
+    "water ---> [Soak] --> pulp",
+  ]
+  expect refusal(drawing).starts_with("2,11: this label is between")
+}
