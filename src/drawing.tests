@@ -1,3 +1,4 @@
+import ./grid { Direction }
 import ./model { sheet_of }
 
 fn sheet_in(lines: [Str]) -> Sheet { Drawing(Grid.parse(lines)).sheet }
@@ -168,4 +169,48 @@ test "a stream that's drawn through its label isn't cut into an outlet and a fee
     "water ---> [Soak] --> pulp",
   ]
   expect refusal(drawing).starts_with("2,11: this label is between")
+}
+
+type WordCount = Int where 1 <= it <= 3
+type Halves = before | after | both
+
+// Draws a row or a column from [A] to [B], with words in the way of the arrow between them. Each
+// step has a side arrow too, so that neither would miss that stream.
+fn interrupted(direction: Direction, words: WordCount, halves: Halves) -> Grid {
+  head = ["->", "v", "<-", "^"][Int(direction)]
+  var stream = List.filled(words, "mash")
+  if halves != :after { stream.insert(0, head) }
+  if halves != :before { stream.push(head) }
+
+  (a, b) = if direction.is_across() { ("[A]", "[B]") } else { ("[A] > c", "[B] < d") }
+  var parts = ["a", head, a] + stream + [b, head, "b"]
+  if direction is :left | :up { parts.reverse() }
+  if not direction.is_across() { return Grid.parse(parts.map(part => part[..])) }
+
+  row = parts.join("  ")
+  var grid = Grid.parse(["", "", row])
+  for (step, side_arrow) in [(a, "^"), (b, "v")] {
+    column = row.find_bytes(step) else panic("it's drawn")
+    grid.write(Point { row: 0, column }, "c")
+    grid.write(Point { row: 1, column }, side_arrow)
+  }
+
+  grid
+}
+
+test "whichever way it runs, a stream isn't lost in words that lie in its way" {
+  grid = interrupted(each(Direction.all), each(1..4), each(Halves.all))
+  message = {
+    _ = Drawing(grid)
+    "accepted"
+  } catch problem {
+    copy problem.message
+  }
+
+  expect message.contains("this label is between") or message.contains("is as close to one arrow")
+}
+
+test "two outlets or two feeds may be back to back" {
+  expect refusal(["a --> [A] --> peels  juice <-- [B] <-- b"]) == "accepted"
+  expect refusal(["a <-- [A] <-- roots  water --> [B] --> b"]) == "accepted"
 }
