@@ -74,7 +74,7 @@ drawing can't be read, and 3 if the output couldn't be written.
   draw one for steam and for spills too.
 - **An arrow** is made of `-` and `|`, with `+` at its corners and `>`, `<`, `^` or `v` for its head.
   Each end touches a step, or words that say what comes in or goes out. Arrows join and fork only at
-  steps, and cross like this: `--|--`.
+  steps, and cross like this: `--|--`. Don't break an arrow for its label.
 - **A label** goes at an arrow's loose end, right above or below it, or within two spaces of its
   side. It can go on in the lines right above or below it. Two spaces in a row end a label.
 - **A weight** is in `kg`, `g` or `t`, as in `1,250.5 kg`. **Water** is a percentage of the whole wet

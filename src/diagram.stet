@@ -66,6 +66,11 @@ pub fn Diagram.step_beyond(self, from: Point, direction: Direction) -> Size? {
   step
 }
 
+// Whether there's writing here that isn't a step, an arrow or a comment.
+pub fn Diagram.is_text(self, at: Point) -> Bool {
+  @grid.symbol(at) is not (' ' | '#') and not @owners.has(at)
+}
+
 fn Diagram.head_direction(self, at: Point) -> Direction? {
   match @symbol(at) {
     '>' => :right

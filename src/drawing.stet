@@ -30,7 +30,7 @@ pub fn Drawing.new(take grid: Grid) -> Drawing {
 // An arrow that just missed its step would otherwise pass for a feed or an outlet.
 fn check_ends(diagram: Diagram, arrow: Arrow, labels: [Label]) {
   for end in [arrow.tail, arrow.head] {
-    if end.step is none { check_loose_end(diagram, end, labels) }
+    if end.step is none { check_loose_end(diagram, end, end == arrow.head, labels) }
   }
 
   if arrow.tail.step is none and arrow.head.step is none {
@@ -38,23 +38,34 @@ fn check_ends(diagram: Diagram, arrow: Arrow, labels: [Label]) {
   }
 }
 
-fn check_loose_end(diagram: Diagram, end: End, labels: [Label]) {
+fn check_loose_end(diagram: Diagram, end: End, is_head: Bool, labels: [Label]) {
   touched = diagram.beyond(end.at, end.facing)
   label = labels.first_where(label => label.span.points().has(touched)) else {
     message = "this end of an arrow has to touch a step, or words that say what it carries"
     fail Problem { at: end.at, message }
   }
 
-  far_side = match end.facing {
-    :left => label.span.start
-    :right => label.span.last()
-    :up | :down => end.at.moved(end.facing)
-  }
-
-  if diagram.step_beyond(far_side, end.facing) is not none {
+  far_side = past_words(diagram, end, labels)
+  if diagram.owners.get(far_side) is some(:step(_)) {
     message = "this label is between an arrow and a step. Put it beside the arrow"
     fail Problem { at: label.span.start, message }
   }
+
+  onward = End { at: far_side, facing: end.facing.opposite(), step: none }
+  if is_head and diagram.arrows.any(other => other.tail == onward) {
+    message = "this label is between two arrows. Draw one unbroken arrow, with the label beside it"
+    fail Problem { at: label.span.start, message }
+  }
+}
+
+// Returns where a loose end would get to, if it went straight on through all the words in its way.
+fn past_words(diagram: Diagram, end: End, labels: [Label]) -> Point {
+  var at = diagram.beyond(end.at, end.facing)
+  while diagram.is_text(at) or labels.any(label => label.span.points().has(at)) {
+    at = diagram.beyond(at, end.facing)
+  }
+
+  at
 }
 
 fn add_stream(edit sheet: Sheet, diagram: Diagram, arrow: Arrow, labels: [Label]) {
