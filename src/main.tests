@@ -153,6 +153,15 @@ test "a weight isn't taken for part of a name, and then deduced" with scenarios 
   })
 }
 
+test "a waste product isn't taken for the product" with scenarios {
+  with_tool(() => {
+    drawing = "roots 1000 kg --> [Peel] --> [Mill] --> flour\n"
+      + "                    v\n"
+      + "           waste product 200 kg"
+    expect refusal(drawing).starts_with("line 3, column 12: to mark the product")
+  })
+}
+
 test "a reader that goes away ends the tool with 141" with scenarios {
   with_tool(() => {
     process = start_command("dryer")
