@@ -179,4 +179,19 @@ test "words like those are still allowed in a name" {
   expect understood("solids") == "solids"
 }
 
+test "a name that has the word product in it never marks the product" {
+  word = each("waste", "by", "side", "spilt", "not", "loss", "off-spec", "TME419")
+  name = each("{word} product", "product {word}", "{word} of product", "{word} Product.")
+  text = each("{name}", "{name} 200 kg", "200 kg {name}", "peels, {name}, 70%")
+  expect read_wording(text) fails BadWording { .. }
+}
+
+test "the word product marks it wherever it stands by itself" {
+  mark = each("product", "Product.", "(product)", "\"product\"", "*PRODUCT*")
+  text = each("flour, 8 kg 12%, {mark}", "flour 8 kg {mark} 12%", "flour 8 kg 12% {mark}")
+  expect understood(text) == "flour|8 kg|12%|product"
+  expect understood("8 kg of {mark}") == "|8 kg|product"
+  expect understood("by-product") == "by-product"
+}
+
 test "any text is read or refused" (text: Text) { _ = understood(text) }
