@@ -46,6 +46,8 @@
   starch with 25% water.
 - Words right under a bare percentage are the stream's name if it has no other, and are refused if
   it has. A line that comes after a percentage can't begin with `of`, `by` or `per`.
+- `product` is refused if it runs on from other words, as in `waste product` or `flour product`. On a
+  line of its own it's the mark, and `by-product` is just a name.
 - A name may have digits, as `TME419` does, but one that runs into a weight, as `roots1000kg` does,
   is refused. Whatever is in a step's brackets is its name, even a figure.
 - Anything in braces is refused, unless it's letter for letter a note that the program could write.

@@ -81,7 +81,7 @@ drawing can't be read, and 3 if the output couldn't be written.
   weight: `65% water`, `65% moisture` or just `65%`. Mark steam and wash water as `100%`. Other words
   name the stream, with a space before any figure.
 - **The product** is the outlet that's farthest from the feed. To choose another, or to add several
-  up, write `product` beside them.
+  up, write `product` beside them, apart from the name: `flour (product)`.
 - A line that starts with `#` is a comment. Use spaces, not tabs.
 
 A figure that's beside no arrow, or as close to one as to another, is refused with its line and

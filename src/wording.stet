@@ -17,6 +17,10 @@ table kilograms_in(unit: Str) -> Ratio? {
 
 fn is_water(word: Str) -> Bool { word.lower_ascii() is "water" | "moisture" }
 
+fn is_product_mark(word: Str) -> Bool {
+  unicode.trim_where(word, unicode.is_punctuation_or_symbol).lower_ascii() == "product"
+}
+
 // Takes in signs and the like too, so that -5 and <5 are refused, and not read as names.
 fn is_number(word: Str) -> Bool {
   word == "?" or (word.bytes.any(byte => byte.is_digit()) and not word[0].is_letter())
@@ -99,6 +103,7 @@ fn read_wording(text: Str) -> Wording {
   words = words_of(text)
   refuse_dry_figures(text, has_figure: words.any(word => is_number(word)))
   refuse_shares_and_ranges(text)
+  refuse_product_in_name(text)
 
   var name = List<Text>(), figures = List<(Kind, Ratio)>(), is_product = false, at = 0
   while words.get(at) is some(word) {
@@ -111,7 +116,7 @@ fn read_wording(text: Str) -> Wording {
       if word != "?" { figures.push(read_figure(word, unit)) }
       at += 1
       if words.get(at) is some(after) and is_filler(unit, after) { at += 1 }
-    } else if lower == "product" {
+    } else if is_product_mark(word) {
       is_product = true
     } else if lower is "%" | "kg" | "kgs" {
       fail BadWording { message: "\"{word}\" has no number" }
@@ -130,6 +135,21 @@ fn read_wording(text: Str) -> Wording {
 }
 
 fn is_unit(word: Str) -> Bool { word == "%" or kilograms_in(word) is not none }
+
+// Only the meaning of the words tells "flour product" from "waste product", so the mark has to be
+// set off from the name, by punctuation or a figure.
+fn refuse_product_in_name(text: Str) {
+  tokens = tokens_of(text).map(token => token.lower_ascii())
+  for clause in tokens.split_where(token => token == "," or is_number(token)) {
+    if clause.any(word => is_product_mark(word))
+        and clause.any(word => is_name_word(word) and not is_product_mark(word)) {
+      fail BadWording {
+        message: "to mark the product, put the word by itself, as in \"flour (product)\". If it's "
+          + "part of a name, use another word",
+      }
+    }
+  }
+}
 
 // A name may have digits, as TME419 does, but not digits with a unit after them. Such a weight is
 // refused and not read, since nothing says where the name ends in TME4191000kg.
@@ -183,7 +203,7 @@ fn is_filler(unit: Str, after: Str) -> Bool {
 }
 
 fn can_follow_percentage(word: Str) -> Bool {
-  is_water(word) or is_number(word) or word.lower_ascii() == "product"
+  is_water(word) or is_number(word) or is_product_mark(word)
 }
 
 fn not_of_water(after: Str) -> BadWording {
