@@ -162,6 +162,14 @@ test "a waste product isn't taken for the product" with scenarios {
   })
 }
 
+test "the starch in the roots isn't taken for their water" with scenarios {
+  with_tool(() => {
+    expect refusal("roots 1000 kg, starch 25% --> [Grate] --> mash")
+      == "line 1, column 1: this could be the share of \"starch\". If it's the share of water, write "
+        + "\"25% water\""
+  })
+}
+
 test "a reader that goes away ends the tool with 141" with scenarios {
   with_tool(() => {
     process = start_command("dryer")
