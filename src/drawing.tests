@@ -214,3 +214,37 @@ test "two outlets or two feeds may be back to back" {
   expect refusal(["a --> [A] --> peels  juice <-- [B] <-- b"]) == "accepted"
   expect refusal(["a <-- [A] <-- roots  water --> [B] --> b"]) == "accepted"
 }
+
+type Letter = Int where 0 <= it < 26
+
+// The letters stand for any substance, in any language.
+test "a named stream's share of anything else isn't taken for its water" (letters: [Letter; 5]) {
+  substance = letters.map(letter => "{Char(u8(97 + letter))}").join("")
+  if substance == "water" { return }
+
+  for joint in [" ", ": ", " = ", " - ", " at ", " (", "/"] {
+    share = "{substance}{joint}25%"
+    for label in ["roots, {share}", "roots 8 kg {share}", "roots/{share}", "{share}/8 kg roots"] {
+      expect outlet_refusal(label) != "accepted"
+    }
+  }
+}
+
+test "nor is a full recovery, or dry matter in quotes" {
+  label = each("flour, recovery 100%", "yield 100%", "35 kg \"dry\"", "'DM' 35%", "solids* 35%")
+  expect outlet_refusal(label) != "accepted"
+}
+
+test "a percentage is of water if it says so, or if nothing else is named" {
+  label = each(
+    "starch 25%",
+    "8 kg wet starch: 25%",
+    "wet starch 25%, product",
+    "starch, washed 25% water",
+    "starch, washed, 8 kg, 25%",
+    "starch, moisture content 25%",
+    "starch/MC 25%",
+  )
+  sheet = sheet_in(with_outlet(label).map(line => line[..]))
+  expect sheet.reading(1, :moisture)?.value.exact() == "25"
+}
