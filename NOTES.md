@@ -44,6 +44,8 @@
 - On an arrow that has a figure, `solids` means dry matter, and so does `dry` unless it leads a name
   in the same line, as in `dry flour`. `loss 5%` and `yield 25%` are refused, but `starch 25%` is
   starch with 25% water.
+- If an arrow's words come in several pieces, as in `roots, starch 25%` or `roots (fresh) 65%`, a
+  percentage that follows a word has to say that it's of water, unless it's 100%.
 - Words right under a bare percentage are the stream's name if it has no other, and are refused if
   it has. A line that comes after a percentage can't begin with `of`, `by` or `per`.
 - `product` is refused if it runs on from other words, as in `waste product` or `flour product`. On a

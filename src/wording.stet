@@ -17,9 +17,13 @@ table kilograms_in(unit: Str) -> Ratio? {
 
 fn is_water(word: Str) -> Bool { word.lower_ascii() is "water" | "moisture" }
 
-fn is_product_mark(word: Str) -> Bool {
-  unicode.trim_where(word, unicode.is_punctuation_or_symbol).lower_ascii() == "product"
+// Returns a word without the quotes or stops around it. Punctuation by itself is left as it is.
+fn bare(word: Str) -> Str {
+  inner = unicode.trim_where(word, unicode.is_punctuation_or_symbol)
+  if inner.is_empty() { word } else { inner }
 }
+
+fn is_product_mark(word: Str) -> Bool { bare(word).lower_ascii() == "product" }
 
 // Takes in signs and the like too, so that -5 and <5 are refused, and not read as names.
 fn is_number(word: Str) -> Bool {
@@ -27,6 +31,12 @@ fn is_number(word: Str) -> Bool {
 }
 
 fn words_of(text: Str) -> List<Text> { tokens_of(text).filter(token => token != ",") }
+
+// Returns the runs of words between punctuation and numbers, in lower case.
+fn clauses_of(text: Str) -> List<List<Text>> {
+  tokens = tokens_of(text.lower_ascii())
+  tokens.split_where(token => token == "," or is_number(token)).map(clause => copy clause)
+}
 
 // Splits at punctuation, which is kept as a comma, and between a number and its unit.
 fn tokens_of(text: Str) -> List<Text> {
@@ -78,6 +88,14 @@ pub fn read_lines(lines: [Line]) -> List<Wording> {
     }
   }
 
+  if clauses_of(joined(lines)).count(clause => clause.any(word => is_name_word(word))) > 1 {
+    for at in 0..lines.size {
+      refuse_named_percentage(joined(lines[..at + 1])) catch bad {
+        fail BadLine { line: at, message: bad.message }
+      }
+    }
+  }
+
   wordings
 }
 
@@ -96,6 +114,25 @@ fn check_in_context(lines: [Line], wordings: [Wording], at: Size) {
     if last == "%" and names > 1 and not can_follow_percentage(first) { fail not_of_water(first) }
     if not is_number(first) { refuse_weight_in_name(last, first.lower_ascii()) }
     refuse_shares_and_ranges("{upper} {line.text}")
+  }
+}
+
+fn joined(lines: [Line]) -> Text { lines.map(line => copy line.text).join(", ") }
+
+// In "starch 25%" the starch is the stream, but where the stream has other words too, as in "roots,
+// starch 25%", it may be what the percentage is of.
+fn refuse_named_percentage(text: Str) {
+  words = words_of(text.lower_ascii()).filter(word => word is not ("at" | "content"))
+  for at, word in words {
+    (before, number, after) =
+      (word_at(words, at - 2), word_at(words, at - 1), word_at(words, at + 1))
+    is_bare = word == "%" and number is not ("?" | "100") and not is_water(after)
+    if is_bare and is_name_word(before) and before is not ("" | "mc") {
+      fail BadWording {
+        message: "this could be the share of \"{before}\". If it's the share of water, write "
+          + "\"{number}% water\"",
+      }
+    }
   }
 }
 
@@ -139,10 +176,8 @@ fn is_unit(word: Str) -> Bool { word == "%" or kilograms_in(word) is not none }
 // Only the meaning of the words tells "flour product" from "waste product", so the mark has to be
 // set off from the name, by punctuation or a figure.
 fn refuse_product_in_name(text: Str) {
-  tokens = tokens_of(text).map(token => token.lower_ascii())
-  for clause in tokens.split_where(token => token == "," or is_number(token)) {
-    if clause.any(word => is_product_mark(word))
-        and clause.any(word => is_name_word(word) and not is_product_mark(word)) {
+  for clause in clauses_of(text) {
+    if clause.any(word => is_product_mark(word)) and clause.any(word => is_name_word(word)) {
       fail BadWording {
         message: "to mark the product, put the word by itself, as in \"flour (product)\". If it's "
           + "part of a name, use another word",
@@ -217,7 +252,7 @@ fn not_of_water(after: Str) -> BadWording {
 fn refuse_dry_figures(text: Str, has_figure: Bool) {
   // This reads "d.m." as "dm", and "dry-weight" as two words.
   parts = text.lower_ascii().replace(".", "").split_in(ascii_set("-/_")).map(part => copy part)
-  words = tokens_of(parts.join(" "))
+  words = tokens_of(parts.join(" ")).map(token => copy bare(token))
   for at, word in words {
     next = words.get(at + 1) else ","
     is_dry_matter = word is "matter" | "dm" | "db" | "basis"
@@ -241,6 +276,7 @@ fn is_measure(word: Str) -> Bool {
 fn is_name_word(word: Str) -> Bool {
   not (word is "," | "of" | "at" or is_number(word) or is_unit(word) or is_water(word))
     and not is_measure(word)
+    and not is_product_mark(word)
 }
 
 // In "roots 350 kg dry …" the stream has its name already, so the rest is about the figure.
@@ -274,7 +310,9 @@ fn refuse_shares_and_ranges(text: Str) {
       is_share(before) or (before == "content" and not is_water(word_at(words, at - 3)))
     }
 
-    if word == "%" and is_other_share and word_at(words, at - 1) != "100" {
+    is_lost_water =
+      word_at(words, at - 1) == "100" and before is not ("yield" | "recovery" | "share")
+    if word == "%" and is_other_share and not is_lost_water {
       fail BadWording { message: "a percentage has to be the share of water in its own stream" }
     }
   }
