@@ -170,6 +170,17 @@ test "the starch in the roots isn't taken for their water" with scenarios {
   })
 }
 
+test "the weight of one bag, or a limit, isn't taken for what was measured" with scenarios {
+  with_tool(() => {
+    for label in ["roots 50 kg x20", "roots 50 kg each", "roots at least 500 kg", "roots ≤ 65%"] {
+      expect refusal("{label} --> [Grate] --> mash").contains("give each figure as one number")
+    }
+
+    expect refusal("cake --> [Dry] <12% water\n           v\n         flour")
+      .starts_with("line 1, column 16: ")
+  })
+}
+
 test "a reader that goes away ends the tool with 141" with scenarios {
   with_tool(() => {
     process = start_command("dryer")
