@@ -71,6 +71,12 @@ test "an arrow that's drawn some other way isn't skipped as text" {
   expect traced(["a > [A] > b"]) == ">A A>"
 }
 
+test "a sign before a number isn't taken for an arrow" {
+  line = "[A]{each("", " ", "  ")}{each("<", ">")}{each("", " ")}12%"
+  expect traced([line]).contains("this line isn't part of an arrow")
+  expect traced(["5 kg > [A] -> 5 kg"]) == ">A A>"
+}
+
 test "each step needs a name of its own" {
   expect traced(["[ ]"]) == "0,0: this step has no name"
   expect traced(["[Dry] --> [dry]"]) == "0,10: there's already a step called [dry]"

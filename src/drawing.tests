@@ -106,6 +106,8 @@ test "a label that goes on in the next line is refused as it would be in one" {
     "loss/5%",
     "20% water/removed",
     "60% to/65%",
+    "at least/500 kg",
+    "50 kg/roots/x20",
     "roots1/t",
   )
   expect outlet_refusal(label) != "accepted"

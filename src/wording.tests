@@ -194,4 +194,48 @@ test "the word product marks it wherever it stands by itself" {
   expect understood("by-product") == "by-product"
 }
 
+test "no mathematical sign beside a figure is passed over" {
+  for code in 0x21..0x2c00 {
+    sign = Char.of(u32(code)) else continue
+    if unicode.category(sign) != :math_symbol or sign == '=' { continue }
+    for text in [
+      "roots {sign} 50 kg",
+      "roots 50 kg {sign} bags",
+      "{sign} 12% water",
+      "5 t {sign}",
+    ] {
+      expect read_wording(text) fails BadWording { .. }
+    }
+  }
+}
+
+table Qualifier | before: Str  | after: Str {
+  times         | "x20 "       | " x20"
+  capital_times | "X2 "        | " (X2 bags)"
+  count         | "two "       | " twice"
+  rate          | "each "      | " per bag"
+  slash         | "dozen "     | " / bag"
+  floor         | "at least "  | " or more"
+  ceiling       | "up to "     | " at most"
+  short         | "Max. "      | " min"
+  comparison    | "less than " | " or less"
+  bound         | "under "     | " maximum"
+  estimate      | "about "     | " approx."
+}
+
+test "no count, limit or estimate beside a figure is passed over" {
+  (qualifier, figure) = (each(Qualifier.all), each("50 kg", "2t", "12% water"))
+  text = each("{qualifier.before}{figure}", "{figure}{qualifier.after}")
+  expect read_wording(each("{text}", "roots, {text}")) fails BadWording { .. }
+}
+
+test "those words are still names away from a figure" {
+  expect understood("left over, 20 kg") == "left over|20 kg"
+  expect understood("grade two, 20 kg") == "grade two|20 kg"
+  expect understood("20 kg over size") == "over size|20 kg"
+  expect understood("peels+stones 20 kg") == "peels+stones|20 kg"
+  expect understood("grade A+ 20 kg") == "grade A+|20 kg"
+  expect understood("20 kg / 70%").ends_with("|20 kg|70%")
+}
+
 test "any text is read or refused" (text: Text) { _ = understood(text) }
