@@ -125,8 +125,9 @@ fn Diagram.arrow_ending_at(self, head: Point) -> Arrow? {
   var back = facing.opposite()
   if @next(head, facing) is not none { return none }
 
-  // A head alone is an arrow only if it touches a step.
-  is_stub = @step_beyond(head, back) is not none or @step_beyond(head, facing) is not none
+  // A head alone is an arrow only if it touches a step, and couldn't be the sign in "< 12%".
+  is_sign = facing.is_across() and @symbol(@beyond(head, :right)).is_digit()
+  is_stub = not is_sign and [back, facing].any(way => @step_beyond(head, way) is not none)
   if @next(head, back) is none and not is_stub { return none }
 
   var points: List<Point> = [head], at = head

@@ -60,7 +60,7 @@ fn tokens_of(text: Str) -> List<Text> {
     if is_number(word) and word.bytes.find_where(byte => byte.is_letter()) is some(unit) {
       words.extend([word[..unit], word[unit..]])
     } else {
-      words.push(if word == "-" { "," } else { word })
+      words.push(if word is "-" | "–" | "—" { "," } else { word })
     }
   }
 
@@ -88,9 +88,9 @@ pub fn read_lines(lines: [Line]) -> List<Wording> {
     }
   }
 
-  if clauses_of(joined(lines)).count(clause => clause.any(word => is_name_word(word))) > 1 {
+  if clauses_of(joined(lines, ", ")).count(clause => clause.any(word => is_name_word(word))) > 1 {
     for at in 0..lines.size {
-      refuse_named_percentage(joined(lines[..at + 1])) catch bad {
+      refuse_named_percentage(joined(lines[..at + 1], ", ")) catch bad {
         fail BadLine { line: at, message: bad.message }
       }
     }
@@ -101,7 +101,9 @@ pub fn read_lines(lines: [Line]) -> List<Wording> {
 
 fn check_in_context(lines: [Line], wordings: [Wording], at: Size) {
   line = lines[at]
-  refuse_dry_figures(line.text, has_figure: wordings.any(wording => not wording.figures.is_empty()))
+  has_figure = wordings.any(wording => not wording.figures.is_empty())
+  refuse_dry_figures(line.text, has_figure)
+  if has_figure { refuse_qualifiers(joined(lines[..at + 1], " ")) }
 
   first = words_of(line.text).first() else return
   is_after_percentage = lines[..at].any(earlier => earlier.text.has('%'))
@@ -117,7 +119,9 @@ fn check_in_context(lines: [Line], wordings: [Wording], at: Size) {
   }
 }
 
-fn joined(lines: [Line]) -> Text { lines.map(line => copy line.text).join(", ") }
+fn joined(lines: [Line], separator: Str) -> Text {
+  lines.map(line => copy line.text).join(separator)
+}
 
 // In "starch 25%" the starch is the stream, but where the stream has other words too, as in "roots,
 // starch 25%", it may be what the percentage is of.
@@ -138,7 +142,9 @@ fn refuse_named_percentage(text: Str) {
 
 fn read_wording(text: Str) -> Wording {
   words = words_of(text)
-  refuse_dry_figures(text, has_figure: words.any(word => is_number(word)))
+  has_figure = words.any(word => is_number(word))
+  refuse_dry_figures(text, has_figure)
+  if has_figure { refuse_qualifiers(text) }
   refuse_shares_and_ranges(text)
   refuse_product_in_name(text)
 
@@ -157,8 +163,8 @@ fn read_wording(text: Str) -> Wording {
       is_product = true
     } else if lower is "%" | "kg" | "kgs" {
       fail BadWording { message: "\"{word}\" has no number" }
-    } else if word is "<" | ">" | "~" | "+" | "±" {
-      fail BadWording { message: "\"{word}\" can't be used: give each figure as one number" }
+    } else if has_sign(word) {
+      fail not_one_number(word)
     } else {
       refuse_weight_in_name(word, unit)
       name.push(word)
@@ -172,6 +178,43 @@ fn read_wording(text: Str) -> Wording {
 }
 
 fn is_unit(word: Str) -> Bool { word == "%" or kilograms_in(word) is not none }
+
+// A plus may be part of a name, as in "grade A+".
+fn has_sign(word: Str) -> Bool {
+  word == "+" or word.chars.any(char => char != '+' and unicode.category(char) == :math_symbol)
+}
+
+fn not_one_number(word: Str) -> BadWording {
+  BadWording { message: "\"{word}\" can't be used: give each figure as one number" }
+}
+
+// Refuses the words that make a figure a limit, an estimate or the weight of one among several.
+fn refuse_qualifiers(text: Str) {
+  tokens = tokens_of(text.lower_ascii()).map(token => copy bare(token))
+  for at, word in tokens {
+    (before, next) = (word_at(tokens, at - 1), word_at(tokens, at + 1))
+    is_qualifier = match word {
+      "max" | "maximum" | "min" | "minimum" | "approx" | "approximately" | "roughly" => true
+      "each" | "per" | "twice" | "than" => true
+      "least" | "most" => before == "at"
+      "more" | "less" => before == "or"
+      "/" => tokens[..at].any(earlier => is_unit(earlier)) and not is_number(next)
+      "to" => before == "up" and is_number(next)
+      "over" => before is not ("left" | "carry" | "carried") and is_number(next)
+      "under" | "above" | "below" | "about" | "around" | "nearly" | "almost" => is_number(next)
+      else => is_multiplier(word) or (is_count(word) and is_number(next))
+    }
+
+    if is_qualifier { fail not_one_number(word) }
+  }
+}
+
+fn is_multiplier(word: Str) -> Bool { word.strip_prefix("x")?.parse_digits(10) is not none }
+
+fn is_count(word: Str) -> Bool {
+  word is "two" | "three" | "four" | "five" | "six" | "seven" | "eight" | "nine" | "ten" | "twelve"
+    | "dozen" | "twenty"
+}
 
 // Only the meaning of the words tells "flour product" from "waste product", so the mark has to be
 // set off from the name, by punctuation or a figure.
