@@ -181,6 +181,16 @@ test "the weight of one bag, or a limit, isn't taken for what was measured" with
   })
 }
 
+test "a figure in a comment isn't taken for a measurement" with scenarios {
+  with_tool(() => {
+    expect refusal("roots --> [Grate] --> mash # 900 kg last week")
+      == "line 1, column 23: a comment needs a line of its own"
+
+    run = run_command("", input: "\u{a0}# 900 kg last week\nroots --> [Grate] --> mash")
+    expect run.exit_code == 0 and results(run).contains("roots   into Grate      ? kg")
+  })
+}
+
 test "a reader that goes away ends the tool with 141" with scenarios {
   with_tool(() => {
     process = start_command("dryer")
