@@ -172,6 +172,23 @@ test "titles, comments and labels all come back, in their order" (lattice: Latti
   expect page.contains("The co-op's flour line, as it ran on Tuesday")
 }
 
+table Indent | text: Str {
+  nothing    | ""
+  space      | " "
+  no_break   | "\u{a0}"
+  wide       | "\u{3000}"
+}
+
+test "wherever a comment is added, it's refused or the sheet stays the same" {
+  var lines = sample_text().lines().map(line => copy line)
+  row = each(1..lines.size)
+  comment = "{each(Indent.all).text}{each("# was 9 kg", "#was 9 kg", "## 9%, product")}"
+  if each(true, false) { lines[row] += comment } else { lines.insert(row, comment) }
+
+  sheet = read_drawing(lines.join("\n")).sheet catch _ { return }
+  expect sheet == read_drawing(sample_text()).sheet
+}
+
 test "a note that finds no room is listed under the drawing" {
   drawing = read_drawing("#\na -> [A] -> b\n#")
   annotated = place_notes(drawing, [Note { arrow: 1, text: "=8 kg" }])
