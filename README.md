@@ -82,7 +82,8 @@ drawing can't be read, and 3 if the output couldn't be written.
   name the stream, with a space before any figure.
 - **The product** is the outlet that's farthest from the feed. To choose another, or to add several
   up, write `product` beside them, apart from the name: `flour (product)`.
-- A line that starts with `#` is a comment. Use spaces, not tabs.
+- A line that starts with `#` is a comment, and a label can't have one after it. Use spaces, not
+  tabs.
 
 A figure that's beside no arrow, or as close to one as to another, is refused with its line and
 column. So is a line that leads nowhere.

@@ -42,7 +42,7 @@ pub type Grid { rows: List<Row> }
 pub fn Grid.parse(lines: [Str]) -> Grid {
   var rows = List<Row>()
   for row, line in lines {
-    if line.trim_start().starts_with("#") {
+    if unicode.trim(line).starts_with("#") {
       rows.push(:comment(safe_comment(line)))
     } else {
       rows.push(:cells(cells_of(line, row)))

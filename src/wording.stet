@@ -141,6 +141,11 @@ fn refuse_named_percentage(text: Str) {
 }
 
 fn read_wording(text: Str) -> Wording {
+  // A # before a digit is a number sign, as in "lot#2".
+  if text.split('#').list()[1..].any(rest => rest.get(0)?.is_digit() != true) {
+    fail BadWording { message: "a comment needs a line of its own" }
+  }
+
   words = words_of(text)
   has_figure = words.any(word => is_number(word))
   refuse_dry_figures(text, has_figure)
