@@ -191,6 +191,13 @@ test "a figure in a comment isn't taken for a measurement" with scenarios {
   })
 }
 
+test "half a tonne isn't taken for part of a name, and then deduced" with scenarios {
+  with_tool(() => {
+    expect refusal("roots ½ t --> [Grate] --> mash 450 kg").contains("can't read \"½\"")
+    expect refusal("half a tonne --> [Grate] --> mash 450 kg").contains("\"tonne\" has no number")
+  })
+}
+
 test "a reader that goes away ends the tool with 141" with scenarios {
   with_tool(() => {
     process = start_command("dryer")
