@@ -1,3 +1,4 @@
+import unicode
 import ./grid { Direction }
 import ./model { sheet_of }
 
@@ -249,4 +250,18 @@ test "a percentage is of water if it says so, or if nothing else is named" {
   )
   sheet = sheet_in(with_outlet(label).map(line => line[..]))
   expect sheet.reading(1, :moisture)?.value.exact() == "25"
+}
+
+test "no numeral is passed over, in a label or astray" {
+  for code in 0x30..0x10000 {
+    numeral = Char.of(u32(code)) else continue
+    if unicode.category(numeral) is not (:decimal_number | :other_number) { continue }
+    for label in ["roots {numeral}", "roots{numeral} t", "roots//{numeral} t"] {
+      expect outlet_refusal(label) != "accepted"
+    }
+  }
+}
+
+test "nor is a unit whose number is in words" {
+  expect outlet_refusal("one {each("kg", "kgs", "tonne", "Tonnes", "%")}") != "accepted"
 }
