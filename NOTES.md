@@ -39,7 +39,7 @@
   below it. That's so if it's straight on from the end of an upright arrow, or if it's only in that
   last class, or if it starts in the same column and no loose end points at it.
 - Text that's beside no arrow and has no digits is left alone, as a title.
-- A number in a label needs a unit. A decimal comma, a range, a figure for dry matter and a
+- A number in a label is written with 0 to 9, and needs a unit. A decimal comma, a range, a figure for dry matter and a
   percentage of something else are refused. So are a limit (`≤ 12%`, `at least 5 kg`), an estimate
   (`about 5 kg`) and the weight of one among several (`50 kg x20`, `50 kg each`, `50 kg per bag`).
 - A `<` or `>` with no shaft isn't an arrow if a number comes next.

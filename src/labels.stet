@@ -1,6 +1,7 @@
 // Decides which arrow each piece of text belongs to.
 import ./diagram { Diagram }
 import ./grid { Direction, Point, Problem, Span }
+import ./wording { is_numeral }
 
 // From the closest to the loosest. Text is beside an arrow if it's within a blank of an upright
 // line, or wholly along a level one. It's near if it's two blanks off, or only partly along.
@@ -144,7 +145,7 @@ fn only_arrow(diagram: Diagram, span: Span, found: [Contact]) -> Contact {
 // Other text may stand anywhere, but a measurement must never be dropped.
 fn refuse_stray_figure(diagram: Diagram, span: Span) {
   text = diagram.grid.text_at(span)
-  if text.bytes.any(byte => byte.is_digit()) {
+  if text.chars.any(is_numeral) {
     message = "\"{text}\" isn't beside an arrow. Move it closer, or start its line with #"
     fail Problem { at: span.start, message }
   }

@@ -27,8 +27,11 @@ fn is_product_mark(word: Str) -> Bool { bare(word).lower_ascii() == "product" }
 
 // Takes in signs and the like too, so that -5 and <5 are refused, and not read as names.
 fn is_number(word: Str) -> Bool {
-  word == "?" or (word.bytes.any(byte => byte.is_digit()) and not word[0].is_letter())
+  word == "?" or (word.chars.any(is_numeral) and not word[0].is_letter())
 }
+
+// Only 0 to 9 can be read, but ½ or another script's digit mustn't pass for a letter.
+pub fn is_numeral(char: Char) -> Bool { unicode.category(char) is :decimal_number | :other_number }
 
 fn words_of(text: Str) -> List<Text> { tokens_of(text).filter(token => token != ",") }
 
@@ -166,7 +169,7 @@ fn read_wording(text: Str) -> Wording {
       if words.get(at) is some(after) and is_filler(unit, after) { at += 1 }
     } else if is_product_mark(word) {
       is_product = true
-    } else if lower is "%" | "kg" | "kgs" {
+    } else if lower is "%" | "kg" | "kgs" | "tonne" | "tonnes" {
       fail BadWording { message: "\"{word}\" has no number" }
     } else if has_sign(word) {
       fail not_one_number(word)
@@ -239,7 +242,7 @@ fn refuse_product_in_name(text: Str) {
 fn refuse_weight_in_name(word: Str, next: Str) {
   chars = "{word.lower_ascii()} {next}".char_list()
   for at in 0..word.char_count() {
-    if unicode.is_digit(chars[at]) and looks_like_weight_unit(letters_after(chars, at)) {
+    if is_numeral(chars[at]) and looks_like_weight_unit(letters_after(chars, at)) {
       fail BadWording { message: "\"{word}\" runs into a weight: put a space before the number" }
     }
   }
@@ -251,7 +254,7 @@ fn letters_after(chars: [Char], at: Size) -> Text {
   for char in chars[at + 1..] {
     if unicode.is_letter(char) {
       letters.push_char(char)
-    } else if unicode.is_digit(char) or not letters.is_empty() {
+    } else if is_numeral(char) or not letters.is_empty() {
       break
     }
   }
