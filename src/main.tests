@@ -198,6 +198,15 @@ test "half a tonne isn't taken for part of a name, and then deduced" with scenar
   })
 }
 
+test "peels on a slanting line aren't left out of the balance" with scenarios {
+  with_tool(() => {
+    drawing = "roots 100 kg --> [Peel] --> white roots\n"
+      + "                    \\\n"
+      + "                   peels"
+    expect refusal(drawing).starts_with("line 2, column 21: this line isn't part of an arrow")
+  })
+}
+
 test "a reader that goes away ends the tool with 141" with scenarios {
   with_tool(() => {
     process = start_command("dryer")
