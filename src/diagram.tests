@@ -71,6 +71,27 @@ test "an arrow that's drawn some other way isn't skipped as text" {
   expect traced(["a > [A] > b"]) == ">A A>"
 }
 
+test "nor is a line with no head, on any side of a step" {
+  stroke = each("\\", "/", ":", "!")
+  indent = " ".repeat(each(1..9))
+  upright: List<Text> = ["  [Peel]", "{indent}{stroke}", "{indent}peels"]
+  drawing = if each(true, false) { upright } else { upright.reversed() }
+  expect traced(drawing.map(line => line[..])).contains("this line isn't part of an arrow")
+
+  for symbol in ["-", "=", "~", "_", "."] {
+    for line in [symbol, symbol.repeat(3)] {
+      expect traced(["[Peel] {line} peels"]).contains("this line isn't part of an arrow")
+      expect traced(["water {line}[Peel]"]).contains("this line isn't part of an arrow")
+    }
+  }
+}
+
+test "punctuation next to a step is still text" {
+  above = each("8 kg / 65%", "TMS98/0505", "roots: ", "==========", "hot!")
+  expect traced([above, "[Peel and wash]", "by hand"]) == ""
+  expect traced(["etc. [Peel]"]) == ""
+}
+
 test "a sign before a number isn't taken for an arrow" {
   line = "[A]{each("", " ", "  ")}{each("<", ">")}{each("", " ")}12%"
   expect traced([line]).contains("this line isn't part of an arrow")
