@@ -42,6 +42,7 @@
 - A number in a label is written with 0 to 9, and needs a unit. A decimal comma, a range, a figure for dry matter and a
   percentage of something else are refused. So are a limit (`≤ 12%`, `at least 5 kg`), an estimate
   (`about 5 kg`) and the weight of one among several (`50 kg x20`, `50 kg each`, `50 kg per bag`).
+- Punctuation that leads away from a step, such as `\`, `:` or `===`, is refused as a line.
 - A `<` or `>` with no shaft isn't an arrow if a number comes next.
 - On an arrow that has a figure, `solids` means dry matter, and so does `dry` unless it leads a name
   in the same line, as in `dry flour`. `loss 5%` and `yield 25%` are refused, but `starch 25%` is

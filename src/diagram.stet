@@ -112,6 +112,25 @@ fn Diagram.is_line(self, at: Point) -> Bool {
     or @head_direction(at) is not none
     or @grid.text_at(Span { start: at, width: 1 }).chars.any(is_arrow_or_box_drawing)
     or Direction.all.any(direction => @runs(at, direction) and @next(at, direction) is not none)
+    or @is_stroke_from_step(at)
+}
+
+// Whether there's punctuation here that's no part of any words, and leads away from a step.
+fn Diagram.is_stroke_from_step(self, at: Point) -> Bool {
+  sides = [Direction.left, Direction.right]
+  match @symbol(at) {
+    '-' | '=' | '~' | '_' | '.' => sides.any(side => {
+      @step_beyond(at, side) is not none and not @symbol(at.moved(side.opposite())).is_letter()
+    })
+    '\\' | '/' | ':' | '!' => {
+      is_alone = sides.all(side => @grid.is_blank(at.moved(side)))
+        and sides.any(side => @grid.touched(at, side) is none)
+      is_alone and [at.moved(:left), at, at.moved(:right)].any(near => {
+        @step_beyond(near, :up) is not none or @step_beyond(near, :down) is not none
+      })
+    }
+    else => false
+  }
 }
 
 fn is_arrow_or_box_drawing(char: Char) -> Bool {
