@@ -56,9 +56,11 @@ pub fn place_notes(drawing: Drawing, notes: [Note]) -> Annotated {
     text = note.braced()
     spans = candidates(drawing, note.arrow, text.size)
       .sorted_by(span => distance(span, targets[note.arrow]))
-    span = spans.first_where(
-      span => page.has_room(drawing, span, note.arrow) and is_tied(drawing, span, note.arrow)
-    ) else {
+    span = spans.first_where(span => {
+      page.has_room(drawing, span, note.arrow)
+        and is_tied(drawing, span, note.arrow)
+        and not would_bridge(drawing, span, note.arrow)
+    }) else {
       page.unplaced.push(note)
       continue
     }
@@ -136,4 +138,16 @@ fn is_tied(drawing: Drawing, span: Span, arrow: Size) -> Bool {
     and (found.any(contact => contact.closeness == :beside)
       or (not found.is_empty() and found.size >= span.width - 2 * overhang)
       or drawing.labels.any(label => label.contact.arrow == arrow and is_stacked(label.span, span)))
+}
+
+// Words that reach from the end of an upright arrow to a step are refused, so a note leaves a gap.
+fn would_bridge(drawing: Drawing, span: Span, arrow: Size) -> Bool {
+  line = drawing.diagram.arrows[arrow]
+  [line.tail, line.head].any(end => {
+    at = Point { row: span.start.row, column: end.at.column }
+    end.step is none
+      and (at.row - end.at.row) * end.facing.rows > 0
+      and span.points().has(at)
+      and drawing.diagram.step_beyond(at, end.facing) is not none
+  })
 }

@@ -31,6 +31,19 @@ test "a note that has no room is handed back, and nothing is written over" {
   expect page.unplaced.size == 1 and page.grid.text().lines() == drawing
 }
 
+test "a note doesn't join a loose end's label to the step that's past it" {
+  drawing = [
+    "a --> [Peel] --> b",
+    "        v",
+    "      peels",
+    "",
+    "c --> [Soak] --> d",
+  ]
+  page = annotated(drawing, [(2, "? kg"), (2, "? kg"), (2, "? kg")])
+  typed = page.grid.text().replace("\{? kg}", "200 kg")
+  expect Drawing(Grid.parse(typed.lines())).sheet.readings.size == 3 - page.unplaced.size
+}
+
 test "notes are rubbed out, and comments aren't" {
   var grid = Grid.parse(["\{=8 kg} a \{~1.33%} \{? kg}\{conflict 1, 2} b", "# \{=8 kg}"])
   erase_notes(edit grid)
