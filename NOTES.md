@@ -10,6 +10,14 @@
   of all the feeds, apart from those marked 100% water. The same ratio is given for dry matter.
 - **Should a note that has changed be pointed out?** If I turn `{=1000 kg}` into `{=950 kg}`, that
   looks just like a note from before I corrected another figure. So it's rubbed out like any other.
+- **Should every percentage have to say "water"?** `starch 25%` is starch at 25% water, and so
+  `roots starch 25%` is a stream called "roots starch". Nothing but the meaning tells them apart.
+- **Should I be able to give a stream's water in kilograms?** I can't. `roots 650 kg water` is a
+  stream that weighs 650 kg in all, just as `rinse 650 kg water` is.
+- **Should figures and words that aren't read be pointed out?** Nothing is said about a figure in a
+  step's name (`[mash 80 kg]`), in a line that starts with `#` (`#1 grade 90 kg`) or under
+  `== Results ==`. Nor is a title read, even one such as `All figures on a dry basis`, or `solids`
+  or `product` two spaces after a label.
 
 ## Rules that must always hold
 1. In every solved step, the dry matter and the water that go in are exactly what comes out.
@@ -35,13 +43,15 @@
 - A deduced figure is rounded half up to one decimal place, or to three digits if that's more.
 - A label belongs first to a loose end that points at it, then to an upright line within one space
   or a level line that it lies wholly along, and last to any other line that it touches.
-- Text is refused if it could also be the next line of another arrow's label that's right above or
-  below it. That's so if it's straight on from the end of an upright arrow, or if it's only in that
-  last class, or if it starts in the same column and no loose end points at it.
+- Text that's right above or below another arrow's label is refused if it could be one more line of
+  it. That's so if the label is at the end of an upright arrow and the text is straight on from it.
+  It's also so if the text barely touches its own arrow, or doesn't, or if it starts in the label's
+  column and no loose end points at it.
+- Words that lead from a loose end straight to a step, or to an arrow that goes on, are refused.
 - Text that's beside no arrow and has no digits is left alone, as a title.
-- A number in a label is written with 0 to 9, and needs a unit. A decimal comma, a range, a figure for dry matter and a
-  percentage of something else are refused. So are a limit (`≤ 12%`, `at least 5 kg`), an estimate
-  (`about 5 kg`) and the weight of one among several (`50 kg x20`, `50 kg each`, `50 kg per bag`).
+- A number in a label is written with 0 to 9, and needs a unit. A decimal comma, a range, a figure
+  for dry matter and a percentage of something else are refused. So are a limit (`≤ 12%`, `at least
+  5 kg`), an estimate (`about 5 kg`) and the weight of one among several (`50 kg x20`, `50 kg each`).
 - Punctuation that leads away from a step, such as `\`, `:` or `===`, is refused as a line.
 - A `<` or `>` with no shaft isn't an arrow if a number comes next.
 - On an arrow that has a figure, `solids` means dry matter, and so does `dry` unless it leads a name

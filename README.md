@@ -78,8 +78,8 @@ drawing can't be read, and 3 if the output couldn't be written.
 - **A label** goes at an arrow's loose end, right above or below it, or within two spaces of its
   side. It can go on in the lines right above or below it. Two spaces in a row end a label.
 - **A weight** is in `kg`, `g` or `t`, as in `1,250.5 kg`. **Water** is a percentage of the whole wet
-  weight: `65% water`, `65% moisture` or just `65%`. Mark steam and wash water as `100%`. Other words
-  name the stream, with a space before any figure.
+  weight: `65% water`, `65% moisture` or just `65%`, if that can't be a share of anything else. Mark
+  steam and wash water as `100%`. Other words name the stream, with a space before any figure.
 - **The product** is the outlet that's farthest from the feed. To choose another, or to add several
   up, write `product` beside them, apart from the name: `flour (product)`.
 - A line that starts with `#` is a comment, and a label can't have one after it. Use spaces, not
@@ -124,9 +124,9 @@ arrows and measurements.
   models on random small processes. The order of the advice is tested mostly on examples.
 - Getting the figures into the tables and beside the right arrows, against the model, and rounding
   them. That the drawing comes back with all its words, and reads back as itself.
-- Reading the drawing and its labels, on examples and random input. Dry matter and percentages of
-  other things are recognized by English words such as `dry`, `solids` and `loss`, so check the
-  table of streams if you word them another way.
+- Reading the drawing and its labels, on examples and random input. Dry matter, limits, counts and
+  most percentages of other things are recognized by English words such as `dry`, `max`, `each` and
+  `loss`, so check the table of streams if you word them another way.
 
 A line of 100 steps is solved in a fraction of a second. A conflict that runs the whole length of it
 takes about 15 seconds to explain, and one through 20 steps a tenth of a second.
