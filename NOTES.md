@@ -1,46 +1,57 @@
 # Notes
 
 ## Open questions
-- **Should a conflict in one corner stop the whole sheet from being solved?** Here it does, since
-  nobody knows which figure is wrong, or whether an arrow is missing.
-- **Should small disagreements be tolerated?** The spec says "exactly" and "never adjusted", so they
-  aren't. A sheet with more figures than it needs will nearly always conflict a little. The report
-  gives the size of the gap, and the reader judges it.
-- **What is the overall yield?** The spec doesn't say. Here it's the product's weight over the weight
-  of all the feeds, apart from those marked 100% water. The same ratio is given for dry matter.
-- **Should a note that has changed be pointed out?** If I turn `{=1000 kg}` into `{=950 kg}`, that
-  looks just like a note from before I corrected another figure. So it's rubbed out like any other.
-- **Should every percentage have to say "water"?** `starch 25%` is starch at 25% water, and so
-  `roots starch 25%` is a stream called "roots starch". Nothing but the meaning tells them apart.
-- **Should I be able to give a stream's water in kilograms?** I can't. `roots 650 kg water` is a
-  stream that weighs 650 kg in all, just as `rinse 650 kg water` is.
-- **Should figures and words that aren't read be pointed out?** Nothing is said about a figure in a
-  step's name (`[mash 80 kg]`), in a line that starts with `#` (`#1 grade 90 kg`) or under
-  `== Results ==`. Nor is a title read, even one such as `All figures on a dry basis`, or `solids`
-  or `product` two spaces after a label.
+- **Is `100 ± 0%` or `0 ± 0 kg` a margin on a figure that's always exact?** Here it is, so it's
+  refused, though it does no harm.
+- **What should the advice say if only steam could have several weights?** Pure water that leaves is
+  never named, so it still says that every stream is settled.
+- **Is a step solved if a stream of it is settled, but has no upper limit?** Here it's "open", since
+  the table shows that stream as unknown.
 
 ## Rules that must always hold
 1. In every solved step, the dry matter and the water that go in are exactly what comes out.
-2. Nothing is guessed. A figure is filled in if, and only if, my measurements leave it one value.
+2. Nothing is guessed. A figure gets a single value if, and only if, my measurements leave it one.
 3. My measurements are never changed, and no arrow is given a negative amount to make them fit.
 4. If my measurements can't all be true, I'm told so, and shown together the ones that disagree.
 5. A figure counts for the arrow that I wrote it beside. If that's unclear, I'm asked to move it.
 6. A weighing that I'm sent to make settles what I was told it would.
 7. The drawing that comes back is still my drawing, and what was deduced never passes for measured.
+8. Every value that my figures and margins allow lies inside the range that I'm shown, and only
+   rounding makes it wider.
+9. A margin never hides a loss. If my figures disagree as written, I'm shown a gap or a conflict.
+10. A sheet with no margins gets the answer that it did before there were margins.
 
 ## Other rules
+- A conflict stops the whole sheet, and only my margins excuse a disagreement. A sheet that has a
+  conflict lists no gaps.
+- The yield is the product's weight over that of all the feeds, apart from those marked 100% water.
+  The same ratio is given for dry matter.
+- A figure is settled if it would have one value once the true values of the measured ones were
+  known, counting on no coincidence that the figures don't force. If it could still have several, it
+  gets a range. One that isn't settled, or has no upper limit, stays unknown.
+- A range may end at a value that can be approached but not reached, such as 0 kg for a stream whose
+  water was sampled.
+- A margin comes right after its figure, on the same line. It needs a unit unless it's 0, and a
+  figure with no unit takes its margin's. It may be larger than its figure.
+- A margins line begins with `margins:`, in any case, and may stand anywhere above the results. A
+  line that also has a step and an arrow is part of the drawing.
 - Any step may separate its material, so two arrows out of one step needn't be equally wet.
 - A water figure means that a sample was taken, so it's a conflict if the other figures leave that
   arrow empty. That doesn't apply to 100%, or to an arrow that's weighed at 0 kg.
 - An empty stream has no water percentage. It's shown as `-`, and gets no note for it.
-- An arrow may have two weights or two water figures. If they differ, that's a conflict, though
-  not between the water figures of an arrow that's weighed at 0 kg.
+- An arrow may have two weights or two water figures. Both hold, and the table shows the first. So
+  if they differ, that's a gap or a conflict, though not between the water figures of an arrow that's
+  weighed at 0 kg.
 - Conflicts are looked for around each step, and then among the figures that are left. Those in no
   listed conflict agree with each other, but mending one conflict may bring another to light.
 - Each weighing in the advice is the one that settles the most figures, given those before it. Pure
   water that leaves is weighed only if nothing else will do. Water tests come after all weighings.
+- If no measurement would settle more, the advice names the unweighed stream whose exact range is
+  widest, or the first of those that tie. No upper limit counts as widest, and pure water that leaves
+  is never named.
 - If several outlets could be the farthest from a feed, and none is marked, each gets a yield.
-- A deduced figure is rounded half up to one decimal place, or to three digits if that's more.
+- A deduced figure is rounded half up to one decimal place, or to three digits if that's more. A
+  range has the same digits, with its low end rounded down and its high end up.
 - A label belongs first to a loose end that points at it, then to an upright line within one space
   or a level line that it lies wholly along, and last to any other line that it touches.
 - Text that's right above or below another arrow's label is refused if it could be one more line of
