@@ -62,6 +62,16 @@ pub spec fn has_figure(flow: [Integer], stream: Int, kind: Kind, value: Ratio) -
   }
 }
 
+// Whether a stream's weight or water figure is within the reading's margin of it, ends included.
+pub spec fn keeps(flow: [Integer], reading: Reading) -> Bool {
+  weight = whole_amount(flow, reading.stream)
+  water = amount(flow, reading.stream, :water)
+  match reading.kind {
+    :weight => reading.value.is_within(reading.margin, weight, kilogram_in(flow))
+    :moisture => reading.value.is_within(reading.margin, 100 * water, weight)
+  }
+}
+
 // A water figure below 100% was taken from a sample, unless its stream is weighed at 0 kg.
 pub spec fn needs_material(sheet: Sheet, reading: Reading) -> Bool {
   reading.kind == :moisture
@@ -84,7 +94,7 @@ pub spec fn fits(sheet: Sheet, readings: [Reading], flow: [Integer]) -> Bool {
         and is_conserved(sheet.streams, flow, step, :water)
     }
     and every reading in readings {
-      has_figure(flow, reading.stream, reading.kind, reading.value)
+      keeps(flow, reading)
         and (not needs_material(sheet, reading) or whole_amount(flow, reading.stream) != 0)
     }
 }
@@ -110,16 +120,19 @@ fn step_balances(streams: [Stream], flow: [Integer], step: Size, matter: Matter)
 }
 
 fn matches(reading: Reading, flow: [Integer]) -> Bool {
-  claim result == has_figure(flow, reading.stream, reading.kind, reading.value)
+  claim result == keeps(flow, reading)
 
   kilogram = flow[flow.size - 1]
   water = flow[position(reading.stream, :water)]
   weight = flow[position(reading.stream, :dry)].add(water)
-  value = reading.value
-  match reading.kind {
-    :weight => weight.mul(value.denominator).compare(value.numerator.mul(kilogram)) == 0
-    :moisture => water.mul_int(100).mul(value.denominator).compare(value.numerator.mul(weight)) == 0
+  (part, whole) = match reading.kind {
+    :weight => (weight, copy kilogram)
+    :moisture => (water.mul_int(100), weight)
   }
+
+  Reading { value, margin, .. } = reading
+  error = part.mul(value.denominator).sub(value.numerator.mul(whole)).mul(margin.denominator)
+  error.abs().compare(whole.mul(margin.numerator.mul(value.denominator))) <= 0
 }
 
 fn is_empty_sample(sheet: Sheet, reading: Reading, flow: [Integer]) -> Bool {
@@ -135,8 +148,8 @@ fn is_negative(number: Integer) -> Bool {
   number.compare(Integer.from_int(0)) < 0
 }
 
-// Whether every step balances, every reading is kept as written, no sample is of an empty stream,
-// and no amount is negative.
+// Whether every step balances, every reading is kept within its margin, no sample is of an empty
+// stream, and no amount is negative.
 pub fn passes(sheet: Sheet, readings: [Reading], flow: [Integer]) -> Bool {
   claim result == fits(sheet, readings, flow)
 

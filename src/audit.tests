@@ -39,3 +39,12 @@ test "a sample can't be of an empty stream, but steam or a stream of 0 kg can be
   flow = [4, 6, 4, 6, 0, 0, 1].map(value => Integer.from_int(value))
   expect passes(sheet, sheet.readings, flow) == is_sound
 }
+
+test "a margin takes in its ends, and nothing past them" {
+  sheet = sheet_of(["in - Grate 10±2 50±10", "out Grate - - -"])
+  (dry, water) = (each(0..12), each(0..12))
+  flow = [dry, water, dry, water, 1].map(value => Integer.from_int(value))
+  weight = dry + water
+  expect passes(sheet, sheet.readings, flow)
+    == (8 <= weight <= 12 and 4 * weight <= 10 * water <= 6 * weight)
+}

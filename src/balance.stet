@@ -83,6 +83,7 @@ fn equations_of(sheet: Sheet, readings: [Reading]) -> Equations {
 
   var equations = Equations(2 * sheet.streams.size + 1)
   for reading in readings {
+    if not reading.margin.is_zero() { continue }
     equations.add(measured(sheet, reading.stream, reading.kind).excess_over(reading.value))
   }
 
@@ -97,6 +98,18 @@ fn equations_of(sheet: Sheet, readings: [Reading]) -> Equations {
   }
 
   equations
+}
+
+// A reading that has a margin gives two limits in place of an equation.
+fn limits_of(sheet: Sheet, readings: [Reading]) -> List<Sum> {
+  var limits = List<Sum>()
+  for reading in readings {
+    if reading.margin.is_zero() { continue }
+    quotient = measured(sheet, reading.stream, reading.kind)
+    limits.extend(quotient.limits(reading.value, reading.margin))
+  }
+
+  limits
 }
 
 fn is_always_empty(flows: Cone, stream: Size) -> Bool {
@@ -116,7 +129,7 @@ pub fn possible_flows(sheet: Sheet, readings: [Reading]) -> Cone? {
     none => audit.is_impossible(sheet, readings)
   }
 
-  flows = Cone(equations_of(sheet, readings))
+  flows = Cone(equations_of(sheet, readings), limits_of(sheet, readings))
   if kilogram(sheet).at(flows.inside).is_zero() { return none }
   for reading in readings {
     if sheet.is_sample(reading) and is_always_empty(flows, reading.stream) { return none }

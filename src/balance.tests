@@ -66,6 +66,13 @@ test "two water figures that differ conflict, unless their arrow is weighed at 0
   expect (solve(sheet) is none) == (weight != "0")
 }
 
+test "a margin excuses a loss as far as its end, and no farther" {
+  expect solved(["in - Grate 800±5 60", "out Grate - 790±5 -"]) == "795 60, 795 60"
+  expect solved(["in - Grate 800±5 60", "out Grate - 789.99999999999999999999±5 -"]) == "conflict"
+  expect solved(["in - Grate 9 60±1", "out Grate - - 62±1"]) == "9 61, 9 61"
+  expect solved(["in - Grate - 60±1", "out Grate - - 62.1±1"]) == "conflict"
+}
+
 test "agrees with the model on every figure and every conflict" (
   routes: List<Route>,
   samplings: List<Sampling>,

@@ -1,14 +1,16 @@
-// The solutions of some equations in which no variable is negative. They form a cone: the sum of
-// two of them is another, and so is any positive multiple of one.
+// The solutions of some equations in which no variable is negative, and nor is any of some sums,
+// which are called limits. They form a cone: the sum of two of them is another, and so is any
+// positive multiple of one.
 import big { Integer }
 import ./linear { Equations, Sum, value_of }
 import ./ratio { Ratio }
 
 pub type Cone {
-  // These include "x is zero" for each variable that can't be positive, so they imply every
-  // equation that holds throughout the cone.
+  // These have one more variable for each limit, which is its slack. They include "x is zero" for
+  // each variable that can't be positive, so they imply every equation that holds throughout the
+  // cone.
   pub readonly equations: Equations,
-  // A solution in which every variable that can be positive is.
+  // A solution in which every variable and limit that can be positive is. It leaves out the slack.
   pub readonly inside: List<Integer>,
 }
   // What's zero inside the cone is zero throughout it.
@@ -24,10 +26,16 @@ pub spec fn solves(values: [Integer], equations: Equations) -> Bool {
   equations.hold(values) and every value in values { value.value() >= 0 }
 }
 
-pub fn Cone.new(take equations: Equations) -> Cone {
+pub fn Cone.new(take equations: Equations, limits: [Sum] = []) -> Cone {
   claim result.inside.size == (old equations).rows.size
   claim every values: List<Integer> {
     if solves(values, old equations) { result.equations.hold(values) }
+  }
+
+  variable_count = equations.rows.size
+  for limit in limits {
+    slack = equations.new_variable()
+    equations.add(Sum.of(slack).minus(limit))
   }
 
   var inside = List.filled(equations.rows.size, Integer.from_int(0))
@@ -45,6 +53,7 @@ pub fn Cone.new(take equations: Equations) -> Cone {
     }
   }
 
+  inside.truncate(variable_count)
   Cone { equations, inside }
 }
 
@@ -96,6 +105,13 @@ pub fn Quotient.excess_over(self, value: Ratio) -> Sum {
   claim every values: List<Integer> { (result.value(values) == 0) == @equals(value, values) }
 
   @part.times(value.denominator).minus(@whole.times(value.numerator))
+}
+
+// Returns two sums, of which neither is negative where the quotient is within `margin` of `value`.
+pub fn Quotient.limits(self, value: Ratio, margin: Ratio) -> [Sum; 2] {
+  error = @excess_over(value).times(margin.denominator)
+  allowed = @whole.times(margin.numerator.mul(value.denominator))
+  [allowed.plus(error), allowed.minus(error)]
 }
 
 pub fn Quotient.at(self, values: [Integer]) -> Ratio? {

@@ -1,4 +1,4 @@
-import ./model { Route, Sampling, model_of, process_of, sheet_of }
+import ./model { Doubt, Route, Sampling, model_of, process_of, sheet_of, with_margins }
 
 fn described(rows: [Str]) -> List<Text> {
   sheet = sheet_of(rows)
@@ -53,11 +53,30 @@ test "a water figure doesn't conflict with a weight of 0 kg, even if that's the 
     == [weights]
 }
 
+test "the others may use their margins" {
+  expect described(["in - Grate 800±5 -", "out Grate - 780±2 -"])
+    == ["in weight <= 782, out weight >= 795"]
+  expect described(["in - Grate 800±5 -", "out Grate - 780 -"])
+    == ["in weight = 780, out weight >= 795"]
+}
+
 test "by the model, each group conflicts with nothing to spare, and the rest agree" (
   routes: List<Route>,
   samplings: List<Sampling>,
 ) {
-  sheet = process_of(routes).sheet(samplings, with_mistakes: true)
+  check_conflicts(process_of(routes).sheet(samplings, with_mistakes: true))
+}
+
+test "that's so with margins too" (
+  routes: List<Route>,
+  samplings: List<Sampling>,
+  doubts: List<Doubt>,
+) {
+  set_time_limit(120s)
+  check_conflicts(with_margins(process_of(routes).sheet(samplings, with_mistakes: true), doubts))
+}
+
+fn check_conflicts(sheet: Sheet) {
   var rest = copy sheet.readings
   for conflict in find_conflicts(sheet) {
     group = conflict.suspects.map(suspect => suspect.reading)

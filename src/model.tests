@@ -4,7 +4,8 @@ import ./cone { Figure }
 import ./ratio { Ratio }
 import ./sheet { Kind, Reading, Sheet, Stream }
 
-// Builds a sheet from rows of name, from, to, kilograms and percent, where - is none.
+// Builds a sheet from rows of name, from, to, kilograms and percent, where - is none. A figure may
+// have a margin, as in 800±5.
 pub fn sheet_of(rows: [Str]) -> Sheet {
   var sheet = Sheet { steps: [], streams: [], readings: [] }
   for stream, row in rows {
@@ -21,7 +22,10 @@ pub fn sheet_of(rows: [Str]) -> Sheet {
     })
 
     for (kind, text) in [(Kind.weight, kilograms), (Kind.moisture, percent)] {
-      if Ratio.parse(text) is some(value) { sheet.readings.push(Reading { stream, kind, value }) }
+      (figure, after) = text.cut_text("±")
+      value = Ratio.parse(figure) else continue
+      margin = Ratio.parse(after else "0") else panic("a margin is a number")
+      sheet.readings.push(Reading { stream, kind, value, margin })
     }
   }
 
@@ -86,6 +90,26 @@ pub fn Process.sheet(self, samplings: [Sampling], with_mistakes: Bool) -> Sheet 
   sheet
 }
 
+// The reading to give a margin, and how large that is.
+pub data Doubt { reading: u8, size: Small }
+
+// The model's flows double with each margin, so it's given only a few.
+pub fn with_margins(take sheet: Sheet, doubts: [Doubt]) -> Sheet {
+  count = sheet.readings.size
+  if count == 0 { return sheet }
+  for doubt in doubts.first_items(4) {
+    edit reading = sheet.readings[doubt.reading % count]
+    (always_exact, margin) = match reading.kind {
+      :weight => (0, Ratio.of(doubt.size + 1, 2))
+      :moisture => (100, Ratio.of(25 * (doubt.size + 1), 3))
+    }
+
+    if reading.value != Ratio.of(always_exact) { reading.margin = margin }
+  }
+
+  sheet
+}
+
 // Some material that goes through four of twelve steps.
 pub data LongRoute { stops: [u8; 4], dry: u16, water: u16 }
 
@@ -118,7 +142,8 @@ pub fn large_process(
   (process, Sheet { steps: List.filled_by(12, step => "S{step}"), streams, readings })
 }
 
-// Each flow has every stream's dry matter and water, and then the size of a kilogram.
+// Each flow has every stream's dry matter and water, then how far each reading that has a margin is
+// from its two ends, and last the size of a kilogram.
 pub data Model { flows: List<List<Int>> }
 
 fn part_and_whole(flow: [Int], stream: Size, kind: Kind) -> (Int, Int) {
@@ -154,9 +179,19 @@ fn Model.require_zero(edit self, error: fn([Int]) -> Int) {
   }
 }
 
+fn fraction(number: Ratio) -> (Int, Int) {
+  top = number.numerator.to_int() else panic("it's small")
+  (top, number.denominator.to_int() else panic("it's small"))
+}
+
 // Returns none if these readings can't all be true.
 pub fn model_of(sheet: Sheet, readings: [Reading]) -> Model? {
-  size = 2 * sheet.streams.size + 1
+  (exact, loose) = (
+    readings.filter(reading => reading.margin.is_zero()),
+    readings.filter(reading => not reading.margin.is_zero()),
+  )
+
+  size = 2 * sheet.streams.size + 2 * loose.size + 1
   var model = Model {
     flows: List.filled_by(size, one => List.filled_by(size, at => if at == one { 1 } else { 0 })),
   }
@@ -175,19 +210,33 @@ pub fn model_of(sheet: Sheet, readings: [Reading]) -> Model? {
     }
   }
 
-  for reading in readings {
-    top = reading.value.numerator.to_int() else panic("it's small")
-    bottom = reading.value.denominator.to_int() else panic("it's small")
+  for reading in exact {
+    (top, bottom) = fraction(reading.value)
     model.require_zero(flow => {
       (part, whole) = part_and_whole(flow, reading.stream, reading.kind)
       part * bottom - whole * top
     })
   }
 
+  for at, reading in loose {
+    ((value, per), (margin, margin_per)) = (fraction(reading.value), fraction(reading.margin))
+    for end, side in [-1, 1] {
+      (top, bottom) = fraction(Ratio.of(value * margin_per + side * margin * per, per * margin_per))
+      model.require_zero(flow => {
+        (part, whole) = part_and_whole(flow, reading.stream, reading.kind)
+        part * bottom - whole * top + side * flow[2 * (sheet.streams.size + at) + end]
+      })
+    }
+  }
+
   for reading in readings {
     is_exempt = reading.kind == :moisture
-      and (reading.value == Ratio.of(100)
-        or sheet.readings.has(Reading { ..reading, kind: :weight, value: Ratio.of(0) }))
+      and (reading.value == Ratio.of(100) or sheet.readings.has(Reading {
+        stream: reading.stream,
+        kind: :weight,
+        value: Ratio.of(0),
+      }))
+
     if not is_exempt and model.figure(reading.stream, reading.kind) == :undefined { return none }
   }
 

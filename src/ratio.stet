@@ -11,6 +11,13 @@ pub spec fn Ratio.is_quotient(self, part: Int, whole: Int) -> Bool {
   part * @denominator.value() == @numerator.value() * whole
 }
 
+// Whether `part` over `whole` differs from this by no more than `margin`. It's multiplied out too.
+pub spec fn Ratio.is_within(self, margin: Ratio, part: Int, whole: Int) -> Bool {
+  error = (part * @denominator.value() - @numerator.value() * whole) * margin.denominator.value()
+  allowed = whole * (margin.numerator.value() * @denominator.value())
+  -allowed <= error <= allowed
+}
+
 pub fn Ratio.new(numerator: Integer, denominator: Integer) -> Ratio {
   require denominator.sign() > 0
   claim result.is_quotient(numerator.value(), denominator.value())

@@ -7,7 +7,7 @@ import ./conflicts { Conflict, Suspect }
 import ./drawing { route }
 import ./plan { Advice, plan_measurements }
 import ./ratio { Ratio }
-import ./sheet { Kind, Sheet, Stream }
+import ./sheet { Kind, Reading, Sheet, Stream }
 import ./yields { find_yields }
 
 pub type Precision = rounded | exact
@@ -29,6 +29,11 @@ pub fn deduced(figure: Figure, kind: Kind, precision: Precision) -> Text {
     :unknown => "?{kind.unit}"
     :undefined => "-"
   }
+}
+
+fn as_measured(reading: Reading) -> Text {
+  value = reading.value.exact()
+  if reading.margin.is_zero() { value } else { "{value} ± {reading.margin.exact()}" }
 }
 
 fn listed(items: [Text]) -> Text {
@@ -57,7 +62,7 @@ fn stream_table(solution: Solution, precision: Precision) -> Text {
     var row: List<Text> = [stream.name, route(sheet, stream)]
     for kind in Kind.all {
       row.push(match sheet.reading(at, kind) {
-        some(reading) => "{reading.value.exact()}{kind.unit}"
+        some(reading) => "{as_measured(reading)}{kind.unit}"
         none => deduced(solution.figure(at, kind), kind, precision)
       })
     }
@@ -184,7 +189,7 @@ fn suspect_row(sheet: Sheet, suspect: Suspect, precision: Precision) -> List<Tex
 
   [
     "  {sheet.streams[reading.stream].name}",
-    "{reading.value.exact()}{reading.kind.long_unit}",
+    "{as_measured(reading)}{reading.kind.long_unit}",
     allowed,
   ]
 }

@@ -115,6 +115,15 @@ test "a limit is worded as a limit, on the right side" {
   ]
 }
 
+test "a conflict's rows show their margins, and count from the figure as it's written" {
+  expect conflict_rows(["in - Grate 800±5 65±0.5", "out Grate - 780±2 60"]) == [
+    "in 800 ± 5 kg the others allow at most 782 kg (18 kg less)",
+    "out 780 ± 2 kg the others need at least 795 kg (15 kg more)",
+    "in 65 ± 0.5% water the others make it 60% (5% less)",
+    "out 60% water the others need at least 64.5% (4.5% more)",
+  ]
+}
+
 test "the advice says which weights and which water figures a weighing settles" {
   rows = ["cake - Dry 500 45", "vapour Dry - - 100", "chips Dry Mill - -", "flour Mill - - -"]
   expect plain_lines(plan_lines(solve(sheet_of(rows)) else panic("the readings agree"))) == [

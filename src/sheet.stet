@@ -12,8 +12,8 @@ pub table Kind | unit: Str | long_unit: Str {
   moisture     | "%"       | "% water"
 }
 
-// A measurement that's written beside an arrow.
-pub data Reading { stream: Size, kind: Kind, value: Ratio }
+// A measurement that's written beside an arrow. The true value is within `margin` of it.
+pub data Reading { stream: Size, kind: Kind, value: Ratio, margin: Ratio = Ratio.of(0) }
 
 pub fn Sheet.reading(self, stream: Size, kind: Kind) -> read Reading? {
   @readings.first_where(reading => reading.stream == stream and reading.kind == kind)
