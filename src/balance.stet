@@ -3,6 +3,7 @@
 import big { Integer }
 import ./audit { Matter, entering, fits, has_figure, kilogram_in, leaving, whole_amount }
 import ./cone { Cone, Figure, Quotient }
+import ./corner { Corner }
 import ./linear { Equations, Sum }
 import ./ratio { Ratio }
 import ./sheet { Kind, Reading, Sheet, Stream }
@@ -141,6 +142,8 @@ pub fn possible_flows(sheet: Sheet, readings: [Reading]) -> Cone? {
 
   flows
 }
+
+pub fn first_corner(sheet: Sheet, flows: Cone) -> Corner { Corner(flows, 2 * sheet.streams.size) }
 
 // `flows` has one flow that passed the audit, and equations that every other possible flow solves.
 pub type Solution { pub readonly sheet: Sheet, pub readonly flows: Cone }

@@ -60,7 +60,7 @@ pub fn Cone.new(take equations: Equations, limits: [Sum] = []) -> Cone {
 // Looks for a solution in which `target` is positive and nothing is negative. If there's none, it
 // adds equations which say that `target` is zero. This is the dual simplex method. It always picks
 // the lowest variable (Bland's rule), because any other choice might go round in circles.
-fn positive_solution(edit equations: Equations, target: Size) -> List<Integer>? {
+pub fn positive_solution(edit equations: Equations, target: Size) -> List<Integer>? {
   claim every values: List<Integer> {
     if solves(values, old equations) { equations.hold(values) }
   }
@@ -132,20 +132,4 @@ pub fn Cone.figure(self, quotient: Quotient) -> Figure {
 
   value = quotient.at(@inside) else return :undefined
   if @equations.implies(quotient.excess_over(value)) { :known(value) } else { :unknown }
-}
-
-// Returns the nearest that a quotient comes to `goal`, which mustn't be inside its range.
-pub fn Cone.nearest(self, quotient: Quotient, goal: Ratio) -> Ratio {
-  var best = quotient.at(@inside) else panic("the quotient is defined")
-  is_below = best.compare(goal) < 0
-
-  // Each round moves to a better edge of the cone, and the cone has only so many.
-  loop {
-    excess = quotient.excess_over(best)
-    var equations = copy @equations
-    progress = equations.new_variable()
-    equations.add(Sum.of(progress).minus(if is_below { excess } else { excess.negated() }))
-    better = positive_solution(edit equations, progress) else return best
-    best = quotient.at(better) else panic("the quotient stops short of the goal")
-  }
 }

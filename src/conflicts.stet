@@ -1,7 +1,8 @@
 // Finds the readings that can't all be true. It never picks which of them is wrong.
 import big { Integer }
 import ./audit { fits, has_figure, is_impossible, whole_amount }
-import ./balance { measured, possible_flows }
+import ./balance { first_corner, measured, possible_flows }
+import ./corner { Side }
 import ./ratio { Ratio }
 import ./sheet { Reading, Sheet }
 
@@ -138,9 +139,11 @@ fn suspect(sheet: Sheet, group: [Reading], reading: Reading) -> Suspect {
     :known(value) => :exactly(value)
     :undefined => :empty_stream
     :unknown => {
-      limit = flows.nearest(quotient, reading.value)
       typical = quotient.at(flows.inside) else panic("an unknown figure is defined")
-      if typical.compare(limit) < 0 { :at_most(limit) } else { :at_least(limit) }
+      side: Side = if typical.compare(reading.value) < 0 { :high } else { :low }
+      limit = first_corner(sheet, flows).extreme(quotient, side)
+        else panic("the figure stops short of the reading")
+      if side == :high { :at_most(limit) } else { :at_least(limit) }
     }
   }
 
