@@ -6,6 +6,7 @@ import ./cone { Cone, Figure, Quotient }
 import ./corner { Corner }
 import ./linear { Equations, Sum }
 import ./ratio { Ratio }
+import ./settled { Settled }
 import ./sheet { Kind, Reading, Sheet, Stream }
 
 pub fn kilogram(sheet: Sheet) -> Sum {
@@ -146,7 +147,12 @@ pub fn possible_flows(sheet: Sheet, readings: [Reading]) -> Cone? {
 pub fn first_corner(sheet: Sheet, flows: Cone) -> Corner { Corner(flows, 2 * sheet.streams.size) }
 
 // `flows` has one flow that passed the audit, and equations that every other possible flow solves.
-pub type Solution { pub readonly sheet: Sheet, pub readonly flows: Cone }
+pub type Solution {
+  pub readonly sheet: Sheet,
+  pub readonly flows: Cone,
+  pub readonly settled: Settled,
+  corner: Corner,
+}
   claim fits(@sheet, @sheet.readings, @flows.inside)
   claim allows_all(@flows.equations, @sheet, @sheet.readings)
 
@@ -156,10 +162,25 @@ pub fn solve(sheet: Sheet) -> Solution? {
   claim (result is none) == audit.is_impossible(sheet, sheet.readings)
 
   flows = try possible_flows(sheet, sheet.readings)
-  Solution { sheet, flows }
+  loose = sheet.readings
+    .filter(reading => not reading.margin.is_zero())
+    .map(reading => measured(sheet, reading.stream, reading.kind))
+  settled = Settled(flows, loose)
+  corner = first_corner(sheet, flows)
+  Solution { sheet, flows, settled, corner }
 }
 
 pub spec fn Solution.allows(self, flow: [Integer]) -> Bool { fits(@sheet, @sheet.readings, flow) }
+
+// Returns the quotient's one value, or else its range if it's settled and has an upper limit.
+pub fn Solution.figure_of(self, quotient: Quotient) -> Figure {
+  figure = @flows.figure(quotient)
+  if figure != :unknown or not @settled.has(quotient) { return figure }
+
+  high = @corner.extreme(quotient, :high) else return :unknown
+  low = @corner.extreme(quotient, :low) else panic("no figure is below zero")
+  :range(low, high)
+}
 
 pub fn Solution.figure(self, stream: Size, kind: Kind) -> Figure {
   // A known figure is that of the audited flow, where all the steps balance at once.
@@ -182,7 +203,7 @@ pub fn Solution.figure(self, stream: Size, kind: Kind) -> Figure {
     }
   }
 
-  @flows.figure(measured(@sheet, stream, kind))
+  @figure_of(measured(@sheet, stream, kind))
 }
 
 pub fn Solution.dry_matter(self, stream: Size) -> Figure {
@@ -240,5 +261,5 @@ fn Solution.in_kilograms(self, sum: Sum) -> Figure {
     }
   }
 
-  @flows.figure(Quotient { part: sum, whole: kilogram(@sheet) })
+  @figure_of(Quotient { part: sum, whole: kilogram(@sheet) })
 }

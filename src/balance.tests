@@ -1,8 +1,12 @@
-import ./model { LongRoute, Route, Sampling, large_process, model_of, process_of, sheet_of }
+import random
+import ./model {
+  Doubt, LongRoute, Route, Sampling, large_process, model_of, process_of, sheet_of, with_margins,
+}
 
 fn shown(figure: Figure) -> Text {
   match figure {
     :known(value) => value.exact()
+    :range(low, high) => "{low.exact()}..{high.exact()}"
     :unknown => "?"
     :undefined => "-"
   }
@@ -73,12 +77,53 @@ test "a margin excuses a loss as far as its end, and no farther" {
   expect solved(["in - Grate - 60±1", "out Grate - - 62.1±1"]) == "conflict"
 }
 
+test "a range is as tight as all the figures together allow" {
+  expect solved(["in - Peel 100±5 60", "out Peel - - -", "peels Peel - 20±1 60"])
+    == "95..105 60, 74..86 60, 19..21 60"
+  expect solved(["in - Peel 100±5 60", "out Peel - 70±5 -", "peels Peel - 20±1 60"])
+    == "95..96 60, 74..75 60, 20..21 60"
+  expect solved(["in - Grate 2±5 99±3", "out Grate - - -"]) == "0..7 96..100, 0..7 96..100"
+}
+
+test "a figure that isn't settled stays unknown, though it has limits" {
+  expect solved(["in - Sift 50±1 10", "fine Sift - - 10", "coarse Sift - - -"])
+    == "49..51 10, ? 10, ? 10"
+}
+
+test "figures that are written alike aren't counted on to be equal, unless they have to be" {
+  expect solved(["in - Sift 50 10±1", "fine Sift - - 10±1", "coarse Sift - - -"])
+    == "50 9..11, ? 9..11, ? ?"
+  expect solved(["in - Sift 50 10±1", "fine Sift - - 10±1", "coarse Sift - - 10±1"])
+    == "50 9..11, 0..50 9..11, 0..50 9..11"
+  expect solved(["in - Sift 50 10±1", "fine Sift - - 12±1", "coarse Sift - - 12±1"])
+    == "50 11, ? 11, ? 11"
+}
+
+test "a settled figure with no upper limit stays unknown" {
+  expect solved(["chips - Soak 10 10", "rinse - Soak - 100", "mash Soak - - 99±1"])
+    == "10 10, ? 100, ? 98..100"
+}
+
 test "agrees with the model on every figure and every conflict" (
   routes: List<Route>,
   samplings: List<Sampling>,
   with_mistakes: Bool,
 ) {
-  sheet = process_of(routes).sheet(samplings, with_mistakes)
+  check_figures(process_of(routes).sheet(samplings, with_mistakes), with_mistakes)
+}
+
+test "and with margins, on every range too" (
+  routes: List<Route>,
+  samplings: List<Sampling>,
+  doubts: List<Doubt>,
+  with_mistakes: Bool,
+) {
+  set_time_limit(120s)
+  sheet = with_margins(process_of(routes).sheet(samplings, with_mistakes), doubts)
+  check_figures(sheet, with_mistakes)
+}
+
+fn check_figures(sheet: Sheet, with_mistakes: Bool) {
   expected = model_of(sheet, sheet.readings)
   solution = solve(sheet) else {
     expect expected is none and with_mistakes
@@ -95,15 +140,14 @@ test "agrees with the model on every figure and every conflict" (
 
 // Returns a flow a little way from the solution's own, in each direction that's left free.
 fn nearby_flows(solution: Solution) -> List<List<Integer>> {
+  inside = solution.flows.inside
   var flows = List<List<Integer>>()
   for variable, row in solution.flows.equations.rows {
     if row is not none { continue }
     direction = solution.flows.equations.solution_along(variable)
     var scale = Integer.from_int(1)
     for value in direction { scale = scale.add(value.abs()) }
-    flows.push(
-      List.filled_by(direction.size, at => solution.flows.inside[at].mul(scale).add(direction[at]))
-    )
+    flows.push(List.filled_by(inside.size, at => inside[at].mul(scale).add(direction[at])))
   }
 
   flows
@@ -126,6 +170,47 @@ test "on a large sheet, a figure is unknown only if two flows that pass the audi
       value = quotient.at(solution.flows.inside)
       expect (solution.figure(stream, kind) == :unknown)
         == others.any(flow => quotient.at(flow) != value)
+    }
+  }
+}
+
+// Returns a possible flow with no coincidence in it.
+fn random_flow(solution: Solution) -> List<Integer> {
+  var rng = random.new(3), total = copy solution.flows.inside
+  for flow in nearby_flows(solution) {
+    share = rng.between(1, 1 << 40)
+    for at, value in flow { total[at] = total[at].add(value.mul_int(share)) }
+  }
+
+  total
+}
+
+test "on a large sheet, knowing the true values leaves one value for just what's settled, in its range" (
+  routes: [LongRoute; 6],
+  samples: [(u8, Kind); 40],
+  count: u8,
+  doubts: [Doubt; 12],
+) {
+  set_time_limit(120s)
+  var sheet = large_process(routes, samples, count).1
+  for few in doubts.chunks(4) { sheet = with_margins(sheet, few) }
+  solution = solve(sheet) else panic("true readings agree")
+  truth = random_flow(solution)
+  expect audit.passes(sheet, sheet.readings, truth)
+
+  readings = sheet.readings.map(reading => {
+    value = measured(sheet, reading.stream, reading.kind).at(truth) else reading.value
+    Reading { stream: reading.stream, kind: reading.kind, value }
+  })
+
+  certain = solve(Sheet { ..sheet, readings }) else panic("true values agree")
+  for stream in 0..sheet.streams.size {
+    for kind in Kind.all {
+      actual = certain.figure(stream, kind)
+      expect solution.settled.has(measured(sheet, stream, kind)) == (actual != :unknown)
+      if solution.figure(stream, kind) is :range(low, high) {
+        expect actual is :known(value) and low.compare(value) < 0 and value.compare(high) < 0
+      }
     }
   }
 }

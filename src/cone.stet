@@ -114,14 +114,20 @@ pub fn Quotient.limits(self, value: Ratio, margin: Ratio) -> [Sum; 2] {
   [allowed.plus(error), allowed.minus(error)]
 }
 
+// Returns a sum that's zero where the quotient is what it is at `values`.
+pub fn Quotient.change_from(self, values: [Integer]) -> Sum {
+  @part.times(@whole.at(values)).minus(@whole.times(@part.at(values)))
+}
+
 pub fn Quotient.at(self, values: [Integer]) -> Ratio? {
   whole = @whole.at(values)
   if whole.is_zero() { none } else { Ratio(@part.at(values), whole) }
 }
 
 // A quotient is undefined if its `whole` is zero in every solution.
-pub type Figure = known(Ratio) | unknown | undefined
+pub type Figure = known(Ratio) | range(low: Ratio, high: Ratio) | unknown | undefined
 
+// This never gives a range, since it can't tell what's settled.
 pub fn Cone.figure(self, quotient: Quotient) -> Figure {
   claim (result == :undefined) == (quotient.whole.value(@inside) == 0)
   claim if result is :known(value) {

@@ -138,7 +138,7 @@ fn suspect(sheet: Sheet, group: [Reading], reading: Reading) -> Suspect {
   allowed: Allowed = match flows.figure(quotient) {
     :known(value) => :exactly(value)
     :undefined => :empty_stream
-    :unknown => {
+    :unknown | :range(_, _) => {
       typical = quotient.at(flows.inside) else panic("an unknown figure is defined")
       side: Side = if typical.compare(reading.value) < 0 { :high } else { :low }
       limit = first_corner(sheet, flows).extreme(quotient, side)

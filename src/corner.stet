@@ -20,17 +20,18 @@ pub fn Corner.new(flows: Cone, anchor: Size) -> Corner {
 
 // Returns the least or the most that a quotient can be or approach, or none if it has no limit.
 // Neither its part nor its whole may be negative in the cone.
-pub fn Corner.extreme(take self, quotient: Quotient, side: Side) -> Ratio? {
+pub fn Corner.extreme(self, quotient: Quotient, side: Side) -> Ratio? {
+  var corner = copy self
   loop {
-    here = @equations.solution_along(@anchor)
+    here = corner.equations.solution_along(corner.anchor)
     value = quotient.at(here) else {
       if side == :high and not quotient.part.at(here).is_zero() { return none }
-      if not @raise(quotient.whole) { panic("the quotient is defined") }
+      if not corner.raise(quotient.whole) { panic("the quotient is defined") }
       continue
     }
 
     excess = quotient.excess_over(value)
-    if not @raise(if side == :high { excess } else { excess.negated() }) { return value }
+    if not corner.raise(if side == :high { excess } else { excess.negated() }) { return value }
   }
 }
 

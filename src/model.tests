@@ -1,5 +1,6 @@
 // Sheets for the tests, and a slow model of what they determine. The model shares no method with
 // the solver: it lists the extreme flows, of which every possible flow is a mix.
+import random
 import ./cone { Figure }
 import ./ratio { Ratio }
 import ./sheet { Kind, Reading, Sheet, Stream }
@@ -144,7 +145,47 @@ pub fn large_process(
 
 // Each flow has every stream's dry matter and water, then how far each reading that has a margin is
 // from its two ends, and last the size of a kilogram.
-pub data Model { flows: List<List<Int>> }
+//
+// `truth` is a random mix of the flows, and `rivals` span the mixes that no measurement tells from
+// it. Both are kept modulo a prime, so that they stay small.
+pub data Model { flows: List<List<Int>>, truth: List<Int> = [], rivals: List<List<Int>> = [] }
+
+const prime = 2_147_483_647
+
+fn cross(a: (Int, Int), b: (Int, Int)) -> Int {
+  (a.0 % prime * (b.1 % prime) - a.1 % prime * (b.0 % prime)).floor_mod(prime)
+}
+
+fn Model.draw_truth(edit self, size: Size, loose: [Reading]) {
+  var rng = random.new(7)
+  @rivals = @flows.map(flow => flow.map(value => value % prime))
+  @truth = List.filled(size, 0)
+  for flow in @rivals {
+    share = rng.below(prime)
+    for at, value in flow { @truth[at] = (@truth[at] + share * value) % prime }
+  }
+
+  for reading in loose { @learn(reading.stream, reading.kind) }
+}
+
+// Keeps the rivals that have this figure's true value.
+pub fn Model.learn(edit self, stream: Size, kind: Kind) {
+  actual = part_and_whole(@truth, stream, kind)
+  errors = @rivals.map(flow => cross(part_and_whole(flow, stream, kind), actual))
+  pivot = errors.find_where(error => error != 0) else return
+  @rivals = List.filled_by(errors.size, row => List.filled_by(@truth.size, at => {
+    cross((@rivals[row][at], errors[row]), (@rivals[pivot][at], errors[pivot]))
+  }))
+}
+
+fn Model.is_settled_by(self, part_and_whole_in: fn([Int]) -> (Int, Int)) -> Bool {
+  actual = part_and_whole_in(@truth)
+  @rivals.all(flow => cross(part_and_whole_in(flow), actual) == 0)
+}
+
+pub fn Model.is_settled(self, stream: Size, kind: Kind) -> Bool {
+  @is_settled_by(flow => part_and_whole(flow, stream, kind))
+}
 
 fn part_and_whole(flow: [Int], stream: Size, kind: Kind) -> (Int, Int) {
   weight = flow[2 * stream] + flow[2 * stream + 1]
@@ -229,6 +270,7 @@ pub fn model_of(sheet: Sheet, readings: [Reading]) -> Model? {
     }
   }
 
+  model.draw_truth(size, loose)
   for reading in readings {
     is_exempt = reading.kind == :moisture
       and (reading.value == Ratio.of(100) or sheet.readings.has(Reading {
@@ -251,9 +293,14 @@ fn Model.ratios(self, part_and_whole_in: fn([Int]) -> (Int, Int)) -> List<Ratio?
     .map(((part, whole)) => if whole == 0 { none } else { some(Ratio.of(part, whole)) })
 }
 
-fn common_value(values: [Ratio?]) -> Figure {
-  value = values.filter_map(value => value).first() else return :undefined
-  if values.all(other => other == value) { :known(value) } else { :unknown }
+fn Model.figure_of(self, part_and_whole_in: fn([Int]) -> (Int, Int)) -> Figure {
+  values = @ratios(part_and_whole_in)
+  var finite = values.filter_map(value => value)
+  finite.sort_with((a, b) => a.compare(b) < 0)
+  (some(low), some(high)) = (finite.first(), finite.last()) else return :undefined
+  if finite.size < values.size { return :unknown }
+  if low == high { return :known(low) }
+  if @is_settled_by(part_and_whole_in) { :range(low, high) } else { :unknown }
 }
 
 pub fn Model.extremes(self, stream: Size, kind: Kind) -> List<Ratio?> {
@@ -261,7 +308,7 @@ pub fn Model.extremes(self, stream: Size, kind: Kind) -> List<Ratio?> {
 }
 
 pub fn Model.figure(self, stream: Size, kind: Kind) -> Figure {
-  common_value(@extremes(stream, kind))
+  @figure_of(flow => part_and_whole(flow, stream, kind))
 }
 
 // `offsets` are the places that count within a stream's part of a flow.
@@ -276,9 +323,9 @@ fn total(flow: [Int], streams: [Size], counted: Counted) -> Int {
 }
 
 pub fn Model.kilograms(self, streams: [Size], counted: Counted) -> Figure {
-  common_value(@ratios(flow => (total(flow, streams, counted), flow[flow.size - 1])))
+  @figure_of(flow => (total(flow, streams, counted), flow[flow.size - 1]))
 }
 
 pub fn Model.percentage(self, part: [Size], whole: [Size], counted: Counted) -> Figure {
-  common_value(@ratios(flow => (100 * total(flow, part, counted), total(flow, whole, counted))))
+  @figure_of(flow => (100 * total(flow, part, counted), total(flow, whole, counted)))
 }

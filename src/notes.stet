@@ -38,8 +38,19 @@ fn is_note(text: Str) -> Bool {
 }
 
 fn is_note_figure(figure: Str) -> Bool {
+  if figure.cut_text("..") is (from, some(to)) {
+    return note_number(from) is some(low)
+      and note_number(to) is some(high)
+      and low.compare(high) < 0
+  }
+
   number = (figure.strip_prefix("=") else figure.strip_prefix("~")) else return figure == "?"
-  Ratio.parse(number) is some(value) and value.rounded() == number
+  note_number(number) is not none
+}
+
+fn note_number(number: Str) -> Ratio? {
+  value = try Ratio.parse(number)
+  if value.rounded() == number { value } else { none }
 }
 
 // A drawing with notes written in. `text_owners` has the arrow of each cell of a label or a note.

@@ -65,6 +65,15 @@ test "a measurement that's left in braces is refused" {
     "=950.25 kg",
     "~1 t",
     "~60% water",
+    "805..795 kg",
+    "800..800 kg",
+    "795..805kg",
+    "795..805.25 kg",
+    "=795..805 kg",
+    "795..805 kg 800 kg",
+    "795.. kg",
+    "800 ± 5 kg",
+    "=800 ± 5 kg",
     "conflict 1 950 kg",
     "conflict 1, 60%",
     "",
@@ -75,6 +84,14 @@ test "a measurement that's left in braces is refused" {
 
 test "any figure that's deduced is rubbed out again" (top: u32, bottom: u32, kind: Kind) {
   text = deduced(:known(Ratio.of(top, Int(bottom) + 1)), kind, :rounded)
+  var grid = Grid.parse([Note { arrow: 0, text }.braced()])
+  erase_notes(edit grid)
+  expect grid.inked().is_empty()
+}
+
+test "so is any range" (top: u32, more: u16, bottom: u32, kind: Kind) {
+  (low, high) = (Ratio.of(top, Int(bottom) + 1), Ratio.of(Int(top) + more + 1, Int(bottom) + 1))
+  text = deduced(:range(low, high), kind, :rounded)
   var grid = Grid.parse([Note { arrow: 0, text }.braced()])
   erase_notes(edit grid)
   expect grid.inked().is_empty()

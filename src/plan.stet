@@ -3,7 +3,7 @@
 // What's unknown is how far the flow could be moved along each of a few directions. A measurement
 // pins down one direction, whatever it turns out to read, and that settles every figure which
 // depends on no other.
-import ./balance { Solution, amount, kilogram, weight }
+import ./balance { Solution, amount, kilogram, measured, weight }
 import ./linear { Equations, Sum }
 import ./sheet { Kind }
 
@@ -16,8 +16,9 @@ pub data Advice { measure: Quantity, settles: List<Quantity> }
 pub fn plan_measurements(solution: Solution) -> List<Advice> {
   var open = unknown_quantities(solution), plan = List<Advice>()
 
-  // With the kilogram held at zero, the solutions are the differences between two possible flows.
-  var changes = copy solution.flows.equations
+  // With the kilogram held at zero, the solutions are the differences between two possible flows
+  // in which the measured figures have the same true values.
+  var changes = copy solution.settled.equations
   changes.add(kilogram(solution.sheet))
 
   while not open.is_empty() {
@@ -46,7 +47,8 @@ fn unknown_quantities(solution: Solution) -> List<Quantity> {
   var unknown = List<Quantity>()
   for stream in 0..solution.sheet.streams.size {
     for kind in Kind.all {
-      if solution.figure(stream, kind) == :unknown { unknown.push(Quantity { stream, kind }) }
+      is_settled = solution.settled.has(measured(solution.sheet, stream, kind))
+      if not is_settled { unknown.push(Quantity { stream, kind }) }
     }
   }
 

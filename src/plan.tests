@@ -1,5 +1,8 @@
 import ./balance { solve }
-import ./model { LongRoute, Route, Sampling, large_process, model_of, process_of, sheet_of }
+import ./model {
+  Doubt, LongRoute, Model, Route, Sampling, large_process, model_of, process_of, sheet_of,
+  with_margins,
+}
 
 fn planned(rows: [Str]) -> List<Text> {
   sheet = sheet_of(rows)
@@ -71,6 +74,43 @@ test "by the model, following the plan settles what it says, and in the end ever
   for stream in 0..sheet.streams.size {
     expect Kind.all.all(kind => last.figure(stream, kind) != :unknown)
   }
+}
+
+test "a figure that has a range is settled, and so is one that only lacks an upper limit" {
+  expect planned(["cake - Dry 500±1 45±1", "flour Dry - - 12±1", "vapour Dry - - 100"]) == []
+  expect planned(["cake - Dry 500±1 45±1", "flour Dry - - -", "vapour Dry - - 100"])
+    == ["flour weight, flour moisture, vapour weight"]
+  expect planned(["chips - Soak 10 10", "rinse - Soak - 100", "mash Soak - - 99±1"]) == []
+}
+
+test "with margins too, each measurement is needed and settles just what the plan says" (
+  routes: List<Route>,
+  samplings: List<Sampling>,
+  doubts: List<Doubt>,
+) {
+  set_time_limit(120s)
+  sheet = with_margins(process_of(routes).sheet(samplings, with_mistakes: false), doubts)
+  var slow = model_of(sheet, sheet.readings) else panic("true readings agree")
+  var open = unsettled(sheet, slow)
+  for advice in plan_measurements(solve(sheet) else panic("true readings agree")) {
+    slow.learn(advice.measure.stream, advice.measure.kind)
+    still_open = unsettled(sheet, slow)
+    expect open.difference(still_open) == Set.of([advice.measure] + advice.settles)
+    open = still_open
+  }
+
+  expect open.is_empty()
+}
+
+fn unsettled(sheet: sheet.Sheet, slow: Model) -> Set<Quantity> {
+  var open = Set<Quantity>()
+  for stream in 0..sheet.streams.size {
+    for kind in Kind.all {
+      if not slow.is_settled(stream, kind) { open.add(Quantity { stream, kind }) }
+    }
+  }
+
+  open
 }
 
 // The solver can be the judge here, as what it calls known is proved to be settled.

@@ -45,11 +45,6 @@ pub fn divide_exactly(dividend: Integer, divisor: Integer) -> Integer {
   take division.quotient
 }
 
-// Rounds to the nearest whole number, and a half away from zero.
-fn divide(dividend: Integer, divisor: Integer) -> Integer {
-  dividend.div_rounded(divisor, :half_up) else panic("the divisor isn't zero")
-}
-
 pub fn Ratio.is_zero(self) -> Bool { @numerator.is_zero() }
 
 pub fn Ratio.is_hundred(self) -> Bool { @numerator.compare(@denominator.mul_int(100)) == 0 }
@@ -94,10 +89,11 @@ pub fn Ratio.parse(text: Str) -> Ratio? {
   Ratio(digits, power_of_ten(decimals.size))
 }
 
-fn Ratio.with_places(self, places: Size) -> Text {
+fn Ratio.with_places(self, places: Size, rounding: Round = :half_up) -> Text {
   require not @numerator.negative
 
-  units = divide(@numerator.mul(power_of_ten(places)), @denominator)
+  units = @numerator.mul(power_of_ten(places)).div_rounded(@denominator, rounding)
+    else panic("the denominator isn't zero")
   digits = units.decimal().pad_start(places + 1, '0')
   point = digits.size - places
   "{digits[..point]}.{digits[point..]}".without_trailing_zeros()
@@ -116,10 +112,11 @@ pub fn Ratio.exact(self) -> Text {
 
 // Rounds to one decimal place, or to three digits if that's more, so that a small amount never
 // looks like none. A ~ says that something was rounded off.
-pub fn Ratio.rounded(self) -> Text {
+pub fn Ratio.rounded(self, rounding: Round = :half_up) -> Text {
   if @is_zero() { return "0" }
 
   var places: Size = 1
   while @numerator.mul(power_of_ten(places)).compare(@denominator.mul_int(100)) < 0 { places += 1 }
-  if @fits_places(places) { @with_places(places) } else { "~{@with_places(places)}" }
+  text = @with_places(places, rounding)
+  if @fits_places(places) { text } else { "~{text}" }
 }

@@ -12,20 +12,27 @@ import ./yields { find_yields }
 
 pub type Precision = rounded | exact
 
-fn number(value: Ratio, precision: Precision) -> Text {
+fn number(value: Ratio, precision: Precision, rounding: Round = :half_up) -> Text {
   match precision {
-    :rounded => value.rounded()
+    :rounded => value.rounded(rounding)
     :exact => value.exact()
   }
 }
 
-// A deduced figure begins with = or ~, so that it can't be mistaken for a measured one.
+// The ends are rounded outward, so that every possible value is still between them.
+fn range(low: Ratio, high: Ratio, precision: Precision) -> Text {
+  (from, to) = (number(low, precision, :floor), number(high, precision, :ceiling))
+  "{from.trim_prefix("~")}..{to.trim_prefix("~")}"
+}
+
+// A deduced figure is a range or begins with = or ~, so it can't be mistaken for a measured one.
 pub fn deduced(figure: Figure, kind: Kind, precision: Precision) -> Text {
   match figure {
     :known(value) => {
       text = number(value, precision)
       if text.starts_with("~") { "{text}{kind.unit}" } else { "={text}{kind.unit}" }
     }
+    :range(low, high) => "{range(low, high, precision)}{kind.unit}"
     :unknown => "?{kind.unit}"
     :undefined => "-"
   }
@@ -45,17 +52,30 @@ fn names(sheet: Sheet, streams: [Size]) -> Text {
   listed(streams.map(at => copy sheet.streams[at].name))
 }
 
+// The legend explains ranges only if one is shown.
+type Legend { has_range: Bool = false }
+
+fn Legend.noting(edit self, take figure: Figure) -> Figure {
+  if figure is :range(_, _) { @has_range = true }
+  figure
+}
+
 pub fn solution_report(solution: Solution, precision: Precision) -> Text {
+  var legend = Legend {}
+  streams = stream_table(solution, precision, edit legend)
+  steps = step_table(solution, precision, edit legend)
+  yields = yield_lines(solution, precision, edit legend)
+  ranges = if legend.has_range { "   a..b range" } else { "" }
   [
-    stream_table(solution, precision),
-    step_table(solution, precision),
-    yield_lines(solution, precision),
+    streams,
+    steps,
+    yields,
     plan_lines(solution),
-    "= deduced   ~ deduced and rounded   ? unknown\n",
+    "= deduced   ~ deduced and rounded   ? unknown{ranges}\n",
   ].join("\n")
 }
 
-fn stream_table(solution: Solution, precision: Precision) -> Text {
+fn stream_table(solution: Solution, precision: Precision, edit legend: Legend) -> Text {
   sheet = solution.sheet
   var rows: List<List<Text>> = [["Stream", "Route", "Weight", "Water", "Dry matter"]]
   for at, stream in sheet.streams {
@@ -63,11 +83,11 @@ fn stream_table(solution: Solution, precision: Precision) -> Text {
     for kind in Kind.all {
       row.push(match sheet.reading(at, kind) {
         some(reading) => "{as_measured(reading)}{kind.unit}"
-        none => deduced(solution.figure(at, kind), kind, precision)
+        none => deduced(legend.noting(solution.figure(at, kind)), kind, precision)
       })
     }
 
-    row.push(deduced(solution.dry_matter(at), :weight, precision))
+    row.push(deduced(legend.noting(solution.dry_matter(at)), :weight, precision))
     rows.push(row)
   }
 
@@ -75,7 +95,7 @@ fn stream_table(solution: Solution, precision: Precision) -> Text {
 }
 
 // What goes in and what comes out are added up separately, for the reader to compare.
-fn step_table(solution: Solution, precision: Precision) -> Text {
+fn step_table(solution: Solution, precision: Precision, edit legend: Legend) -> Text {
   var rows: List<List<Text>> = [["Step", "State", "Dry in", "Dry out", "Water in", "Water out"]]
   for step, name in solution.sheet.steps {
     streams = streams_where(solution.sheet, stream => stream.to == step or stream.from == step)
@@ -84,7 +104,7 @@ fn step_table(solution: Solution, precision: Precision) -> Text {
     var row: List<Text> = [name, if is_solved { "solved" } else { "open" }]
     for matter in Matter.all {
       (input, output) = solution.step_totals(step, matter)
-      row.extend([deduced(input, :weight, precision), deduced(output, :weight, precision)])
+      for total in [input, output] { row.push(deduced(legend.noting(total), :weight, precision)) }
     }
 
     rows.push(row)
@@ -105,12 +125,13 @@ fn streams_where(sheet: Sheet, is_wanted: fn(Stream) -> Bool) -> List<Size> {
 fn share(figure: Figure, precision: Precision) -> Text {
   match figure {
     :known(value) => "{number(value, precision)}%"
+    :range(low, high) => "{range(low, high, precision)}%"
     :unknown => "unknown"
     :undefined => "undefined"
   }
 }
 
-fn yield_lines(solution: Solution, precision: Precision) -> Text {
+fn yield_lines(solution: Solution, precision: Precision, edit legend: Legend) -> Text {
   sheet = solution.sheet
   yields = find_yields(sheet)
   if yields.is_empty() {
@@ -119,8 +140,8 @@ fn yield_lines(solution: Solution, precision: Precision) -> Text {
 
   var text = ""
   for found in yields {
-    by_weight = share(found.by_weight(solution), precision)
-    dry = share(found.of_dry_matter(solution), precision)
+    by_weight = share(legend.noting(found.by_weight(solution)), precision)
+    dry = share(legend.noting(found.of_dry_matter(solution)), precision)
     text.add("Yield of {names(sheet, found.products)} from {names(sheet, found.feeds)}: ")
     text.add("{by_weight} by weight, {dry} by dry matter.\n")
   }

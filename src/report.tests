@@ -1,7 +1,9 @@
 // The proofs end at the figures. These tests follow them into the printed words, on random sheets.
 import ./balance { solve }
 import ./conflicts { find_conflicts }
-import ./model { Counted, Model, Route, Sampling, model_of, process_of, sheet_of }
+import ./model {
+  Counted, Doubt, Model, Route, Sampling, model_of, process_of, sheet_of, with_margins,
+}
 
 fn named_sheet(routes: [Route], samplings: [Sampling], with_mistakes: Bool) -> Sheet {
   var sheet = process_of(routes).sheet(samplings, with_mistakes)
@@ -14,6 +16,7 @@ fn plain_lines(text: Str) -> List<Text> { text.lines().map(line => line.words().
 fn cell(figure: Figure, unit: Str) -> Text {
   match figure {
     :known(value) => "={value.exact()}{unit}"
+    :range(low, high) => "{low.exact()}..{high.exact()}{unit}"
     :unknown => "?{unit}"
     :undefined => "-"
   }
@@ -22,8 +25,10 @@ fn cell(figure: Figure, unit: Str) -> Text {
 fn stream_row(sheet: Sheet, slow: Model, stream: Size) -> Text {
   cells = [(Kind.weight, " kg"), (Kind.moisture, "%")].map(((kind, unit)) => {
     text = cell(slow.figure(stream, kind), unit)
-    is_measured = sheet.readings.any(reading => reading.stream == stream and reading.kind == kind)
-    copy if is_measured { text.trim_prefix("=") } else { text[..] }
+    first = sheet.readings.first_where(reading => reading.stream == stream and reading.kind == kind)
+      else return text
+    if first.margin.is_zero() { return copy text.trim_prefix("=") }
+    "{first.value.exact()} ± {first.margin.exact()}{unit}"
   })
 
   dry = cell(slow.kilograms([stream], :dry), " kg")
@@ -49,6 +54,7 @@ fn step_row(sheet: Sheet, slow: Model, step: Size) -> Text {
 fn yield_cell(figure: Figure) -> Text {
   match figure {
     :known(value) => "{value.exact()}%"
+    :range(low, high) => "{low.exact()}..{high.exact()}%"
     :unknown => "unknown"
     :undefined => "undefined"
   }
@@ -58,10 +64,24 @@ test "the tables and the yields show the model's figures, and mark just the dedu
   routes: List<Route>,
   samplings: List<Sampling>,
 ) {
-  sheet = named_sheet(routes, samplings, with_mistakes: false)
+  check_tables(named_sheet(routes, samplings, with_mistakes: false))
+}
+
+test "with margins, they show its ranges, and what was measured isn't narrowed" (
+  routes: List<Route>,
+  samplings: List<Sampling>,
+  doubts: List<Doubt>,
+) {
+  set_time_limit(120s)
+  check_tables(with_margins(named_sheet(routes, samplings, with_mistakes: false), doubts))
+}
+
+fn check_tables(sheet: Sheet) {
   slow = model_of(sheet, sheet.readings) else panic("true readings agree")
   lines = plain_lines(solution_report(solve(sheet) else panic("true readings agree"), :exact))
 
+  expect lines[lines.size - 1].ends_with("a..b range")
+    == lines[..lines.size - 1].any(line => line.contains(".."))
   for stream in 0..sheet.streams.size {
     expect lines[stream + 1] == stream_row(sheet, slow, stream)
   }
@@ -132,4 +152,33 @@ test "the advice says which weights and which water figures a weighing settles" 
     "That settles the weight of vapour and flour.",
     "That settles the water in chips and flour.",
   ]
+}
+
+test "a range is rounded outward, to the usual digits" {
+  expect range(Ratio.of(2000, 3), Ratio.of(2101, 3), :rounded) == "666.6..700.4"
+  expect range(Ratio.of(0), Ratio.of(1, 3000), :rounded) == "0..0.000334"
+  expect range(Ratio.of(99_999, 1000), Ratio.of(100), :rounded) == "99.9..100"
+  expect range(Ratio.of(2000, 3), Ratio.of(5603, 8), :exact) == "2000/3..700.375"
+}
+
+test "rounding takes nothing from a range, and adds less than 0.1 at each end" (
+  top: u32,
+  more: u32,
+  bottom: u16,
+) {
+  (low, high) = (Ratio.of(top, Int(bottom) + 1), Ratio.of(Int(top) + more + 1, Int(bottom) + 1))
+  [some(from), some(to)] = range(low, high, :rounded).split_text("..").map(end => Ratio.parse(end))
+    else panic("a range is two numbers")
+  expect from.compare(low) <= 0 and from.distance(low).compare(Ratio.of(1, 10)) < 0
+  expect to.compare(high) >= 0 and to.distance(high).compare(Ratio.of(1, 10)) < 0
+}
+
+test "the legend explains ranges if one is shown, even if it's only a yield" {
+  (rows, has_range) = each(
+    ("a..b - Grate 9±1 -, c Grate - 9±1 -", false),
+    ("in - Grate 9±1 -, out Grate - - -", true),
+    ("cake - Dry - 45±1, flour Dry - - 12, vapour Dry - - 100", true),
+  )
+  solution = solve(sheet_of(rows.split_text(", "))) else panic("the readings agree")
+  expect solution_report(solution, :rounded).ends_with("? unknown   a..b range\n") == has_range
 }

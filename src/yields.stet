@@ -18,7 +18,7 @@ pub fn Yield.by_weight(self, solution: Solution) -> Figure {
     }
   }
 
-  solution.flows.figure(percentage(total_weight(@products), total_weight(@feeds)))
+  solution.figure_of(percentage(total_weight(@products), total_weight(@feeds)))
 }
 
 pub fn Yield.of_dry_matter(self, solution: Solution) -> Figure {
@@ -31,7 +31,7 @@ pub fn Yield.of_dry_matter(self, solution: Solution) -> Figure {
     }
   }
 
-  solution.flows.figure(percentage(total_dry_matter(@products), total_dry_matter(@feeds)))
+  solution.figure_of(percentage(total_dry_matter(@products), total_dry_matter(@feeds)))
 }
 
 fn total_weight(streams: [Size]) -> Sum {
