@@ -5,6 +5,7 @@
 // depends on no other.
 import ./balance { Solution, amount, kilogram, measured, weight }
 import ./linear { Equations, Sum }
+import ./ratio { Ratio }
 import ./sheet { Kind }
 
 pub data Quantity { stream: Size, kind: Kind }
@@ -70,22 +71,39 @@ fn sole_direction(changes: Equations, quantity: Quantity) -> Sum? {
   if directions.size == 1 { directions[0] } else { none }
 }
 
-// Picks the weighing that settles the most figures. Pure water that leaves is usually steam or
-// run-off, which nobody can put on a scale, so it's only picked if no other weighing is left.
+// Picks the weighing that settles the most figures. Pure water that leaves is only picked if no
+// other weighing is left.
 fn best_choice(solution: Solution, open: [Quantity], directions: [Sum?]) -> Size {
   var counts = Map<Sum?, Int>()
   for direction in directions { counts.increment(direction) }
 
-  sheet = solution.sheet
   ranks = List.filled_by(open.size, at => {
-    stream = open[at].stream
-    is_lost_water = sheet.streams[stream].to is none and sheet.is_pure_water(stream)
     (
       open[at].kind != :weight,
-      is_lost_water,
+      solution.sheet.is_lost_water(open[at].stream),
       -(counts.get(directions[at]) else panic("it's counted")),
     )
   })
 
   ranks.find_min_by(rank => rank) else panic("something is open")
+}
+
+// Returns the unweighed stream whose weight has the widest range, or the first of those that tie.
+// It's for when everything is settled, so a weight that's unknown is one with no upper limit.
+pub fn widest_unweighed(solution: Solution) -> Size? {
+  sheet = solution.sheet
+  var widest: (Size, Ratio)? = none
+  for stream in 0..sheet.streams.size {
+    if sheet.reading(stream, :weight) is not none or sheet.is_lost_water(stream) { continue }
+    width = match solution.figure(stream, :weight) {
+      :unknown => return stream
+      :range(low, high) => high.distance(low)
+      :known(_) | :undefined => continue
+    }
+
+    if widest is some((_, most)) and width.compare(most) <= 0 { continue }
+    widest = (stream, width)
+  }
+
+  widest?.0
 }

@@ -5,7 +5,7 @@ import ./balance { Solution }
 import ./cone { Figure }
 import ./conflicts { Conflict, Suspect }
 import ./drawing { route }
-import ./plan { Advice, plan_measurements }
+import ./plan { Advice, plan_measurements, widest_unweighed }
 import ./ratio { Ratio }
 import ./sheet { Kind, Reading, Sheet, Stream }
 import ./yields { find_yields }
@@ -156,7 +156,9 @@ fn yield_lines(solution: Solution, precision: Precision, edit legend: Legend) ->
 fn plan_lines(solution: Solution) -> Text {
   plan = plan_measurements(solution)
   if plan.is_empty() {
-    return "Every stream is settled, so there's nothing more to weigh.\n"
+    widest = widest_unweighed(solution)
+      else return "Every stream is settled, so there's nothing more to weigh.\n"
+    return "To narrow the ranges, weigh {solution.sheet.streams[widest].name}.\n"
   }
 
   var text = "Measure next, in this order:\n"

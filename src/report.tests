@@ -182,3 +182,39 @@ test "the legend explains ranges if one is shown, even if it's only a yield" {
   solution = solve(sheet_of(rows.split_text(", "))) else panic("the readings agree")
   expect solution_report(solution, :rounded).ends_with("? unknown   a..b range\n") == has_range
 }
+
+fn advice(rows: [Str]) -> Text {
+  plan_lines(solve(sheet_of(rows)) else panic("the readings agree"))
+}
+
+test "once all is settled, the widest range is the one to narrow, and the first on a tie" {
+  (peels, widest) = each(("20", "white"), ("20±0.0001", "mash"))
+  rows = [
+    "roots - Wash 100±1 60",
+    "white Wash Peel - -",
+    "peels Peel - {peels} 60",
+    "mash Peel - - -",
+  ]
+  expect advice(rows) == "To narrow the ranges, weigh {widest}.\n"
+}
+
+test "a stream that's been weighed isn't named, and nor is steam" {
+  expect advice(["cake - Dry 500±9 45", "vapour Dry - - 100", "flour Dry - - 12±9"])
+    == "To narrow the ranges, weigh flour.\n"
+  expect advice(["cake - Dry 500±9 45", "vapour Dry - - 100", "flour Dry - 300±1 -"])
+    == "Every stream is settled, so there's nothing more to weigh.\n"
+}
+
+test "no upper limit counts as widest, even for wash water" {
+  rows = [
+    "sacks - Tip 900±800 10",
+    "chips Tip Soak - -",
+    "rinse - Soak - 100",
+    "mash Soak - - 99±1",
+  ]
+  expect advice(rows) == "To narrow the ranges, weigh rinse.\n"
+}
+
+test "a water test that would settle something comes before any narrowing" {
+  expect advice(["in - Grate 9±1 -", "out Grate - - -"]).contains("1. Test the water in in.")
+}

@@ -23,6 +23,11 @@ pub fn Sheet.is_pure_water(self, stream: Size) -> Bool {
   @reading(stream, :moisture)?.value == Ratio.of(100)
 }
 
+// Pure water that leaves is usually steam or run-off, which nobody can put on a scale.
+pub fn Sheet.is_lost_water(self, stream: Size) -> Bool {
+  @streams[stream].to is none and @is_pure_water(stream)
+}
+
 // A moisture figure comes from a sample, so its stream can't be empty. Otherwise "nothing flows"
 // would explain away a step that takes in 65% water and gives out 60%. But 100% just says what a
 // stream is made of, and a stream that's weighed at 0 kg is meant to be empty.
