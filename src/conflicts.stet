@@ -1,7 +1,7 @@
 // Finds the readings that can't all be true. It never picks which of them is wrong.
 import big { Integer }
 import ./audit { fits, has_figure, is_impossible, whole_amount }
-import ./balance { first_corner, measured, possible_flows }
+import ./balance { Solution, first_corner, measured, possible_flows }
 import ./corner { Side }
 import ./ratio { Ratio }
 import ./sheet { Reading, Sheet }
@@ -50,6 +50,17 @@ pub fn find_conflicts(sheet: Sheet) -> List<Conflict> {
   )
 
   conflicting_groups(sheet).map(group => explained(sheet, group))
+}
+
+// Returns the conflicts that a solved sheet would have with no margins.
+pub fn find_gaps(solution: Solution) -> List<Conflict> {
+  // A margin never hides a loss.
+  claim if solution.sheet.without_margins() returns written {
+    result.is_empty() == not is_impossible(written, written.readings)
+  }
+
+  exact = solution.sheet.without_margins()
+  if exact == solution.sheet or agree(exact, exact.readings) { [] } else { find_conflicts(exact) }
 }
 
 spec fn ungrouped(readings: [Reading], groups: [List<Reading>]) -> [Reading] {

@@ -2,11 +2,11 @@
 import ./audit { is_impossible }
 import ./balance { solve }
 import ./cone { Figure }
-import ./conflicts { Conflict, find_conflicts }
+import ./conflicts { Conflict, find_conflicts, find_gaps }
 import ./drawing { Drawing }
 import ./grid { Grid }
 import ./notes { Annotated, Note, erase_notes }
-import ./report { Precision, conflict_report, deduced, solution_report }
+import ./report { Precision, conflict_report, deduced, gap_report, solution_report }
 import ./sheet { Kind, Sheet }
 import ./stretch { annotate }
 
@@ -32,8 +32,9 @@ pub fn make_page(input: Str, precision: Precision) -> Page {
   sheet = drawing.sheet
   if solve(sheet) is some(solution) {
     notes = figure_notes(sheet, (stream, kind) => solution.figure(stream, kind))
-    text = page_text(sheet, annotate(drawing, notes), solution_report(solution, precision))
-    return Page { text, has_conflicts: false }
+    results =
+      gap_report(sheet, find_gaps(solution), precision) + solution_report(solution, precision)
+    return Page { text: page_text(sheet, annotate(drawing, notes), results), has_conflicts: false }
   }
 
   conflicts = find_conflicts(sheet)

@@ -186,15 +186,33 @@ fn advice_text(sheet: Sheet, advice: Advice) -> Text {
   text
 }
 
-pub fn conflict_report(sheet: Sheet, conflicts: [Conflict], precision: Precision) -> Text {
+table Disagreement | title: Str | verdict: Str {
+  conflict         | "Conflict" | "can't all be true"
+  gap              | "Gap"      | "agree only within their margins"
+}
+
+fn group_tables(
+  sheet: Sheet,
+  groups: [Conflict],
+  kind: Disagreement,
+  precision: Precision,
+) -> Text {
   var text = ""
-  for at, conflict in conflicts {
-    rows = conflict.suspects.map(suspect => suspect_row(sheet, suspect, precision))
-    text.add("Conflict {at + 1}: these figures can't all be true.\n")
+  for at, group in groups {
+    rows = group.suspects.map(suspect => suspect_row(sheet, suspect, precision))
+    text.add("{kind.title} {at + 1}: these figures {kind.verdict}.\n")
     text.add("{unicode.format_table(rows, [:left, :right])}\n")
   }
 
   text
+}
+
+pub fn gap_report(sheet: Sheet, gaps: [Conflict], precision: Precision) -> Text {
+  group_tables(sheet, gaps, :gap, precision)
+}
+
+pub fn conflict_report(sheet: Sheet, conflicts: [Conflict], precision: Precision) -> Text {
+  group_tables(sheet, conflicts, :conflict, precision)
     + "Nothing was adjusted or deduced. Check these figures, and look for a loss or a feed that\n"
     + "has no arrow.\n"
 }
@@ -202,11 +220,11 @@ pub fn conflict_report(sheet: Sheet, conflicts: [Conflict], precision: Precision
 fn suspect_row(sheet: Sheet, suspect: Suspect, precision: Precision) -> List<Text> {
   reading = suspect.reading
   allowed = match suspect.allowed {
-    :exactly(value) => "the others make it {with_gap(suspect, value, precision)}"
+    :exactly(value) => "the others make it {with_difference(suspect, value, precision)}"
     :at_most(limit) if limit == reading.value => "the others need it to be less"
-    :at_most(limit) => "the others allow at most {with_gap(suspect, limit, precision)}"
+    :at_most(limit) => "the others allow at most {with_difference(suspect, limit, precision)}"
     :at_least(limit) if limit == reading.value => "the others need it to be more"
-    :at_least(limit) => "the others need at least {with_gap(suspect, limit, precision)}"
+    :at_least(limit) => "the others need at least {with_difference(suspect, limit, precision)}"
     :empty_stream => "the others leave nothing on this arrow"
   }
 
@@ -217,11 +235,11 @@ fn suspect_row(sheet: Sheet, suspect: Suspect, precision: Precision) -> List<Tex
   ]
 }
 
-// The gap is given as well, since rounding could make the two figures look the same.
-fn with_gap(suspect: Suspect, value: Ratio, precision: Precision) -> Text {
+// The difference is given as well, since rounding could make the two figures look the same.
+fn with_difference(suspect: Suspect, value: Ratio, precision: Precision) -> Text {
   reading = suspect.reading
   unit = reading.kind.unit
-  gap = number(value.distance(reading.value), precision)
+  difference = number(value.distance(reading.value), precision)
   side = if value.compare(reading.value) < 0 { "less" } else { "more" }
-  "{number(value, precision)}{unit} ({gap}{unit} {side})"
+  "{number(value, precision)}{unit} ({difference}{unit} {side})"
 }

@@ -1,6 +1,6 @@
 // The proofs end at the figures. These tests follow them into the printed words, on random sheets.
 import ./balance { solve }
-import ./conflicts { find_conflicts }
+import ./conflicts { find_conflicts, find_gaps }
 import ./model {
   Counted, Doubt, Model, Route, Sampling, model_of, process_of, sheet_of, with_margins,
 }
@@ -115,6 +115,34 @@ test "every reading of a conflict is printed as it was written, in its own group
       expect groups[at][row + 1].starts_with("s{reading.stream} {reading.value.exact()}{unit} the")
     }
   }
+}
+
+test "the gaps are the conflicts that there would be with no margins, row for row" (
+  routes: List<Route>,
+  samplings: List<Sampling>,
+  doubts: List<Doubt>,
+) {
+  set_time_limit(120s)
+  written = named_sheet(routes, samplings, with_mistakes: true)
+  sheet = with_margins(written, doubts)
+  gaps = gap_report(sheet, find_gaps(solve(sheet) else return), :rounded)
+  expect gaps.is_empty() == (model_of(written, written.readings) is not none)
+
+  conflicts = conflict_report(written, find_conflicts(written), :rounded)
+    .replace("Conflict", "Gap")
+    .replace("can't all be true", "agree only within their margins")
+  expect gaps == conflicts.cut_text("Nothing was adjusted").0
+}
+
+test "a loss that the margins cover is still shown" {
+  sheet = sheet_of(["in - Grate 800±5 -", "out Grate - 799.999±5 -"])
+  gaps = find_gaps(solve(sheet) else panic("the readings agree"))
+  expect plain_lines(gap_report(sheet, gaps, :exact)) == [
+    "Gap 1: these figures agree only within their margins.",
+    "in 800 kg the others make it 799.999 kg (0.001 kg less)",
+    "out 799.999 kg the others make it 800 kg (0.001 kg more)",
+    "",
+  ]
 }
 
 fn conflict_rows(rows: [Str]) -> List<Text> {

@@ -19,6 +19,11 @@ pub fn Sheet.reading(self, stream: Size, kind: Kind) -> read Reading? {
   @readings.first_where(reading => reading.stream == stream and reading.kind == kind)
 }
 
+// Returns the sheet with every figure taken to be exact.
+pub fn Sheet.without_margins(self) -> Sheet {
+  Sheet { ..self, readings: @readings.map(reading => Reading { ..reading, margin: Ratio.of(0) }) }
+}
+
 pub fn Sheet.is_pure_water(self, stream: Size) -> Bool {
   @reading(stream, :moisture)?.value == Ratio.of(100)
 }
