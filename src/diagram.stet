@@ -50,9 +50,23 @@ fn Diagram.add_step(edit self, start: Point) {
   @steps.push(Step { name, span })
 }
 
-// A step's name reads as plain letters, so that the - in [Sun-dry] isn't a line.
+// A step's name reads as plain letters, so that the - in [Sun-dry] isn't a line. So does the +/-
+// of a margin.
 fn Diagram.symbol(self, at: Point) -> u8 {
-  if @owners.get(at) is some(:step(_)) { 'x' } else { @grid.symbol(at) }
+  symbol = @grid.symbol(at)
+  is_in_sign = match symbol {
+    '+' => @starts_margin_sign(at)
+    '-' => @starts_margin_sign(at.moved(:left, 2))
+    else => false
+  }
+
+  if is_in_sign or @owners.get(at) is some(:step(_)) { 'x' } else { symbol }
+}
+
+fn Diagram.starts_margin_sign(self, at: Point) -> Bool {
+  @grid.symbol(at.moved(:right)) == '/'
+    and @grid.symbol(at) == '+'
+    and @grid.symbol(at.moved(:right, 2)) == '-'
 }
 
 // Returns what's within reach in that direction, or else the next cell, which may be a blank

@@ -2,8 +2,9 @@
 import ./diagram { Arrow, Diagram, End }
 import ./grid { Grid, Point, Problem }
 import ./labels { Label, attach_labels, is_stacked }
+import ./ratio { Ratio }
 import ./sheet { Reading, Sheet, Stream }
-import ./wording { Line, read_lines }
+import ./wording { Line, WrittenFigure, read_lines }
 
 pub data Drawing { diagram: Diagram, labels: List<Label>, sheet: Sheet }
 
@@ -82,8 +83,13 @@ fn add_stream(edit sheet: Sheet, diagram: Diagram, arrow: Arrow, labels: [Label]
 
     if wording.is_product { stream.is_product = true }
     if not wording.name.is_empty() { names.push(wording.name) }
-    for (kind, value) in wording.figures {
-      sheet.readings.push(Reading { stream: sheet.streams.size, kind, value })
+    for WrittenFigure { kind, value, margin } in wording.figures {
+      sheet.readings.push(Reading {
+        stream: sheet.streams.size,
+        kind,
+        value,
+        margin: margin else Ratio.of(0),
+      })
     }
   }
 

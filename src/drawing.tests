@@ -265,3 +265,19 @@ test "no numeral is passed over, in a label or astray" {
 test "nor is a unit whose number is in words" {
   expect outlet_refusal("one {each("kg", "kgs", "tonne", "Tonnes", "%")}") != "accepted"
 }
+
+test "the +/- of a margin is no part of a line, wherever it stands" {
+  indent = " ".repeat(each(0..8))
+  drawing = [
+    "{indent}80 +/- 1 kg",
+    "{indent}60 +/- 2%",
+    "       |",
+    "       v",
+    "     [Peel] ------------------+",
+    "       |     20+/-1 kg 9+/-1% |",
+    "       v                      v",
+    "{indent}55 +/- 3 kg".pad_end(28) + "peels",
+  ]
+  expect sheet_in(drawing).readings
+    == sheet_of(["a - Peel 80±1 60±2", "b Peel - 20±1 9±1", "c Peel - 55±3 -"]).readings
+}

@@ -1,6 +1,7 @@
 // Decides which arrow each piece of text belongs to.
 import ./diagram { Diagram }
 import ./grid { Direction, Point, Problem, Span }
+import ./margins { has_margin }
 import ./wording { is_numeral }
 
 // From the closest to the loosest. Text is beside an arrow if it's within a blank of an upright
@@ -146,7 +147,8 @@ fn only_arrow(diagram: Diagram, span: Span, found: [Contact]) -> Contact {
 fn refuse_stray_figure(diagram: Diagram, span: Span) {
   text = diagram.grid.text_at(span)
   if text.chars.any(is_numeral) {
-    message = "\"{text}\" isn't beside an arrow. Move it closer, or start its line with #"
+    what = if has_margin(text) { "the margin in " } else { "" }
+    message = "{what}\"{text}\" isn't beside an arrow. Move it closer, or start its line with #"
     fail Problem { at: span.start, message }
   }
 }

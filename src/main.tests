@@ -214,3 +214,104 @@ test "a reader that goes away ends the tool with 141" with scenarios {
     expect process.wait_for_exit(1m) == 141
   })
 }
+
+test "margins give ranges, which are rubbed out again, and are in full with --exact"
+    with scenarios {
+  drawing = """
+    roots
+    1 t +/- 5 kg
+    65% ± 0.5% water ----------> [Dry] ----------> chips 12 ± 1%
+                                   |
+                                   |
+                                   v
+                                 steam 100%
+    """
+  page = """
+    roots
+    1 t +/- 5 kg                    \{385.7..410.1 kg}
+    65% ± 0.5% water ----------> [Dry] ----------> chips 12 ± 1%
+                                   |
+                                   | \{588.9..615.5 kg}
+                                   v
+                                 steam 100%
+
+    == Results ==
+
+    Stream  Route                Weight      Water       Dry matter
+    roots   into Dry        1000 ± 5 kg  65 ± 0.5%  343.2..356.8 kg
+    chips   out of Dry  385.7..410.1 kg    12 ± 1%  343.2..356.8 kg
+    steam   out of Dry  588.9..615.5 kg       100%            =0 kg
+
+    Step  State            Dry in          Dry out         Water in        Water out
+    Dry   solved  343.2..356.8 kg  343.2..356.8 kg  641.7..658.3 kg  641.7..658.3 kg
+
+    Yield of chips from roots: 38.7..40.9% by weight, 100% by dry matter.
+
+    To narrow the ranges, weigh chips.
+
+    = deduced   ~ deduced and rounded   ? unknown   a..b range
+    """
+  exact = """
+    Stream  Route                          Weight      Water           Dry matter
+    roots   into Dry                  1000 ± 5 kg  65 ± 0.5%  343.275..356.775 kg
+    chips   out of Dry     68655/178..23785/58 kg    12 ± 1%  343.275..356.775 kg
+    steam   out of Dry  102485/174..109545/178 kg       100%                =0 kg
+
+    Step  State                Dry in              Dry out             Water in            Water out
+    Dry   solved  343.275..356.775 kg  343.275..356.775 kg  641.775..658.275 kg  641.775..658.275 kg
+
+    Yield of chips from roots: 3450/89..3550/87% by weight, 100% by dry matter.
+
+    To narrow the ranges, weigh chips.
+
+    = deduced   ~ deduced and rounded   ? unknown   a..b range
+    """
+  with_tool(() => {
+    expect run_command("", input: drawing) == CommandResult { stdout: "{page}\n" }
+    expect run_command("", input: page) == run_command("", input: drawing)
+    expect run_command("--exact", input: page)
+      == CommandResult { stdout: "{page.cut_text("Stream").0}{exact}\n" }
+  })
+}
+
+test "a loss that's more than the margins is a conflict" with scenarios {
+  drawing = """
+    roots 800 ± 5 kg ----------------> [Grate] ----------------> mash 780 ± 2 kg
+    """
+  page = """
+    roots 800 ± 5 kg ----------------> [Grate] ----------------> mash 780 ± 2 kg
+                \{?%}   \{conflict 1}              \{conflict 1}    \{?%}
+
+    == Results ==
+
+    Conflict 1: these figures can't all be true.
+      roots  800 ± 5 kg  the others allow at most 782 kg (18 kg less)
+      mash   780 ± 2 kg  the others need at least 795 kg (15 kg more)
+
+    Nothing was adjusted or deduced. Check these figures, and look for a loss or a feed that
+    has no arrow.
+    """
+  with_tool(() => {
+    expect run_command("", input: drawing) == CommandResult { exit_code: 1, stdout: "{page}\n" }
+    expect run_command("", input: page) == run_command("", input: drawing)
+  })
+}
+
+test "a margin of the wrong kind, or one that's on its own, is refused" with scenarios {
+  with_tool(() => {
+    expect refusal("roots 800 kg ± 1% --> [Grate] --> mash")
+      == "line 1, column 1: a weight's margin is in kg, g or t, and a water figure's is in %"
+    expect refusal("roots 800 kg --> [Grate] --> mash\n± 5 kg")
+      == "line 2, column 1: a margin has to come right after its figure, as in \"800 ± 5 kg\""
+    expect refusal("roots 800 kg --> [Grate] --> mash  ± 5 kg")
+      .starts_with("line 1, column 36: the margin in \"± 5 kg\" isn't beside an arrow")
+  })
+}
+
+test "two weights on an arrow both hold, and the table shows the first" with scenarios {
+  with_tool(() => {
+    text = results(run_command("", input: "roots 800 ± 5 kg, 806 ± 3 kg --> [Grate] --> mash"))
+    expect text.starts_with("Gap 1: ") and text.contains("roots   into Grate     800 ± 5 kg")
+    expect text.contains("mash    out of Grate  803..805 kg")
+  })
+}

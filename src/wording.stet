@@ -1,21 +1,25 @@
 // Reads the words beside an arrow, such as "roots 1,000 kg, 65% water". Every number has to be
 // understood, since one that was skipped or misread would give a confident wrong answer.
 import unicode
+import ./margins { Stripped, strip_margins }
 import ./ratio { Ratio }
 import ./sheet { Kind }
 
-pub data Wording { name: Text, figures: List<(Kind, Ratio)>, is_product: Bool }
+pub data WrittenFigure { kind: Kind, value: Ratio, margin: Ratio? }
 
-data BadWording { message: Text }
+// `text` is the label without its margins.
+pub data Wording { text: Text, name: Text, figures: List<WrittenFigure>, is_product: Bool }
 
-table kilograms_in(unit: Str) -> Ratio? {
+pub data BadWording { message: Text }
+
+pub table kilograms_in(unit: Str) -> Ratio? {
   "g"                        => Ratio.of(1, 1000)
   "kg" or "kgs"              => Ratio.of(1)
   "t" or "tonne" or "tonnes" => Ratio.of(1000)
   else                       => none
 }
 
-fn is_water(word: Str) -> Bool { word.lower_ascii() is "water" | "moisture" }
+pub fn is_water(word: Str) -> Bool { word.lower_ascii() is "water" | "moisture" }
 
 // Returns a word without the quotes or stops around it. Punctuation by itself is left as it is.
 fn bare(word: Str) -> Str {
@@ -26,14 +30,14 @@ fn bare(word: Str) -> Str {
 fn is_product_mark(word: Str) -> Bool { bare(word).lower_ascii() == "product" }
 
 // Takes in signs and the like too, so that -5 and <5 are refused, and not read as names.
-fn is_number(word: Str) -> Bool {
+pub fn is_number(word: Str) -> Bool {
   word == "?" or (word.chars.any(is_numeral) and not word[0].is_letter())
 }
 
 // Only 0 to 9 can be read, but ½ or another script's digit mustn't pass for a letter.
 pub fn is_numeral(char: Char) -> Bool { unicode.category(char) is :decimal_number | :other_number }
 
-fn words_of(text: Str) -> List<Text> { tokens_of(text).filter(token => token != ",") }
+pub fn words_of(text: Str) -> List<Text> { tokens_of(text).filter(token => token != ",") }
 
 // Returns the runs of words between punctuation and numbers, in lower case.
 fn clauses_of(text: Str) -> List<List<Text>> {
@@ -77,14 +81,15 @@ pub data BadLine { line: Size, message: Text }
 
 // Reads all of an arrow's labels, in reading order. Each is also checked against the others, since
 // "35%" means something else with "solids" under it.
-pub fn read_lines(lines: [Line]) -> List<Wording> {
+pub fn read_lines(written: [Line]) -> List<Wording> {
   var wordings = List<Wording>()
-  for at, line in lines {
+  for at, line in written {
     wordings.push(read_wording(line.text) catch bad {
       fail BadLine { line: at, message: bad.message }
     })
   }
 
+  lines = List.filled_by(written.size, at => Line { ..written[at], text: wordings[at].text })
   for at in 0..lines.size {
     check_in_context(lines, wordings, at) catch bad {
       fail BadLine { line: at, message: bad.message }
@@ -143,7 +148,9 @@ fn refuse_named_percentage(text: Str) {
   }
 }
 
-fn read_wording(text: Str) -> Wording {
+fn read_wording(label: Str) -> Wording {
+  Stripped { text, margins } = strip_margins(label)
+
   // A # before a digit is a number sign, as in "lot#2".
   if text.split('#').list()[1..].any(rest => rest.get(0)?.is_digit() != true) {
     fail BadWording { message: "a comment needs a line of its own" }
@@ -156,7 +163,7 @@ fn read_wording(text: Str) -> Wording {
   refuse_shares_and_ranges(text)
   refuse_product_in_name(text)
 
-  var name = List<Text>(), figures = List<(Kind, Ratio)>(), is_product = false, at = 0
+  var name = List<Text>(), figures = List<WrittenFigure>(), is_product = false, at = 0
   while words.get(at) is some(word) {
     lower = word.lower_ascii()
     unit = (words.get(at + 1) else "").lower_ascii()
@@ -164,7 +171,11 @@ fn read_wording(text: Str) -> Wording {
     if word == "?" and not is_unit(unit) { continue }
 
     if is_number(word) {
-      if word != "?" { figures.push(read_figure(word, unit)) }
+      if word != "?" {
+        (kind, value) = read_figure(word, unit)
+        figures.push(WrittenFigure { kind, value, margin: margins.get(figures.size) })
+      }
+
       at += 1
       if words.get(at) is some(after) and is_filler(unit, after) { at += 1 }
     } else if is_product_mark(word) {
@@ -180,12 +191,12 @@ fn read_wording(text: Str) -> Wording {
   }
 
   // In "water 65%" the word isn't a name, but in "water 100%" it is.
-  is_sampled = figures.any(((kind, value)) => kind == :moisture and value != Ratio.of(100))
+  is_sampled = figures.any(figure => figure.kind == :moisture and figure.value != Ratio.of(100))
   name.retain(word => not (is_sampled and is_water(word)))
-  Wording { name: name.join(" "), figures, is_product }
+  Wording { text, name: name.join(" "), figures, is_product }
 }
 
-fn is_unit(word: Str) -> Bool { word == "%" or kilograms_in(word) is not none }
+pub fn is_unit(word: Str) -> Bool { word == "%" or kilograms_in(word) is not none }
 
 // A plus may be part of a name, as in "grade A+".
 fn has_sign(word: Str) -> Bool {
@@ -266,7 +277,7 @@ fn looks_like_weight_unit(word: Str) -> Bool {
   word is "g" | "t" or ["kg", "kilo", "gram", "ton", "lb"].any(start => word.starts_with(start))
 }
 
-fn read_figure(number: Str, unit: Str) -> (Kind, Ratio) {
+pub fn read_figure(number: Str, unit: Str) -> (Kind, Ratio) {
   value = Ratio.parse(number)
     else fail BadWording { message: "can't read \"{number}\": write a number such as 1250 or 12.5" }
   if unit == "%" {
