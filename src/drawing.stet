@@ -2,13 +2,14 @@
 import ./diagram { Arrow, Diagram, End }
 import ./grid { Grid, Point, Problem }
 import ./labels { Label, attach_labels, is_stacked }
-import ./ratio { Ratio }
+import ./margins { Defaults }
 import ./sheet { Reading, Sheet, Stream }
 import ./wording { Line, WrittenFigure, read_lines }
 
 pub data Drawing { diagram: Diagram, labels: List<Label>, sheet: Sheet }
 
 pub fn Drawing.new(take grid: Grid) -> Drawing {
+  defaults = Defaults(grid)
   diagram = Diagram(grid)
   if diagram.steps.is_empty() {
     message = "there are no steps. Draw one like this: roots --> [Peel] --> peeled roots"
@@ -20,7 +21,7 @@ pub fn Drawing.new(take grid: Grid) -> Drawing {
   for index, arrow in diagram.arrows {
     own = labels.filter(label => label.contact.arrow == index)
     check_ends(diagram, arrow, own)
-    add_stream(edit sheet, diagram, arrow, own)
+    add_stream(edit sheet, diagram, arrow, own, defaults)
   }
 
   check_steps(diagram, sheet)
@@ -69,7 +70,13 @@ fn past_words(diagram: Diagram, end: End, labels: [Label]) -> Point {
   at
 }
 
-fn add_stream(edit sheet: Sheet, diagram: Diagram, arrow: Arrow, labels: [Label]) {
+fn add_stream(
+  edit sheet: Sheet,
+  diagram: Diagram,
+  arrow: Arrow,
+  labels: [Label],
+  defaults: Defaults,
+) {
   var stream = Stream { name: "", from: arrow.tail.step, to: arrow.head.step }, names = List<Text>()
   wordings = read_lines(labels.map(label => line_of(diagram, labels, label))) catch bad {
     fail Problem { at: labels[bad.line].span.start, message: bad.message }
@@ -83,13 +90,9 @@ fn add_stream(edit sheet: Sheet, diagram: Diagram, arrow: Arrow, labels: [Label]
 
     if wording.is_product { stream.is_product = true }
     if not wording.name.is_empty() { names.push(wording.name) }
-    for WrittenFigure { kind, value, margin } in wording.figures {
-      sheet.readings.push(Reading {
-        stream: sheet.streams.size,
-        kind,
-        value,
-        margin: margin else Ratio.of(0),
-      })
+    for WrittenFigure { kind, value, margin: own } in wording.figures {
+      margin = own else defaults.margin_of(kind, value)
+      sheet.readings.push(Reading { stream: sheet.streams.size, kind, value, margin })
     }
   }
 

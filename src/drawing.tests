@@ -281,3 +281,52 @@ test "the +/- of a margin is no part of a line, wherever it stands" {
   expect sheet_in(drawing).readings
     == sheet_of(["a - Peel 80±1 60±2", "b Peel - 20±1 9±1", "c Peel - 55±3 -"]).readings
 }
+
+fn margins_with(line: Str) -> Text {
+  rows = ["8 kg 60% --> [A] --> 0 kg 100%", "", "7 ± 0 kg 50 ± 3% --> [B] --> b"]
+  sheet = sheet_in(if each(true, false) { [line] + rows } else { rows + [line] })
+  sheet.readings.map(reading => reading.margin.exact()).join(" ")
+}
+
+test "a margins line covers the figures that have no margin, and aren't always exact" {
+  (line, margins) = each(
+    ("margins: 0.5 kg, 0.1%", "0.5 0.1"),
+    ("  Margins :\u{a0}± 0.1 % water,+/-500g ", "0.5 0.1"),
+    ("margins: 1,000 g 2%", "1 2"),
+    ("margins: 0.5 kg", "0.5 0"),
+    ("margins: 2%", "0 2"),
+    ("# margins: 1 kg", "0 0"),
+  )
+  expect margins_with(line) == "{margins} 0 0 0 3"
+}
+
+test "a margins line that can't be read is refused" {
+  rest = each(
+    "",
+    "small",
+    "5",
+    "0",
+    "5 lb",
+    "-1 kg",
+    "- 1 kg",
+    "1 kg, -1%",
+    "0,5 kg",
+    "1 kg,",
+    "1 kg, 2 kg",
+    "1%, 1 kg, 2%",
+    "1 kg water",
+    "1% starch",
+    "1 kg each",
+    "1 kg # the big scale",
+    "800 ± 5 kg",
+    "[1 kg]",
+  )
+  message = refusal(["a --> [A] --> b", "margins: {rest}"])
+  expect message.starts_with("1,0: ") and message.contains("margin")
+}
+
+test "a stream may still be called margins" {
+  label = each("margins 5 kg", "margins: 5 kg")
+  expect sheet_in(["{label} --> [Trim] --> out"])
+    == sheet_of(["margins - Trim 5 -", "out Trim - - -"])
+}

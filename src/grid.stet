@@ -34,7 +34,8 @@ pub fn Span.last(self) -> Point { @start.moved(:right, @width - 1) }
 
 pub fn Span.points(self) -> List<Point> { List.filled_by(@width, at => @start.moved(:right, at)) }
 
-// A character that's two columns wide is followed by an empty cell.
+// A character that's two columns wide is followed by an empty cell. A margins line is kept as a
+// comment is.
 type Row = cells(List<Text>) | comment(Text)
 
 pub type Grid { rows: List<Row> }
@@ -42,7 +43,7 @@ pub type Grid { rows: List<Row> }
 pub fn Grid.parse(lines: [Str]) -> Grid {
   var rows = List<Row>()
   for row, line in lines {
-    if unicode.trim(line).starts_with("#") {
+    if unicode.trim(line).starts_with("#") or is_margins_line(line) {
       rows.push(:comment(safe_comment(line)))
     } else {
       rows.push(:cells(cells_of(line, row)))
@@ -50,6 +51,26 @@ pub fn Grid.parse(lines: [Str]) -> Grid {
   }
 
   Grid { rows }
+}
+
+// A row with a step and an arrow in it is part of the drawing, even if its feed is called
+// "margins".
+fn is_margins_line(line: Str) -> Bool {
+  (word, some(rest)) = line.cut(':') else return false
+  is_drawn = rest.has('[') and (rest.has('>') or rest.has('<'))
+  unicode.trim(word).lower_ascii() == "margins" and not is_drawn
+}
+
+// Returns where each margins line is, and what follows its colon.
+pub fn Grid.margins_lines(self) -> List<(Point, Text)> {
+  var found = List<(Point, Text)>()
+  for row, content in @rows {
+    if content is :comment(text) and is_margins_line(text) and text.cut(':').1 is some(rest) {
+      found.push((Point { row, column: 0 }, rest))
+    }
+  }
+
+  found
 }
 
 fn safe_comment(line: Str) -> Text {

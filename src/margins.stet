@@ -1,5 +1,6 @@
-// Reads margins, such as the one in "800 ± 5 kg".
+// Reads margins, from a label such as "800 ± 5 kg" or a line such as "margins: 0.5 kg, 0.1%".
 import unicode
+import ./grid { Grid, Problem }
 import ./ratio { Ratio }
 import ./sheet { Kind }
 import ./wording { BadWording, is_number, is_unit, is_water, kilograms_in, read_figure, words_of }
@@ -85,7 +86,7 @@ fn read_margin(text: Str) -> Margin {
 const number_bytes = ascii_set("0123456789.,")
 const letters = ascii_set_where(byte => byte.is_letter())
 
-pub fn is_always_exact(kind: Kind, value: Ratio) -> Bool {
+fn is_always_exact(kind: Kind, value: Ratio) -> Bool {
   match kind {
     :weight => value.is_zero()
     :moisture => value.is_hundred()
@@ -101,4 +102,44 @@ fn check_margin(margin: Margin, number: Str, unit: Str) {
   if margin.unit is some(other) and kind_of(other) != kind {
     fail BadWording { message: "a weight's margin is in kg, g or t, and a water figure's is in %" }
   }
+}
+
+// The margins of the figures that have none of their own.
+pub type Defaults { by_kind: Map<Kind, Ratio> }
+
+pub fn Defaults.new(grid: Grid) -> Defaults {
+  lines = grid.margins_lines()
+  (at, text) = lines.first() else return Defaults { by_kind: Map() }
+  if lines.get(1) is some((second, _)) {
+    fail Problem { at: second, message: "there's already a margins line, on line {at.row + 1}" }
+  }
+
+  by_kind = read_parts(text) catch bad {
+    fail Problem { at, message: "{bad.message}. Write a line such as \"margins: 0.5 kg, 0.1%\"" }
+  }
+
+  Defaults { by_kind }
+}
+
+fn read_parts(text: Str) -> Map<Kind, Ratio> {
+  var by_kind = Map<Kind, Ratio>(), rest = copy text
+  loop {
+    margin = read_margin(unicode.trim(rest).trim_prefix("±").trim_prefix("+/-"))
+    kind = kind_of(margin.unit else fail needs_unit())
+    if by_kind.has(kind) {
+      fail BadWording { message: "there are two margins of one kind" }
+    }
+
+    by_kind[kind] = margin.value
+
+    var after = unicode.trim(margin.rest)
+    word = after[..after.bytes.skip(0, letters)]
+    if kind == :moisture and is_water(word) { after = unicode.trim(after[word.size..]) }
+    if after.is_empty() { return by_kind }
+    rest = copy after.trim_prefix(",")
+  }
+}
+
+pub fn Defaults.margin_of(self, kind: Kind, value: Ratio) -> Ratio {
+  if is_always_exact(kind, value) { Ratio.of(0) } else { @by_kind.get(kind) else Ratio.of(0) }
 }

@@ -229,3 +229,18 @@ test "a damaged drawing is refused, or gives a page that reads back as itself" (
 test "any text is read or refused" (text: Text) {
   _ = make_page(text, :exact) catch _ { return }
 }
+
+test "with margins too, a page keeps its sheet and reads back as itself" (lattice: Lattice) {
+  set_time_limit(120s)
+  input = "margins:  0.5 kg, 1%\n{lattice.text()}"
+  page = make_page(input, :rounded)
+  expect page.text.starts_with("margins:  0.5 kg, 1%\n") and not page.text.contains("no room")
+  expect read_drawing(page.text).sheet == read_drawing(input).sheet
+  expect make_page(page.text, :rounded) == page
+}
+
+test "margins of nothing change nothing" {
+  line = "margins: 0 kg, 0%\n"
+  expect make_page(line + sample_text(), :rounded).text
+    == line + make_page(sample_text(), :rounded).text
+}
