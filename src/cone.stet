@@ -33,18 +33,16 @@ pub fn Cone.new(take equations: Equations, limits: [Sum] = []) -> Cone {
   }
 
   variable_count = equations.rows.size
-  for limit in limits {
-    slack = equations.new_variable()
-    equations.add(Sum.of(slack).minus(limit))
-  }
+  for limit in limits { equations.add_slack(limit) }
 
+  // The last of the given variables goes first. For a sheet that's the kilogram, and a solution
+  // that has it makes most of the others positive too.
   var inside = List.filled(equations.rows.size, Integer.from_int(0))
-  for variable in reverse 0..inside.size {
+  for turn in 0..inside.size {
+    variable = if turn < variable_count { variable_count - 1 - turn } else { turn }
     if not inside[variable].is_zero() { continue }
-    solution = positive_solution(edit equations, variable) else continue
-    for at, value in solution {
-      if not value.is_zero() { inside[at] = inside[at].add(value) }
-    }
+    direction = raising_solution(edit equations, variable, inside) else continue
+    inside = moved_along(inside, direction)
   }
 
   for variable, value in inside {
@@ -57,10 +55,27 @@ pub fn Cone.new(take equations: Equations, limits: [Sum] = []) -> Cone {
   Cone { equations, inside }
 }
 
-// Looks for a solution in which `target` is positive and nothing is negative. If there's none, it
-// adds equations which say that `target` is zero. This is the dual simplex method. It always picks
-// the lowest variable (Bland's rule), because any other choice might go round in circles.
-pub fn positive_solution(edit equations: Equations, target: Size) -> List<Integer>? {
+// Adds the direction to so large a multiple of the solution that what was positive stays so.
+fn moved_along(solution: [Integer], direction: [Integer]) -> List<Integer> {
+  var doublings: Size = 0
+  for at, change in direction {
+    if not change.negative { continue }
+    needed = change.magnitude.bit_length() - solution[at].magnitude.bit_length() + 1
+    if needed > doublings { doublings = needed }
+  }
+
+  List.filled_by(solution.size, at => solution[at].shl(doublings).add(direction[at]))
+}
+
+// Looks for a solution in which `target` is positive, and nothing is negative unless it's positive
+// in `spare`. If there's none, it adds equations which say that `target` is zero. This is the dual
+// simplex method. It always picks the lowest variable (Bland's rule), because any other choice
+// might go round in circles.
+pub fn raising_solution(
+  edit equations: Equations,
+  target: Size,
+  spare: [Integer] = [],
+) -> List<Integer>? {
   claim every values: List<Integer> {
     if solves(values, old equations) { equations.hold(values) }
   }
@@ -68,10 +83,18 @@ pub fn positive_solution(edit equations: Equations, target: Size) -> List<Intege
   if equations.rows[target] is not none and not free_or_zero(edit equations, target) { return none }
 
   loop {
-    negative = equations.rows.find_where(row => row?.factor_of(target)?.negative == false)
-      else return equations.solution_along(target)
+    negative = first_negative(equations, target, spare) else return equations.solution_along(target)
     if not free_or_zero(edit equations, negative) { return none }
   }
+}
+
+fn first_negative(equations: Equations, target: Size, spare: [Integer]) -> Size? {
+  for variable, row in equations.rows {
+    has_spare = spare.get(variable)?.is_zero() == false
+    if not has_spare and row?.factor_of(target)?.negative == false { return variable }
+  }
+
+  none
 }
 
 // Frees a variable that has a row, in exchange for one that can raise it. If nothing can, the row

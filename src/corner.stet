@@ -14,7 +14,7 @@ pub type Side = low | high
 // Returns a corner at which `anchor` is positive. It has to be so somewhere in the cone.
 pub fn Corner.new(flows: Cone, anchor: Size) -> Corner {
   var equations = copy flows.equations
-  _ = cone.positive_solution(edit equations, anchor) else panic("the anchor can be positive")
+  _ = cone.raising_solution(edit equations, anchor) else panic("the anchor can be positive")
   Corner { equations, anchor }
 }
 

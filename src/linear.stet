@@ -178,9 +178,11 @@ pub fn Equations.new(variable_count: Size) -> Equations {
   Equations { rows: List<Sum?>.filled(variable_count, none) }
 }
 
-pub fn Equations.new_variable(edit self) -> Size {
-  @rows.push(none)
-  @rows.size - 1
+// Adds a variable that's a positive multiple of the sum.
+pub fn Equations.add_slack(edit self, sum: Sum) {
+  slack = @rows.size
+  rest = @simplified(sum)
+  @rows.push(Sum.of(slack).minus(rest))
 }
 
 // Rewrites a sum in terms of the free variables, up to a positive multiple.
