@@ -5,6 +5,7 @@ import ./audit { Matter, entering, fits, has_figure, kilogram_in, leaving, whole
 import ./cone { Cone, Figure, Quotient }
 import ./corner { Corner }
 import ./linear { Equations, Sum }
+import ./ranges { Ranges }
 import ./ratio { Ratio }
 import ./settled { Settled }
 import ./sheet { Kind, Reading, Sheet, Stream }
@@ -71,6 +72,27 @@ fn gains(sheet: Sheet, matter: Matter) -> List<Sum> {
   }
 
   sums
+}
+
+// Returns what goes into a step and what comes out.
+fn step_sums(sheet: Sheet, step: Size, matter: Matter) -> (Sum, Sum) {
+  claim every flow: List<Integer> {
+    result.0.value(flow) == entering(sheet.streams, sheet.streams.size, flow, step, matter)
+      and result.1.value(flow) == leaving(sheet.streams, sheet.streams.size, flow, step, matter)
+  }
+
+  var input = Sum.zero(), output = Sum.zero()
+  for at, stream in sheet.streams {
+    invariant every flow: List<Integer> {
+      input.value(flow) == entering(sheet.streams, at, flow, step, matter)
+        and output.value(flow) == leaving(sheet.streams, at, flow, step, matter)
+    }
+
+    if stream.to == step { input = input.plus(amount(at, matter)) }
+    if stream.from == step { output = output.plus(amount(at, matter)) }
+  }
+
+  (input, output)
 }
 
 // Whether every possible flow solves these equations.
@@ -151,7 +173,7 @@ pub type Solution {
   pub readonly sheet: Sheet,
   pub readonly flows: Cone,
   pub readonly settled: Settled,
-  corner: Corner,
+  ranges: Ranges,
 }
   claim fits(@sheet, @sheet.readings, @flows.inside)
   claim allows_all(@flows.equations, @sheet, @sheet.readings)
@@ -166,8 +188,28 @@ pub fn solve(sheet: Sheet) -> Solution? {
     .filter(reading => not reading.margin.is_zero())
     .map(reading => measured(sheet, reading.stream, reading.kind))
   settled = Settled(flows, loose)
-  corner = first_corner(sheet, flows)
-  Solution { sheet, flows, settled, corner }
+  likely = if loose.is_empty() { [] } else { tabled_figures(sheet) }
+  ranged = likely.filter(quotient => flows.figure(quotient) == :unknown and settled.has(quotient))
+  ranges = Ranges(first_corner(sheet, flows), ranged)
+  Solution { sheet, flows, settled, ranges }
+}
+
+// Returns the figures of the streams and the steps, with like ones together.
+fn tabled_figures(sheet: Sheet) -> List<Quotient> {
+  var figures = List<Quotient>(), sums = List<Sum>()
+  for kind in Kind.all {
+    for stream in 0..sheet.streams.size { figures.push(measured(sheet, stream, kind)) }
+  }
+
+  for stream in 0..sheet.streams.size { sums.push(amount(stream, :dry)) }
+  for matter in Matter.all {
+    for step in 0..sheet.steps.size {
+      (input, output) = step_sums(sheet, step, matter)
+      sums.extend([input, output])
+    }
+  }
+
+  figures + sums.map(part => Quotient { part, whole: kilogram(sheet) })
 }
 
 pub spec fn Solution.allows(self, flow: [Integer]) -> Bool { fits(@sheet, @sheet.readings, flow) }
@@ -175,11 +217,7 @@ pub spec fn Solution.allows(self, flow: [Integer]) -> Bool { fits(@sheet, @sheet
 // Returns the quotient's one value, or else its range if it's settled and has an upper limit.
 pub fn Solution.figure_of(self, quotient: Quotient) -> Figure {
   figure = @flows.figure(quotient)
-  if figure != :unknown or not @settled.has(quotient) { return figure }
-
-  high = @corner.extreme(quotient, :high) else return :unknown
-  low = @corner.extreme(quotient, :low) else panic("no figure is below zero")
-  :range(low, high)
+  if figure == :unknown and @settled.has(quotient) { @ranges.of(quotient) } else { figure }
 }
 
 pub fn Solution.figure(self, stream: Size, kind: Kind) -> Figure {
@@ -240,17 +278,7 @@ pub fn Solution.step_totals(self, step: Size, matter: Matter) -> (Figure, Figure
     input.is_quotient(output.numerator.value(), output.denominator.value())
   }
 
-  var input = Sum.zero(), output = Sum.zero()
-  for at, stream in @sheet.streams {
-    invariant every flow: List<Integer> {
-      input.value(flow) == entering(streams, at, flow, step, matter)
-        and output.value(flow) == leaving(streams, at, flow, step, matter)
-    }
-
-    if stream.to == step { input = input.plus(amount(at, matter)) }
-    if stream.from == step { output = output.plus(amount(at, matter)) }
-  }
-
+  (input, output) = step_sums(@sheet, step, matter)
   (@in_kilograms(input), @in_kilograms(output))
 }
 

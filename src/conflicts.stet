@@ -152,8 +152,8 @@ fn suspect(sheet: Sheet, group: [Reading], reading: Reading) -> Suspect {
     :unknown | :range(_, _) => {
       typical = quotient.at(flows.inside) else panic("an unknown figure is defined")
       side: Side = if typical.compare(reading.value) < 0 { :high } else { :low }
-      limit = first_corner(sheet, flows).extreme(quotient, side)
-        else panic("the figure stops short of the reading")
+      var corner = first_corner(sheet, flows)
+      limit = corner.extreme(quotient, side) else panic("the figure stops short of the reading")
       if side == :high { :at_most(limit) } else { :at_least(limit) }
     }
   }

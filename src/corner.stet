@@ -18,20 +18,19 @@ pub fn Corner.new(flows: Cone, anchor: Size) -> Corner {
   Corner { equations, anchor }
 }
 
-// Returns the least or the most that a quotient can be or approach, or none if it has no limit.
-// Neither its part nor its whole may be negative in the cone.
-pub fn Corner.extreme(self, quotient: Quotient, side: Side) -> Ratio? {
-  var corner = copy self
+// Moves to the least or the most that a quotient can be or approach, and returns that, or none if
+// it has no limit. Neither its part nor its whole may be negative in the cone.
+pub fn Corner.extreme(edit self, quotient: Quotient, side: Side) -> Ratio? {
   loop {
-    here = corner.equations.solution_along(corner.anchor)
+    here = @equations.solution_along(@anchor)
     value = quotient.at(here) else {
       if side == :high and not quotient.part.at(here).is_zero() { return none }
-      if not corner.raise(quotient.whole) { panic("the quotient is defined") }
+      if not @raise(quotient.whole) { panic("the quotient is defined") }
       continue
     }
 
     excess = quotient.excess_over(value)
-    if not corner.raise(if side == :high { excess } else { excess.negated() }) { return value }
+    if not @raise(if side == :high { excess } else { excess.negated() }) { return value }
   }
 }
 

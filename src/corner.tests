@@ -11,7 +11,7 @@ fn sum_of(factors: [Int]) -> Sum {
 
 // The variables are x, y and the number 1.
 fn ends(limits: [[Int; 3]], part: [Int], whole: [Int]) -> Text {
-  corner = Corner(Cone(Equations(3), limits.map(limit => sum_of(limit))), anchor: 2)
+  var corner = Corner(Cone(Equations(3), limits.map(limit => sum_of(limit))), anchor: 2)
   quotient = Quotient { part: sum_of(part), whole: sum_of(whole) }
   Side.all.map(side => corner.extreme(quotient, side)?.exact() else "none").join("..")
 }
