@@ -62,14 +62,19 @@ pub spec fn has_figure(flow: [Integer], stream: Int, kind: Kind, value: Ratio) -
   }
 }
 
+// A stream's weight or water figure is the first of these over the second.
+pub spec fn part_and_whole(flow: [Integer], stream: Int, kind: Kind) -> (Int, Int) {
+  weight = whole_amount(flow, stream)
+  match kind {
+    :weight => (weight, kilogram_in(flow))
+    :moisture => (100 * amount(flow, stream, :water), weight)
+  }
+}
+
 // Whether a stream's weight or water figure is within the reading's margin of it, ends included.
 pub spec fn keeps(flow: [Integer], reading: Reading) -> Bool {
-  weight = whole_amount(flow, reading.stream)
-  water = amount(flow, reading.stream, :water)
-  match reading.kind {
-    :weight => reading.value.is_within(reading.margin, weight, kilogram_in(flow))
-    :moisture => reading.value.is_within(reading.margin, 100 * water, weight)
-  }
+  (part, whole) = part_and_whole(flow, reading.stream, reading.kind)
+  reading.value.is_within(reading.margin, part, whole)
 }
 
 // A water figure below 100% was taken from a sample, unless its stream is weighed at 0 kg.

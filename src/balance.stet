@@ -1,10 +1,12 @@
 // Balances dry matter and water at every step of a sheet, all at once, so that loops need no
 // special care. The variables are laid out as audit.stet describes.
 import big { Integer }
-import ./audit { Matter, entering, fits, has_figure, kilogram_in, leaving, whole_amount }
-import ./cone { Cone, Figure, Quotient }
+import ./audit {
+  Matter, entering, fits, has_figure, keeps, kilogram_in, leaving, part_and_whole, whole_amount,
+}
+import ./cone { Cone, Figure, Quotient, is_allowed, solves }
 import ./corner { Corner }
-import ./linear { Equations, Sum }
+import ./linear { Equations, Sum, Values, values_of }
 import ./ranges { Ranges }
 import ./ratio { Ratio }
 import ./settled { Settled }
@@ -41,6 +43,12 @@ pub fn measured(sheet: Sheet, stream: Size, kind: Kind) -> Quotient {
       every value: Ratio {
         result.equals(value, flow) == has_figure(flow, stream, kind, value)
       }
+    }
+  }
+
+  claim every flow: List<Integer> {
+    if flow.size == 2 * sheet.streams.size + 1 {
+      (result.part.value(flow), result.whole.value(flow)) == part_and_whole(flow, stream, kind)
     }
   }
 
@@ -98,7 +106,14 @@ fn step_sums(sheet: Sheet, step: Size, matter: Matter) -> (Sum, Sum) {
 // Whether every possible flow solves these equations.
 pub spec fn allows_all(equations: Equations, sheet: Sheet, readings: [Reading]) -> Bool {
   every flow: List<Integer> {
-    if fits(sheet, readings, flow) { equations.hold(flow) }
+    if fits(sheet, readings, flow) { equations.hold(values_of(flow)) }
+  }
+}
+
+// Whether every possible flow is in the cone.
+pub spec fn covers_all(flows: Cone, sheet: Sheet, readings: [Reading]) -> Bool {
+  every flow: List<Integer> {
+    if fits(sheet, readings, flow) { flows.covers(flow) }
   }
 }
 
@@ -107,8 +122,21 @@ fn equations_of(sheet: Sheet, readings: [Reading]) -> Equations {
 
   var equations = Equations(2 * sheet.streams.size + 1)
   for reading in readings {
+    invariant allows_all(equations, sheet, readings)
+
     if not reading.margin.is_zero() { continue }
-    equations.add(measured(sheet, reading.stream, reading.kind).excess_over(reading.value))
+    quotient = measured(sheet, reading.stream, reading.kind)
+    prove every flow: List<Integer> {
+      if fits(sheet, readings, flow) { quotient.equals(reading.value, flow) }
+    } by {
+      reading.value.is_exact_without(
+        reading.margin,
+        quotient.part.value(flow),
+        quotient.whole.value(flow),
+      )
+    }
+
+    equations.add(quotient.excess_over(reading.value))
   }
 
   for matter in Matter.all {
@@ -124,10 +152,22 @@ fn equations_of(sheet: Sheet, readings: [Reading]) -> Equations {
   equations
 }
 
+spec fn are_kept_by_all(limits: [Sum], sheet: Sheet, readings: [Reading]) -> Bool {
+  every flow: List<Integer> {
+    if fits(sheet, readings, flow) {
+      every limit in limits { limit.value(flow) >= 0 }
+    }
+  }
+}
+
 // A reading that has a margin gives two limits in place of an equation.
 fn limits_of(sheet: Sheet, readings: [Reading]) -> List<Sum> {
+  claim are_kept_by_all(result, sheet, readings)
+
   var limits = List<Sum>()
   for reading in readings {
+    invariant are_kept_by_all(limits, sheet, readings)
+
     if reading.margin.is_zero() { continue }
     quotient = measured(sheet, reading.stream, reading.kind)
     limits.extend(quotient.limits(reading.value, reading.margin))
@@ -138,7 +178,7 @@ fn limits_of(sheet: Sheet, readings: [Reading]) -> List<Sum> {
 
 fn is_always_empty(flows: Cone, stream: Size) -> Bool {
   claim every flow: List<Integer> {
-    if result and flows.equations.hold(flow) { whole_amount(flow, stream) == 0 }
+    if result and flows.covers(flow) { whole_amount(flow, stream) == 0 }
   }
 
   flows.inside[audit.position(stream, :dry)].is_zero()
@@ -148,8 +188,7 @@ fn is_always_empty(flows: Cone, stream: Size) -> Bool {
 // Returns the flows that the steps and these readings allow, or none if the readings conflict.
 pub fn possible_flows(sheet: Sheet, readings: [Reading]) -> Cone? {
   claim match result {
-    some(flows) =>
-      fits(sheet, readings, flows.inside) and allows_all(flows.equations, sheet, readings)
+    some(flows) => fits(sheet, readings, flows.inside) and covers_all(flows, sheet, readings)
     none => audit.is_impossible(sheet, readings)
   }
 
@@ -176,7 +215,10 @@ pub type Solution {
   ranges: Ranges,
 }
   claim fits(@sheet, @sheet.readings, @flows.inside)
-  claim allows_all(@flows.equations, @sheet, @sheet.readings)
+  claim covers_all(@flows, @sheet, @sheet.readings)
+  claim every values: Values {
+    if solves(values, @flows.equations) { @ranges.covers(values) }
+  }
 
 // Returns none if the sheet's readings conflict.
 pub fn solve(sheet: Sheet) -> Solution? {
@@ -216,8 +258,18 @@ pub spec fn Solution.allows(self, flow: [Integer]) -> Bool { fits(@sheet, @sheet
 
 // Returns the quotient's one value, or else its range if it's settled and has an upper limit.
 pub fn Solution.figure_of(self, quotient: Quotient) -> Figure {
+  claim (result == :undefined) == (quotient.whole.value(@flows.inside) == 0)
+  claim every flow: List<Integer> {
+    if @allows(flow) {
+      result.admits(quotient.part.value(flow), quotient.whole.value(flow))
+    }
+  }
+
   figure = @flows.figure(quotient)
-  if figure == :unknown and @settled.has(quotient) { @ranges.of(quotient) } else { figure }
+  if figure != :unknown or not @settled.has(quotient) { return figure }
+
+  proof @flows.keeps(quotient)
+  @ranges.of(quotient)
 }
 
 pub fn Solution.figure(self, stream: Size, kind: Kind) -> Figure {
@@ -234,6 +286,13 @@ pub fn Solution.figure(self, stream: Size, kind: Kind) -> Figure {
     }
   }
 
+  // Every value that the figures and their margins allow is inside the range.
+  claim every flow: List<Integer> {
+    if @allows(flow) {
+      result.admits(part_and_whole(flow, stream, kind).0, part_and_whole(flow, stream, kind).1)
+    }
+  }
+
   // Only a stream that has to be empty goes without a water figure.
   claim if result == :undefined {
     kind == :moisture and every flow: List<Integer> {
@@ -245,11 +304,9 @@ pub fn Solution.figure(self, stream: Size, kind: Kind) -> Figure {
 }
 
 pub fn Solution.dry_matter(self, stream: Size) -> Figure {
-  claim if result is :known(value) {
-    every flow: List<Integer> {
-      if @allows(flow) {
-        value.is_quotient(audit.amount(flow, stream, :dry), kilogram_in(flow))
-      }
+  claim every flow: List<Integer> {
+    if @allows(flow) {
+      result.admits(audit.amount(flow, stream, :dry), kilogram_in(flow))
     }
   }
 
@@ -262,14 +319,14 @@ pub fn Solution.step_totals(self, step: Size, matter: Matter) -> (Figure, Figure
 
   spec streams = @sheet.streams
   claim every flow: List<Integer> {
-    if @allows(flow) and result.0 is :known(value) {
-      value.is_quotient(entering(streams, streams.size, flow, step, matter), kilogram_in(flow))
+    if @allows(flow) {
+      result.0.admits(entering(streams, streams.size, flow, step, matter), kilogram_in(flow))
     }
   }
 
   claim every flow: List<Integer> {
-    if @allows(flow) and result.1 is :known(value) {
-      value.is_quotient(leaving(streams, streams.size, flow, step, matter), kilogram_in(flow))
+    if @allows(flow) {
+      result.1.admits(leaving(streams, streams.size, flow, step, matter), kilogram_in(flow))
     }
   }
 
@@ -279,14 +336,23 @@ pub fn Solution.step_totals(self, step: Size, matter: Matter) -> (Figure, Figure
   }
 
   (input, output) = step_sums(@sheet, step, matter)
-  (@in_kilograms(input), @in_kilograms(output))
+  totals = (@in_kilograms(input), @in_kilograms(output))
+  spec inside = @flows.inside
+  prove @allows(inside) and input.value(inside) == output.value(inside)
+  prove if totals is (:known(a), :known(b)) {
+    a.is_quotient(b.numerator.value(), b.denominator.value())
+  } by {
+    if totals is (:known(a), :known(b)) {
+      a.is_same_as(b, input.value(inside), kilogram_in(inside))
+    }
+  }
+
+  totals
 }
 
 fn Solution.in_kilograms(self, sum: Sum) -> Figure {
-  claim if result is :known(value) {
-    every flow: List<Integer> {
-      if @allows(flow) { value.is_quotient(sum.value(flow), kilogram_in(flow)) }
-    }
+  claim every flow: List<Integer> {
+    if @allows(flow) { result.admits(sum.value(flow), kilogram_in(flow)) }
   }
 
   @figure_of(Quotient { part: sum, whole: kilogram(@sheet) })

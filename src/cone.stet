@@ -2,7 +2,7 @@
 // which are called limits. They form a cone: the sum of two of them is another, and so is any
 // positive multiple of one.
 import big { Integer }
-import ./linear { Equations, Sum, value_of }
+import ./linear { Equations, Sum, Values, value_of, values_of }
 import ./ratio { Ratio }
 
 pub type Cone {
@@ -10,11 +10,13 @@ pub type Cone {
   // each variable that can't be positive, so they imply every equation that holds throughout the
   // cone.
   pub readonly equations: Equations,
+  // Each slack as a sum of the other variables. It has the sign of its limit.
+  pub readonly slacks: List<Sum>,
   // A solution in which every variable and limit that can be positive is. It leaves out the slack.
   pub readonly inside: List<Integer>,
 }
   // What's zero inside the cone is zero throughout it.
-  claim every values: List<Integer> {
+  claim every values: Values {
     if @equations.hold(values) {
       every variable, value in @inside {
         if value.value() == 0 { value_of(variable, values) == 0 }
@@ -22,23 +24,94 @@ pub type Cone {
     }
   }
 
-pub spec fn solves(values: [Integer], equations: Equations) -> Bool {
-  equations.hold(values) and every value in values { value.value() >= 0 }
+pub spec fn solves(values: Values, equations: Equations) -> Bool {
+  equations.hold(values) and values.are_amounts()
+}
+
+pub spec fn with_slack(values: [Integer], slacks: [Sum]) -> Values {
+  claim values_of(values).numbers.is_prefix_of(result.numbers)
+
+  Values { numbers: values_of(values).numbers + slacks.map(slack => slack.value(values)) }
+}
+
+pub spec fn Cone.covers(self, values: [Integer]) -> Bool {
+  values.size == @inside.size and solves(with_slack(values, @slacks), @equations)
+}
+
+// Gives the equations a variable for the slack of each limit, and returns the sums that those
+// equal.
+fn add_slacks(edit equations: Equations, limits: [Sum]) -> List<Sum> {
+  claim equations.rows.size >= (old equations).rows.size
+  claim every values: List<Integer> {
+    if is_allowed(values, old equations, limits) { solves(with_slack(values, result), equations) }
+  }
+
+  count = equations.rows.size
+  slacks = limits.map(limit => equations.simplified(limit))
+  if not slacks.all(slack => slack.has_only_first(count))
+      or not equations.rows.all(row => row?.has_only_first(count) != false) {
+    panic("the sums are of the given variables")
+  }
+
+  spec given = equations
+  prove every values: List<Integer> {
+    if is_allowed(values, given, limits) { solves(with_slack(values, slacks), given) }
+  } by {
+    prove every row in given.rows {
+      if row is some(sum) { sum.value_in(with_slack(values, slacks)) == 0 }
+    } by {
+      if row is some(sum) {
+        sum.ignores_the_rest(values_of(values), with_slack(values, slacks))
+      }
+    }
+  }
+
+  for at, slack in slacks {
+    invariant equations.rows.size == count + at
+    invariant every values: List<Integer> {
+      if is_allowed(values, given, limits) { solves(with_slack(values, slacks), equations) }
+    }
+
+    prove every values: List<Integer> {
+      if values.size == count {
+        value_of(count + at, with_slack(values, slacks))
+          == slack.value_in(with_slack(values, slacks))
+      }
+    } by {
+      slack.ignores_the_rest(values_of(values), with_slack(values, slacks))
+    }
+
+    equations.add_variable(slack)
+  }
+
+  slacks
+}
+
+pub spec fn is_allowed(values: [Integer], equations: Equations, limits: [Sum]) -> Bool {
+  values.size == equations.rows.size
+    and solves(values_of(values), equations)
+    and every limit in limits { limit.value(values) >= 0 }
 }
 
 pub fn Cone.new(take equations: Equations, limits: [Sum] = []) -> Cone {
   claim result.inside.size == (old equations).rows.size
   claim every values: List<Integer> {
-    if solves(values, old equations) { result.equations.hold(values) }
+    if is_allowed(values, old equations, limits) { result.covers(values) }
   }
 
   variable_count = equations.rows.size
-  for limit in limits { equations.add_slack(limit) }
+  slacks = add_slacks(edit equations, limits)
+  spec extended = equations
 
   // The last of the given variables goes first. For a sheet that's the kilogram, and a solution
   // that has it makes most of the others positive too.
   var inside = List.filled(equations.rows.size, Integer.from_int(0))
   for turn in 0..inside.size {
+    invariant inside.size == extended.rows.size
+    invariant every values: Values {
+      if solves(values, extended) { equations.hold(values) }
+    }
+
     variable = if turn < variable_count { variable_count - 1 - turn } else { turn }
     if not inside[variable].is_zero() { continue }
     direction = raising_solution(edit equations, variable, inside) else continue
@@ -52,7 +125,7 @@ pub fn Cone.new(take equations: Equations, limits: [Sum] = []) -> Cone {
   }
 
   inside.truncate(variable_count)
-  Cone { equations, inside }
+  Cone { equations, slacks, inside }
 }
 
 // Adds the direction to so large a multiple of the solution that what was positive stays so.
@@ -76,7 +149,7 @@ pub fn raising_solution(
   target: Size,
   spare: [Integer] = [],
 ) -> List<Integer>? {
-  claim every values: List<Integer> {
+  claim every values: Values {
     if solves(values, old equations) { equations.hold(values) }
   }
 
@@ -100,7 +173,7 @@ fn first_negative(equations: Equations, target: Size, spare: [Integer]) -> Size?
 // Frees a variable that has a row, in exchange for one that can raise it. If nothing can, the row
 // says that a sum of amounts is zero, so this records that each of them is, and returns false.
 fn free_or_zero(edit equations: Equations, variable: Size) -> Bool {
-  claim every values: List<Integer> {
+  claim every values: Values {
     if solves(values, old equations) { equations.hold(values) }
   }
 
@@ -125,13 +198,22 @@ pub spec fn Quotient.equals(self, value: Ratio, values: [Integer]) -> Bool {
 
 // Returns a sum that's zero where the quotient equals `value`, and positive where it's greater.
 pub fn Quotient.excess_over(self, value: Ratio) -> Sum {
-  claim every values: List<Integer> { (result.value(values) == 0) == @equals(value, values) }
+  claim every values: Values {
+    result.value_in(values)
+      == @part.value_in(values) * value.denominator.value()
+        - value.numerator.value() * @whole.value_in(values)
+  }
 
   @part.times(value.denominator).minus(@whole.times(value.numerator))
 }
 
 // Returns two sums, of which neither is negative where the quotient is within `margin` of `value`.
 pub fn Quotient.limits(self, value: Ratio, margin: Ratio) -> [Sum; 2] {
+  claim every values: List<Integer> {
+    value.is_within(margin, @part.value(values), @whole.value(values))
+      == (result[0].value(values) >= 0 and result[1].value(values) >= 0)
+  }
+
   error = @excess_over(value).times(margin.denominator)
   allowed = @whole.times(margin.numerator.mul(value.denominator))
   [allowed.plus(error), allowed.minus(error)]
@@ -150,15 +232,47 @@ pub fn Quotient.at(self, values: [Integer]) -> Ratio? {
 // A quotient is undefined if its `whole` is zero in every solution.
 pub type Figure = known(Ratio) | range(low: Ratio, high: Ratio) | unknown | undefined
 
+// Whether `part` over `whole` is the figure's value, or is in its range.
+pub spec fn Figure.admits(self, part: Int, whole: Int) -> Bool {
+  match self {
+    :known(value) => value.is_quotient(part, whole)
+    :range(low, high) => low.is_at_most(part, whole) and high.is_at_least(part, whole)
+    :unknown | :undefined => true
+  }
+}
+
+// Slack makes no difference to a quotient of the cone's own variables.
+pub proof fn Cone.keeps(self, quotient: Quotient) {
+  require every term in quotient.part.terms { term.variable < @inside.size }
+  require every term in quotient.whole.terms { term.variable < @inside.size }
+
+  claim every values: List<Integer> {
+    if @covers(values) {
+      quotient.part.value_in(with_slack(values, @slacks)) == quotient.part.value(values)
+        and quotient.whole.value_in(with_slack(values, @slacks)) == quotient.whole.value(values)
+    }
+  } by {
+    quotient.part.ignores_the_rest(values_of(values), with_slack(values, @slacks))
+    quotient.whole.ignores_the_rest(values_of(values), with_slack(values, @slacks))
+  }
+}
+
 // This never gives a range, since it can't tell what's settled.
 pub fn Cone.figure(self, quotient: Quotient) -> Figure {
   claim (result == :undefined) == (quotient.whole.value(@inside) == 0)
+  claim result is not :range(_, _)
+  claim if result != :undefined {
+    every term in quotient.part.terms { term.variable < @inside.size }
+      and every term in quotient.whole.terms { term.variable < @inside.size }
+  }
+
   claim if result is :known(value) {
     quotient.equals(value, @inside) and every values: List<Integer> {
-      if @equations.hold(values) { quotient.equals(value, values) }
+      if @covers(values) { quotient.equals(value, values) }
     }
   }
 
   value = quotient.at(@inside) else return :undefined
+  proof @keeps(quotient)
   if @equations.implies(quotient.excess_over(value)) { :known(value) } else { :unknown }
 }

@@ -21,6 +21,13 @@ spec fn is_conflict(sheet: Sheet, group: [Reading]) -> Bool {
   is_impossible(sheet, group) and every reading in group { sheet.readings.has(reading) }
 }
 
+// If some of a sheet's readings can't all be true, then nor can all of them.
+proof fn spreads(sheet: Sheet, group: [Reading]) {
+  require is_conflict(sheet, group)
+
+  claim is_impossible(sheet, sheet.readings)
+}
+
 // Whether the rest of the group agree, and allow what the suspect says. Limits are only tested.
 spec fn is_explained(sheet: Sheet, group: [Reading], suspect: Suspect) -> Bool {
   reading = suspect.reading
@@ -49,7 +56,12 @@ pub fn find_conflicts(sheet: Sheet) -> List<Conflict> {
     sheet.readings.filter(reading => not result.any(conflict => conflict.readings().has(reading))),
   )
 
-  conflicting_groups(sheet).map(group => explained(sheet, group))
+  groups = conflicting_groups(sheet)
+  prove if not groups.is_empty() { is_impossible(sheet, sheet.readings) } by {
+    spreads(sheet, groups[0])
+  }
+
+  groups.map(group => explained(sheet, group))
 }
 
 // Returns the conflicts that a solved sheet would have with no margins.

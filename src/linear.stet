@@ -12,21 +12,47 @@ pub data Term { variable: Size, factor: Integer }
 pub type Sum { pub readonly terms: List<Term> = [] }
   claim every term in @terms { term.factor.value() != 0 }
 
-pub spec fn value_of(variable: Int, values: [Integer]) -> Int {
-  if 0 <= variable < values.size { values[variable].value() } else { 0 }
+// Values for the variables. They're of any size, so a proof can add some that the code never works
+// out.
+pub spec data Values { numbers: List<Int> }
+
+pub spec fn values_of(integers: [Integer]) -> Values {
+  Values { numbers: integers.map(integer => integer.value()) }
 }
 
-spec fn Term.value(self, values: [Integer]) -> Int { @factor.value() * value_of(@variable, values) }
+pub spec fn value_of(variable: Int, values: Values) -> Int {
+  if 0 <= variable < values.numbers.size { values.numbers[variable] } else { 0 }
+}
 
-spec fn total_of(terms: [Term], values: [Integer]) -> Int { terms.sum(term => term.value(values)) }
+pub spec fn Values.are_amounts(self) -> Bool {
+  every number in @numbers { number >= 0 }
+}
+
+spec fn Term.value_in(self, values: Values) -> Int { @factor.value() * value_of(@variable, values) }
+
+spec fn total_of(terms: [Term], values: Values) -> Int { terms.sum(term => term.value_in(values)) }
 
 // What the sum comes to when the variables have these values.
-pub spec fn Sum.value(self, values: [Integer]) -> Int { total_of(@terms, values) }
+pub spec fn Sum.value_in(self, values: Values) -> Int { total_of(@terms, values) }
+
+pub spec fn Sum.value(self, values: [Integer]) -> Int { @value_in(values_of(values)) }
+
+// Whether all of the sum's variables are among the first `count`.
+pub fn Sum.has_only_first(self, count: Size) -> Bool { @terms.all(term => term.variable < count) }
+
+pub proof fn Sum.ignores_the_rest(self, values: Values, longer: Values) {
+  require values.numbers.is_prefix_of(longer.numbers)
+  require every term in @terms { term.variable < values.numbers.size }
+
+  claim @value_in(longer) == @value_in(values)
+}
+
+spec fn have_same_sign(a: Int, b: Int) -> Bool { (a == 0) == (b == 0) and (a > 0) == (b > 0) }
 
 pub fn Sum.zero() -> Sum { Sum {} }
 
 pub fn Sum.of(variable: Size) -> Sum {
-  claim every values: List<Integer> { result.value(values) == value_of(variable, values) }
+  claim every values: Values { result.value_in(values) == value_of(variable, values) }
 
   Sum { terms: [Term { variable, factor: Integer.from_int(1) }] }
 }
@@ -39,7 +65,9 @@ pub fn Sum.factor_of(self, variable: Size) -> read Integer? {
 }
 
 pub fn Sum.total(sums: [Sum]) -> Sum {
-  claim every values: List<Integer> { result.value(values) == sums.sum(sum => sum.value(values)) }
+  claim every values: Values {
+    result.value_in(values) == sums.sum(sum => sum.value_in(values))
+  }
 
   var terms = List<Term>()
   for sum in sums { terms.extend(sum.terms) }
@@ -48,22 +76,22 @@ pub fn Sum.total(sums: [Sum]) -> Sum {
 }
 
 pub fn Sum.plus(self, other: Sum) -> Sum {
-  claim every values: List<Integer> { result.value(values) == @value(values) + other.value(values) }
+  claim every values: Values {
+    result.value_in(values) == @value_in(values) + other.value_in(values)
+  }
 
   collected(copy @terms + other.terms)
 }
 
 // Adds up the terms that have the same variable.
 fn collected(take loose: List<Term>) -> Sum {
-  claim every values: List<Integer> { result.value(values) == total_of(old loose, values) }
+  claim every values: Values { result.value_in(values) == total_of(old loose, values) }
 
   loose.sort_by(term => term.variable)
   spec sorted = loose
   var terms = List<Term>()
   for at, term in take loose {
-    invariant every values: List<Integer> {
-      total_of(terms, values) == total_of(sorted[..at], values)
-    }
+    invariant every values: Values { total_of(terms, values) == total_of(sorted[..at], values) }
 
     if edit terms.last() is some(last) and last.variable == term.variable {
       last.factor = last.factor.add(term.factor)
@@ -77,7 +105,9 @@ fn collected(take loose: List<Term>) -> Sum {
 }
 
 pub fn Sum.times(self, factor: Integer) -> Sum {
-  claim every values: List<Integer> { result.value(values) == factor.value() * @value(values) }
+  claim every values: Values {
+    result.value_in(values) == factor.value() * @value_in(values)
+  }
 
   if factor.is_zero() { return Sum.zero() }
   terms = @terms.map(term => Term { ..term, factor: term.factor.mul(factor) })
@@ -88,13 +118,16 @@ pub fn Sum.times(self, factor: Integer) -> Sum {
 pub fn Sum.negated(self) -> Sum { @times(Integer.from_int(-1)) }
 
 pub fn Sum.minus(self, other: Sum) -> Sum {
-  claim every values: List<Integer> { result.value(values) == @value(values) - other.value(values) }
+  claim every values: Values {
+    result.value_in(values) == @value_in(values) - other.value_in(values)
+  }
 
   @plus(other.negated())
 }
 
 pub fn Sum.at(self, values: [Integer]) -> Integer {
   claim result.value() == @value(values)
+  claim every term in @terms { term.variable < values.size }
 
   var total = Integer.from_int(0)
   for term in @terms { total = total.add(term.factor.mul(values[term.variable])) }
@@ -105,17 +138,26 @@ pub fn Sum.at(self, values: [Integer]) -> Integer {
 pub proof fn Sum.has_only_zeros(self) {
   require every term in @terms { term.factor.value() > 0 }
 
-  claim every values: List<Integer> {
-    if @value(values) == 0 and every value in values { value.value() >= 0 } {
+  claim every values: Values {
+    if @value_in(values) == 0 and values.are_amounts() {
       every term in @terms { value_of(term.variable, values) == 0 }
     }
   }
 }
 
+// Taking away amounts that can't be negative leaves nothing positive.
+pub proof fn Sum.is_never_positive(self) {
+  require every term in @terms { term.factor.value() < 0 }
+
+  claim every values: Values {
+    if values.are_amounts() { @value_in(values) <= 0 }
+  }
+}
+
 // Divides out what the factors have in common, so that they don't grow with every elimination.
 fn Sum.reduced(take self) -> Sum {
-  claim every values: List<Integer> {
-    (result.value(values) == 0) == ((old self).value(values) == 0)
+  claim every values: Values {
+    have_same_sign(result.value_in(values), (old self).value_in(values))
   }
 
   var common = Integer.from_int(0)
@@ -135,7 +177,7 @@ proof fn scaled_total(large: [Term], small: [Term], factor: Int) {
     term.variable == small[at].variable and term.factor.value() == factor * small[at].factor.value()
   }
 
-  claim every values: List<Integer> { total_of(large, values) == factor * total_of(small, values) }
+  claim every values: Values { total_of(large, values) == factor * total_of(small, values) }
 
   if large.size > 0 {
     scaled_total(large[..large.size - 1], small[..small.size - 1], factor)
@@ -144,7 +186,7 @@ proof fn scaled_total(large: [Term], small: [Term], factor: Int) {
 
 // Returns the multiple of this sum that's in lowest terms, with a positive factor for `variable`.
 pub fn Sum.solved_for(self, variable: Size) -> Sum {
-  claim every values: List<Integer> { (result.value(values) == 0) == (@value(values) == 0) }
+  claim every values: Values { (result.value_in(values) == 0) == (@value_in(values) == 0) }
 
   factor = @factor_of(variable) else panic("the variable is in the sum")
   if factor.negative { @negated().reduced() } else { @reduced() }
@@ -153,12 +195,15 @@ pub fn Sum.solved_for(self, variable: Size) -> Sum {
 // Uses an equation that's solved for `variable` to take that variable out. Wherever the equation
 // holds, the result is a positive multiple of this sum.
 fn Sum.eliminate(edit self, variable: Size, equation: Sum) {
-  claim every values: List<Integer> {
-    if equation.value(values) == 0 { (@value(values) == 0) == ((old self).value(values) == 0) }
+  claim every values: Values {
+    if equation.value_in(values) == 0 {
+      have_same_sign(@value_in(values), (old self).value_in(values))
+    }
   }
 
   factor = @factor_of(variable) else return
   lead = equation.factor_of(variable) else panic("the equation is solved for the variable")
+  if lead.sign() <= 0 { panic("that variable's factor is positive") }
   self = collected(@times(lead).terms + equation.times(factor.neg()).terms).reduced()
 }
 
@@ -166,29 +211,36 @@ fn Sum.eliminate(edit self, variable: Size, equation: Sum) {
 // between it and free variables only.
 pub type Equations { pub readonly rows: List<Sum?> }
 
-pub spec fn Equations.hold(self, values: [Integer]) -> Bool {
+pub spec fn Equations.hold(self, values: Values) -> Bool {
   every row in @rows {
-    if row is some(sum) { sum.value(values) == 0 }
+    if row is some(sum) { sum.value_in(values) == 0 }
   }
 }
 
 pub fn Equations.new(variable_count: Size) -> Equations {
-  claim every values: List<Integer> { result.hold(values) }
+  claim every values: Values { result.hold(values) }
 
   Equations { rows: List<Sum?>.filled(variable_count, none) }
 }
 
-// Adds a variable that's a positive multiple of the sum.
-pub fn Equations.add_slack(edit self, sum: Sum) {
-  slack = @rows.size
-  rest = @simplified(sum)
-  @rows.push(Sum.of(slack).minus(rest))
+// Adds a variable that's equal to a sum of free variables.
+pub fn Equations.add_variable(edit self, sum: Sum) {
+  claim @rows.size == (old @rows).size + 1
+  claim every values: Values {
+    if (old self).hold(values) and value_of((old @rows).size, values) == sum.value_in(values) {
+      @hold(values)
+    }
+  }
+
+  @rows.push(Sum.of(@rows.size).minus(sum))
 }
 
 // Rewrites a sum in terms of the free variables, up to a positive multiple.
 pub fn Equations.simplified(self, sum: Sum) -> Sum {
-  claim every values: List<Integer> {
-    if @hold(values) { (result.value(values) == 0) == (sum.value(values) == 0) }
+  claim every values: Values {
+    if @hold(values) {
+      have_same_sign(result.value_in(values), sum.value_in(values))
+    }
   }
 
   var rest = copy sum
@@ -201,16 +253,16 @@ pub fn Equations.simplified(self, sum: Sum) -> Sum {
 
 // Whether the sum is zero in every solution.
 pub fn Equations.implies(self, sum: Sum) -> Bool {
-  claim every values: List<Integer> {
-    if result and @hold(values) { sum.value(values) == 0 }
+  claim every values: Values {
+    if result and @hold(values) { sum.value_in(values) == 0 }
   }
 
   @simplified(sum).is_zero()
 }
 
 pub fn Equations.add(edit self, sum: Sum) {
-  claim every values: List<Integer> {
-    if (old self).hold(values) and sum.value(values) == 0 { @hold(values) }
+  claim every values: Values {
+    if (old self).hold(values) and sum.value_in(values) == 0 { @hold(values) }
   }
 
   equation = @simplified(sum)
@@ -221,7 +273,7 @@ pub fn Equations.add(edit self, sum: Sum) {
 // Frees a variable that has a row, and solves that row for another of its variables. The solutions
 // stay the same.
 pub fn Equations.exchange(edit self, freed: Size, solved: Size) {
-  claim every values: List<Integer> {
+  claim every values: Values {
     if (old self).hold(values) { @hold(values) }
   }
 
@@ -230,8 +282,8 @@ pub fn Equations.exchange(edit self, freed: Size, solved: Size) {
 }
 
 fn Equations.solve_for(edit self, variable: Size, equation: Sum) {
-  claim every values: List<Integer> {
-    if (old self).hold(values) and equation.value(values) == 0 { @hold(values) }
+  claim every values: Values {
+    if (old self).hold(values) and equation.value_in(values) == 0 { @hold(values) }
   }
 
   row = equation.solved_for(variable)

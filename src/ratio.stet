@@ -11,11 +11,33 @@ pub spec fn Ratio.is_quotient(self, part: Int, whole: Int) -> Bool {
   part * @denominator.value() == @numerator.value() * whole
 }
 
+pub spec fn Ratio.is_at_most(self, part: Int, whole: Int) -> Bool {
+  @numerator.value() * whole <= part * @denominator.value()
+}
+
+pub spec fn Ratio.is_at_least(self, part: Int, whole: Int) -> Bool {
+  @numerator.value() * whole >= part * @denominator.value()
+}
+
 // Whether `part` over `whole` differs from this by no more than `margin`. It's multiplied out too.
 pub spec fn Ratio.is_within(self, margin: Ratio, part: Int, whole: Int) -> Bool {
   error = (part * @denominator.value() - @numerator.value() * whole) * margin.denominator.value()
   allowed = whole * (margin.numerator.value() * @denominator.value())
   -allowed <= error <= allowed
+}
+
+// With no margin, a figure is exact.
+pub proof fn Ratio.is_exact_without(self, margin: Ratio, part: Int, whole: Int) {
+  require margin.numerator.value() == 0
+
+  claim @is_within(margin, part, whole) == @is_quotient(part, whole)
+}
+
+// Two fractions that are the same quotient are equal.
+pub proof fn Ratio.is_same_as(self, other: Ratio, part: Int, whole: Int) {
+  require whole > 0 and @is_quotient(part, whole) and other.is_quotient(part, whole)
+
+  claim @is_quotient(other.numerator.value(), other.denominator.value())
 }
 
 pub fn Ratio.new(numerator: Integer, denominator: Integer) -> Ratio {
@@ -33,7 +55,11 @@ pub fn Ratio.of(numerator: Int, denominator: Int = 1) -> Ratio {
   Ratio(Integer.from_int(numerator), Integer.from_int(denominator))
 }
 
-pub fn gcd(a: Integer, b: Integer) -> Integer { a.magnitude.gcd(b.magnitude).to_integer() }
+pub fn gcd(a: Integer, b: Integer) -> Integer {
+  claim result.value() >= 0
+
+  a.magnitude.gcd(b.magnitude).to_integer()
+}
 
 // `big` doesn't prove that a gcd divides its arguments, so this makes sure that nothing is left
 // over.

@@ -21,6 +21,12 @@ pub fn Sheet.reading(self, stream: Size, kind: Kind) -> read Reading? {
 
 // Returns the sheet with every figure taken to be exact.
 pub fn Sheet.without_margins(self) -> Sheet {
+  claim result.steps == @steps and result.streams == @streams
+  claim result.readings.size == @readings.size and every at, reading in result.readings {
+    reading.margin.numerator.value() == 0
+      and Reading { ..reading, margin: @readings[at].margin } == @readings[at]
+  }
+
   Sheet { ..self, readings: @readings.map(reading => Reading { ..reading, margin: Ratio.of(0) }) }
 }
 

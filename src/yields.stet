@@ -10,8 +10,8 @@ pub data Yield { products: List<Size>, feeds: List<Size> }
 
 pub fn Yield.by_weight(self, solution: Solution) -> Figure {
   claim every flow: List<Integer> {
-    if solution.allows(flow) and result is :known(percent) {
-      percent.is_quotient(
+    if solution.allows(flow) {
+      result.admits(
         100 * @products.sum(stream => whole_amount(flow, stream)),
         @feeds.sum(stream => whole_amount(flow, stream)),
       )
@@ -23,8 +23,8 @@ pub fn Yield.by_weight(self, solution: Solution) -> Figure {
 
 pub fn Yield.of_dry_matter(self, solution: Solution) -> Figure {
   claim every flow: List<Integer> {
-    if solution.allows(flow) and result is :known(percent) {
-      percent.is_quotient(
+    if solution.allows(flow) {
+      result.admits(
         100 * @products.sum(stream => audit.amount(flow, stream, :dry)),
         @feeds.sum(stream => audit.amount(flow, stream, :dry)),
       )
