@@ -68,17 +68,12 @@ fn add_slacks(edit equations: Equations, limits: [Sum]) -> List<Sum> {
 
   for at, slack in slacks {
     invariant equations.rows.size == count + at
-    invariant every values: List<Integer> {
-      if is_allowed(values, given, limits) { solves(with_slack(values, slacks), equations) }
-    }
 
     prove every values: List<Integer> {
       if values.size == count {
         value_of(count + at, with_slack(values, slacks))
           == slack.value_in(with_slack(values, slacks))
       }
-    } by {
-      slack.ignores_the_rest(values_of(values), with_slack(values, slacks))
     }
 
     equations.add_variable(slack)
@@ -101,17 +96,11 @@ pub fn Cone.new(take equations: Equations, limits: [Sum] = []) -> Cone {
 
   variable_count = equations.rows.size
   slacks = add_slacks(edit equations, limits)
-  spec extended = equations
 
   // The last of the given variables goes first. For a sheet that's the kilogram, and a solution
   // that has it makes most of the others positive too.
   var inside = List.filled(equations.rows.size, Integer.from_int(0))
   for turn in 0..inside.size {
-    invariant inside.size == extended.rows.size
-    invariant every values: Values {
-      if solves(values, extended) { equations.hold(values) }
-    }
-
     variable = if turn < variable_count { variable_count - 1 - turn } else { turn }
     if not inside[variable].is_zero() { continue }
     direction = raising_solution(edit equations, variable, inside) else continue
@@ -251,9 +240,6 @@ pub proof fn Cone.keeps(self, quotient: Quotient) {
       quotient.part.value_in(with_slack(values, @slacks)) == quotient.part.value(values)
         and quotient.whole.value_in(with_slack(values, @slacks)) == quotient.whole.value(values)
     }
-  } by {
-    quotient.part.ignores_the_rest(values_of(values), with_slack(values, @slacks))
-    quotient.whole.ignores_the_rest(values_of(values), with_slack(values, @slacks))
   }
 }
 

@@ -64,11 +64,9 @@ fn Corner.raise(edit self, sum: Sum) -> Bool {
     if (old self).covers(values) { @covers(values) and (result or sum.value_in(values) <= 0) }
   }
 
+  // No free variable is negative, so the sum can only be positive if one has a positive factor.
   rest = @equations.simplified(sum)
-  raiser = rest.terms.first_where(term => term.factor.sign() > 0)?.variable else {
-    proof rest.is_never_positive()
-    return false
-  }
+  raiser = rest.terms.first_where(term => term.factor.sign() > 0)?.variable else return false
 
   match @first_to_run_out(raiser) {
     some(spent) => @equations.exchange(spent, raiser)

@@ -145,15 +145,6 @@ pub proof fn Sum.has_only_zeros(self) {
   }
 }
 
-// Taking away amounts that can't be negative leaves nothing positive.
-pub proof fn Sum.is_never_positive(self) {
-  require every term in @terms { term.factor.value() < 0 }
-
-  claim every values: Values {
-    if values.are_amounts() { @value_in(values) <= 0 }
-  }
-}
-
 // Divides out what the factors have in common, so that they don't grow with every elimination.
 fn Sum.reduced(take self) -> Sum {
   claim every values: Values {

@@ -33,13 +33,6 @@ pub proof fn Ratio.is_exact_without(self, margin: Ratio, part: Int, whole: Int) 
   claim @is_within(margin, part, whole) == @is_quotient(part, whole)
 }
 
-// Two fractions that are the same quotient are equal.
-pub proof fn Ratio.is_same_as(self, other: Ratio, part: Int, whole: Int) {
-  require whole > 0 and @is_quotient(part, whole) and other.is_quotient(part, whole)
-
-  claim @is_quotient(other.numerator.value(), other.denominator.value())
-}
-
 pub fn Ratio.new(numerator: Integer, denominator: Integer) -> Ratio {
   require denominator.sign() > 0
   claim result.is_quotient(numerator.value(), denominator.value())
