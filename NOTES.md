@@ -26,15 +26,14 @@
   conflict lists no gaps.
 - The yield is the product's weight over that of all the feeds, apart from those marked 100% water.
   The same ratio is given for dry matter.
-- A figure is settled if it would have one value once the true values of the measured ones were
-  known, counting on no coincidence that the figures don't force. If it could still have several, it
-  gets a range. One that isn't settled, or has no upper limit, stays unknown.
 - A range may end at a value that can be approached but not reached, such as 0 kg for a stream whose
   water was sampled.
 - A margin comes right after its figure, on the same line. It needs a unit unless it's 0, and a
-  figure with no unit takes its margin's. It may be larger than its figure.
+  figure with no unit takes its margin's. It may be larger than its figure. A negative margin, one of
+  the wrong kind and a second one on the same figure are refused.
 - A margins line begins with `margins:`, in any case, and may stand anywhere above the results. A
-  line that also has a step and an arrow is part of the drawing.
+  second or unreadable one is refused. A line that also has a step and an arrow is part of the
+  drawing.
 - Any step may separate its material, so two arrows out of one step needn't be equally wet.
 - A water figure means that a sample was taken, so it's a conflict if the other figures leave that
   arrow empty. That doesn't apply to 100%, or to an arrow that's weighed at 0 kg.
@@ -46,12 +45,11 @@
   listed conflict agree with each other, but mending one conflict may bring another to light.
 - Each weighing in the advice is the one that settles the most figures, given those before it. Pure
   water that leaves is weighed only if nothing else will do. Water tests come after all weighings.
-- If no measurement would settle more, the advice names the unweighed stream whose exact range is
-  widest, or the first of those that tie. No upper limit counts as widest, and pure water that leaves
-  is never named.
+- The stream to weigh for narrower ranges is chosen by its exact range, and is the first in the
+  table on a tie. No upper limit counts as widest.
 - If several outlets could be the farthest from a feed, and none is marked, each gets a yield.
-- A deduced figure is rounded half up to one decimal place, or to three digits if that's more. A
-  range has the same digits, with its low end rounded down and its high end up.
+- A deduced figure is rounded half up to one decimal place, or to three digits if that's more. The
+  ends of a range have the same digits.
 - A label belongs first to a loose end that points at it, then to an upright line within one space
   or a level line that it lies wholly along, and last to any other line that it touches.
 - Text that's right above or below another arrow's label is refused if it could be one more line of

@@ -55,7 +55,7 @@ standard input.
 Your file is never changed. Save the output under another name, write a new measurement in place of
 a `{? kg}`, without the braces, and run it again. The notes in braces, and everything from
 `== Results ==` down, are worked out afresh. A figure that's left in braces, as in `{? 950 kg}`, is
-refused, but one that looks just like a note, as `{=950 kg}` does, is rubbed out.
+refused.
 
 If measurements can't all be true, they're listed together, and nothing is adjusted or deduced. So
 `echo 'roots 800 kg --> [Grate] --> mash 780 kg' | out/flowsheet` reports:
@@ -66,8 +66,44 @@ Conflict 1: these figures can't all be true.
   mash   780 kg  the others make it 800 kg (20 kg more)
 ```
 
-It exits with 0 if the figures agree, even with streams left unknown, 1 if they conflict, 2 if the
-drawing can't be read, and 3 if the output couldn't be written.
+It exits with 0 if the figures agree, even with gaps or with streams left unknown, 1 if they
+conflict, 2 if the drawing can't be read, and 3 if the output couldn't be written.
+
+## Margins
+To say how good a figure is, write its margin after it: `800 ± 5 kg`, `1 t +/- 5 kg` or
+`65% ± 0.5% water`, where the margin is in percentage points. One line such as
+`margins: 0.5 kg, 0.1%`, with either part or both, covers every figure that has no margin of its own.
+`± 0` means exact. `0 kg` and `100%` always are, and can't be given a margin.
+
+The true value lies within the margin, ends included, and every step still balances exactly. So
+
+```text
+margins: 5 kg, 1%
+
+roots 800 kg 60% ----------> [Grate] ----------> mash 796 ± 2 kg
+```
+
+is solved, and its results begin:
+
+```text
+Gap 1: these figures agree only within their margins.
+  roots  800 kg  the others make it 796 kg (4 kg less)
+  mash   796 kg  the others make it 800 kg (4 kg more)
+
+Stream  Route             Weight    Water     Dry matter
+roots   into Grate    800 ± 5 kg  60 ± 1%  310..327.2 kg
+mash    out of Grate  796 ± 2 kg  59..61%  310..327.2 kg
+```
+
+- **A gap** is a conflict that the sheet would have with no margins, so a margin hides no loss. If
+  even the margins allow no flow, that's still a conflict.
+- **A range** is the tightest that all the figures together allow, with its low end rounded down and
+  its high end up. What you measured is shown as you wrote it, and never narrowed.
+- **A figure gets a range only if it's settled.** That means that it would have one value once the
+  true values of the measured ones were known, counting on no coincidence that the figures don't
+  force. Whatever isn't settled, or has no upper limit, stays unknown.
+- Once everything is settled, the advice names the unweighed stream with the widest range, apart
+  from pure water that leaves.
 
 ## How to draw
 - **A step** is a name in brackets, such as `[Peel]`. Whatever enters it has to leave by an arrow, so
@@ -88,18 +124,29 @@ drawing can't be read, and 3 if the output couldn't be written.
 A figure that's beside no arrow, or as close to one as to another, is refused with its line and
 column. So is a line that leads nowhere.
 
+## Limits
+Nothing warns you of these:
+- **An edited note is rubbed out** if it still looks like a note, as `{=950 kg}` and `{940..960 kg}`
+  do.
+- **A bare percentage is water.** `roots starch 25%` is a stream called "roots starch", at 25% water.
+- **Water can't be given in kilograms.** `roots 650 kg water` is a stream that weighs 650 kg in all.
+- **Some text isn't read:** a figure in a step's name (`[mash 80 kg]`), a line that starts with `#`
+  (`#1 grade 90 kg`), anything under `== Results ==`, a title (even `All figures on a dry basis`),
+  and `solids` or `product` two spaces after a label.
+
 ## What's proved, checked and tested
 A *possible flow* gives each arrow some dry matter and water, none of it negative, so that every
-step balances exactly, every measurement is kept as written, and no water sample is of an empty
-stream. `fits` in src/audit.stet defines that. The proofs start from the steps, arrows and
-measurements that were read, and end at exact fractions. They don't say that a run finishes, or
-that it never panics.
+step balances exactly, every measurement is kept to within its margin, and no water sample is of an
+empty stream. `fits` in src/audit.stet defines that. The proofs start from the steps, arrows,
+measurements and margins that were read, and end at exact fractions. They don't say that a run
+finishes, or that it never panics.
 
 **Proved:**
 - Nothing is guessed. A weight, water figure, amount of dry matter, step total or yield that's
-  called known has that value in every possible flow. (A percentage says nothing about a flow in
-  which it would be a share of nothing.)
-- If what goes into a step and what comes out are both known, they're exactly equal.
+  given one value has it in every possible flow. (A percentage says nothing about a flow in which it
+  would be a share of nothing.)
+- If one of those is given a range, it's inside that range in every possible flow.
+- If what goes into a step and what comes out each have one value, they're exactly equal.
 - Where a conflict says that "the others make it" some figure, every flow that they allow has it.
 
 **Checked on every run.** It's proved that these checks are enough, and that no answer skips them.
@@ -111,7 +158,10 @@ If one failed, the program would panic and print no figures.
   lose no possible flow. So a conflict is reported only if there's no possible flow, each listed
   group is of your own measurements and can't all be true, and a stream is called empty only if it
   has to be.
-- Dividing out a common factor leaves no remainder. All of the above relies on that.
+- By those two checks, a solved sheet has a gap if, and only if, its figures can't all be true as
+  they're written.
+- Dividing out a common factor leaves no remainder, and a few more facts hold of the form of the
+  equations. All of the above relies on that.
 
 A stretched drawing is also checked, by reading it again. It's kept only if it has the same steps,
 arrows and measurements.
@@ -120,13 +170,21 @@ arrows and measurements.
 - That every figure which the measurements determine is filled in, and that the advice settles what
   it says. These are compared with a slow, independent model on random small processes. On larger
   ones, each unknown figure has to differ between two audited flows, and the advice is followed.
+- That a range is no wider than it has to be, which figures are settled, and that a step's two
+  ranges are the same. These are compared with the model too, and one range through twenty steps
+  with a formula. What's settled is judged at true values that are drawn at random, with a fixed
+  seed, so there's a chance of under one in a trillion that a coincidence misleads it.
+- That a sheet with no margins gets the answers that it did before, by the tests from that time.
 - The "at most" and "at least" in a conflict, and which streams count as feed and product, against
   models on random small processes. The order of the advice is tested mostly on examples.
 - Getting the figures into the tables and beside the right arrows, against the model, and rounding
-  them. That the drawing comes back with all its words, and reads back as itself.
-- Reading the drawing and its labels, on examples and random input. Dry matter, limits, counts and
-  most percentages of other things are recognized by English words such as `dry`, `max`, `each` and
-  `loss`, so check the table of streams if you word them another way.
+  them, outward for a range. That the gaps are printed, row for row as the conflicts would be.
+- That the drawing comes back with all its words, and reads back as itself.
+- Reading the drawing, its labels and its margins, on examples and random input. Dry matter, limits,
+  counts and most percentages of other things are recognized by English words such as `dry`, `max`,
+  `each` and `loss`, so check the table of streams if you word them another way.
 
 A line of 100 steps is solved in a fraction of a second. A conflict that runs the whole length of it
-takes about 15 seconds to explain, and one through 20 steps a tenth of a second.
+takes about 3 seconds to explain. With margins, 20 steps take a second or so. A conflict through all
+of them takes about as long, or 5 seconds if each step has a second feed. Longer lines with margins
+can be far slower: 40 steps took up to 8 seconds, and 60 up to 40.
