@@ -1,12 +1,10 @@
 # Notes
 
 ## Open questions
-- **Is `100 ± 0%` or `0 ± 0 kg` a margin on a figure that's always exact?** Here it is, so it's
-  refused, though it does no harm.
-- **What should the advice say if only steam could have several weights?** Pure water that leaves is
-  never named, so it still says that every stream is settled.
-- **Is a step solved if a stream of it is settled, but has no upper limit?** Here it's "open", since
-  the table shows that stream as unknown.
+- **What should the advice say if weighing the product won't give the yield?** That's so if a feed
+  still has to be weighed too, or if margins leave the yield with no upper limit whatever the product
+  weighs. The ticket asks for "That settles the yield by weight", which would break rule 6. So the
+  product still comes first, but no measurement gets that line.
 
 ## Rules that must always hold
 1. In every solved step, the dry matter and the water that go in are exactly what comes out.
@@ -19,7 +17,9 @@
 8. Every value that my figures and margins allow lies inside the range that I'm shown, and only
    rounding makes it wider.
 9. A margin never hides a loss. If my figures disagree as written, I'm shown a gap or a conflict.
-10. A sheet with no margins gets the answer that it did before there were margins.
+10. The rules for margins make no difference to a sheet that has none.
+11. Putting the product first changes only the "Measure next" list, and never makes it longer. It
+    changes nothing on a sheet whose yield by weight is already given.
 
 ## Other rules
 - A conflict stops the whole sheet, and only my margins excuse a disagreement. A sheet that has a
@@ -30,7 +30,7 @@
   water was sampled.
 - A margin comes right after its figure, on the same line. It needs a unit unless it's 0, and a
   figure with no unit takes its margin's. It may be larger than its figure. A negative margin, one of
-  the wrong kind and a second one on the same figure are refused.
+  the wrong kind and a second one on the same figure are refused. So are `100 ± 0%` and `0 ± 0 kg`.
 - A margins line begins with `margins:`, in any case, and may stand anywhere above the results. A
   second or unreadable one is refused. A line that also has a step and an arrow is part of the
   drawing.
@@ -43,8 +43,13 @@
   weighed at 0 kg.
 - Conflicts are looked for around each step, and then among the figures that are left. Those in no
   listed conflict agree with each other, but mending one conflict may bring another to light.
-- Each weighing in the advice is the one that settles the most figures, given those before it. Pure
-  water that leaves is weighed only if nothing else will do. Water tests come after all weighings.
+- The advice begins with the product if there's one yield line, it names one product, its yield by
+  weight is unknown and that product's weight isn't settled. That's so even for a product that's
+  pure water. Only that weighing can say "That settles the yield by weight", ahead of its other lines.
+- Each other weighing is the one that settles the most figures, given those before it. Pure water
+  that leaves is weighed only if nothing else will do. Water tests come after all weighings.
+- If only pure water that leaves could have several weights, every stream is still called settled.
+- A step is open while one of its streams has no upper limit.
 - The stream to weigh for narrower ranges is chosen by its exact range, and is the first in the
   table on a tie. No upper limit counts as widest.
 - If several outlets could be the farthest from a feed, and none is marked, each gets a yield.
