@@ -111,6 +111,18 @@ pub fn with_margins(take sheet: Sheet, doubts: [Doubt]) -> Sheet {
   sheet
 }
 
+// Marks up to two outlets as the product.
+pub fn with_products(take sheet: Sheet, marks: [u8]) -> Sheet {
+  outlets =
+    List.filled_by(sheet.streams.size, at => Size(at)).filter(at => sheet.streams[at].to is none)
+  if outlets.is_empty() { return sheet }
+  for mark in marks.first_items(2) {
+    sheet.streams[outlets[mark % outlets.size]].is_product = true
+  }
+
+  sheet
+}
+
 // Some material that goes through four of twelve steps.
 pub data LongRoute { stops: [u8; 4], dry: u16, water: u16 }
 

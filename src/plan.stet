@@ -7,14 +7,28 @@ import ./balance { Solution, amount, kilogram, measured, weight }
 import ./linear { Equations, Sum }
 import ./ratio { Ratio }
 import ./sheet { Kind }
+import ./yields { Yield, find_yields }
 
 pub data Quantity { stream: Size, kind: Kind }
 
 // `settles` is what becomes known once this and all the earlier measurements are in.
 pub data Advice { measure: Quantity, settles: List<Quantity> }
 
-// Weighings come first, and then water tests for whatever no weighing can settle.
 pub fn plan_measurements(solution: Solution) -> List<Advice> {
+  plan_for(solution, wanted_yield(solution))
+}
+
+// Returns the yield whose product is to be weighed first, if there is one.
+fn wanted_yield(solution: Solution) -> Yield? {
+  [found] = find_yields(solution.sheet) else return none
+  [product] = found.products else return none
+  if solution.settled.has(measured(solution.sheet, product, :weight)) { return none }
+  if found.by_weight(solution) == :unknown { found } else { none }
+}
+
+// Weighings come first, and then water tests for whatever no weighing can settle. Any order takes
+// one measurement for each direction, so beginning with the product makes the plan no longer.
+fn plan_for(solution: Solution, wanted: Yield?) -> List<Advice> {
   var open = unknown_quantities(solution), plan = List<Advice>()
 
   // With the kilogram held at zero, the solutions are the differences between two possible flows
@@ -24,7 +38,12 @@ pub fn plan_measurements(solution: Solution) -> List<Advice> {
 
   while not open.is_empty() {
     directions = open.map(quantity => sole_direction(changes, quantity))
-    best = best_choice(solution, open, directions)
+    best = if plan.is_empty() and wanted is some(found) {
+      open.find(Quantity { stream: found.products[0], kind: :weight }) else panic("it's unsettled")
+    } else {
+      best_choice(solution, open, directions)
+    }
+
     direction = directions[best] else panic("what's chosen has one direction")
     changes.add(direction)
 

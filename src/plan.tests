@@ -1,31 +1,38 @@
 import ./balance { solve }
 import ./model {
   Doubt, LongRoute, Model, Route, Sampling, large_process, model_of, process_of, sheet_of,
-  with_margins,
+  with_margins, with_products,
 }
 
-fn planned(rows: [Str]) -> List<Text> {
-  sheet = sheet_of(rows)
-  plan_measurements(solve(sheet) else panic("the readings agree")).map(advice => {
+fn solved(rows: [Str]) -> Solution { solve(sheet_of(rows)) else panic("the readings agree") }
+
+fn in_words(sheet: sheet.Sheet, plan: [Advice]) -> List<Text> {
+  plan.map(advice => {
     ([advice.measure] + advice.settles)
       .map(quantity => "{sheet.streams[quantity.stream].name} {quantity.kind.name}")
       .join(", ")
   })
 }
 
+fn planned(rows: [Str]) -> List<Text> { in_words(sheet_of(rows), plan_measurements(solved(rows))) }
+
+// The plan as it is when the product isn't put first.
+fn usual(rows: [Str]) -> List<Text> { in_words(sheet_of(rows), plan_for(solved(rows), none)) }
+
 test "a solved sheet needs nothing" {
   expect planned(["cake - Dry 500 45", "flour Dry - - 12", "vapour Dry - - 100"]) == []
 }
 
-test "the weighing that settles the most comes first" {
-  plan = planned([
+test "the weighing that settles the most comes first, unless the product does" {
+  rows = [
     "roots - Peel 100 60",
     "peels Peel - - 60",
     "stones Peel - - 60",
     "white Peel Grate - 60",
     "mash Grate - - -",
-  ])
-  expect plan == ["white weight, mash weight", "peels weight, stones weight"]
+  ]
+  expect usual(rows) == ["white weight, mash weight", "peels weight, stones weight"]
+  expect planned(rows) == ["mash weight, white weight", "peels weight, stones weight"]
 }
 
 test "steam isn't put on the scale" {
@@ -34,8 +41,9 @@ test "steam isn't put on the scale" {
 }
 
 test "wash water that goes in may be weighed like anything else" {
-  expect planned(["rinse - Soak - 100", "chips - Soak 80 10", "mash Soak - - -"])
-    == ["rinse weight, mash weight, mash moisture"]
+  rows = ["rinse - Soak - 100", "chips - Soak 80 10", "mash Soak - - -"]
+  expect usual(rows) == ["rinse weight, mash weight, mash moisture"]
+  expect planned(rows) == ["mash weight, rinse weight, mash moisture"]
 }
 
 test "a weighing comes before a water test that would settle more" {
@@ -113,6 +121,70 @@ fn unsettled(sheet: sheet.Sheet, slow: Model) -> Set<Quantity> {
   open
 }
 
+// The stream that the owner wants weighed first, going by the model's figures.
+fn expected_first(sheet: sheet.Sheet, slow: Model) -> Quantity? {
+  yields = find_yields(sheet)
+  if yields.size != 1 or yields[0].products.size != 1 { return none }
+  Yield { products, feeds } = yields[0]
+  if slow.percentage(products, feeds, :both) != :unknown { return none }
+  if slow.is_settled(products[0], :weight) { return none }
+  Quantity { stream: products[0], kind: :weight }
+}
+
+// Tries each measurement on the model, to see which leaves the fewest figures open.
+fn expected_next(sheet: sheet.Sheet, slow: Model) -> Quantity? {
+  open = unsettled(sheet, slow).keys()
+  copy try open.min_by(quantity => {
+    var trial = copy slow
+    trial.learn(quantity.stream, quantity.kind)
+    (quantity.kind != :weight, sheet.is_lost_water(quantity.stream), unsettled(sheet, trial).size)
+  })
+}
+
+test "the product comes first just when it should, the rest is as usual, and it's no longer" (
+  routes: List<Route>,
+  samplings: List<Sampling>,
+  doubts: List<Doubt>,
+  marks: List<u8>,
+) {
+  set_time_limit(120s)
+  written = process_of(routes).sheet(samplings, with_mistakes: false)
+  sheet = with_products(with_margins(written, doubts), marks)
+  solution = solve(sheet) else panic("true readings agree")
+  var slow = model_of(sheet, sheet.readings) else panic("true readings agree")
+
+  plan = plan_measurements(solution)
+  first = expected_first(sheet, slow)
+  expect plan.size == plan_for(solution, none).size
+  if first is none { expect plan == plan_for(solution, none) }
+
+  for at, advice in plan {
+    expect advice.measure
+      == if at == 0 and first is not none { first } else { expected_next(sheet, slow) }
+    slow.learn(advice.measure.stream, advice.measure.kind)
+  }
+
+  expect unsettled(sheet, slow).is_empty()
+}
+
+test "a product that's pure water is weighed first too" {
+  var sheet = sheet_of(["mash - Boil 90 60", "paste Boil - - -", "condensate Boil - - 100"])
+  sheet.streams[2].is_product = true
+  expect in_words(sheet, plan_measurements(solve(sheet) else panic("the readings agree")))
+    == ["condensate weight, paste weight, paste moisture"]
+}
+
+test "a product whose weight is settled isn't weighed, and nor is one whose yield has a range" {
+  expect planned([
+    "roots - Peel - 60",
+    "peels Peel - - 60",
+    "white Peel Dry - 60",
+    "chips Dry - 9±1 -",
+  ]) == ["roots weight, peels weight"]
+  expect planned(["cake - Dry - 45±1", "flour Dry - - 12", "vapour Dry - - 100"])
+    == ["cake weight, flour weight, vapour weight"]
+}
+
 // The solver can be the judge here, as what it calls known is proved to be settled.
 test "on a large sheet too, the plan keeps its promises, with the weighings first" (
   routes: [LongRoute; 6],
@@ -124,6 +196,7 @@ test "on a large sheet too, the plan keeps its promises, with the weighings firs
   var sheet = copy start, solution = solve(start) else panic("true readings agree")
   plan = plan_measurements(solution)
   expect plan.map(advice => advice.measure.kind == :moisture).is_sorted()
+  expect plan.size == plan_for(solution, none).size
   for advice in plan {
     if process.measure(advice.measure.stream, advice.measure.kind) is some(reading) {
       sheet.readings.push(reading)

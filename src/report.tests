@@ -176,8 +176,8 @@ test "the advice says which weights and which water figures a weighing settles" 
   rows = ["cake - Dry 500 45", "vapour Dry - - 100", "chips Dry Mill - -", "flour Mill - - -"]
   expect plain_lines(plan_lines(solve(sheet_of(rows)) else panic("the readings agree"))) == [
     "Measure next, in this order:",
-    "1. Weigh chips.",
-    "That settles the weight of vapour and flour.",
+    "1. Weigh flour.",
+    "That settles the weight of vapour and chips.",
     "That settles the water in chips and flour.",
   ]
 }
