@@ -475,3 +475,369 @@ test "a second margins line is refused" with scenarios {
       == "line 2, column 1: there's already a margins line, on line 1"
   })
 }
+
+test "on a five-step line, the first weighing is the flour, which settles the yield"
+    with scenarios {
+  drawing = """
+    roots
+    1200 kg         peeled           mash            cake          grits
+    64% ---> [Peel] -------> [Grate] ------> [Press] ------> [Dry] -------> [Sift] -----> flour (product)
+               |                                |              |              |
+               |                                |              |              |
+               v                                v              v              v
+             peels                            juice          steam 100%     fibre
+    """
+  page = """
+    roots           \{?%}             \{?%}            \{?%}           \{?%}
+    1200 kg         peeled           mash            cake          grits          \{? kg}
+    64% ---> [Peel] -------> [Grate] ------> [Press] ------> [Dry] -------> [Sift] -----> flour (product)
+               |    \{? kg}           \{? kg}     |    \{? kg}    |   \{? kg}     |    \{?%}
+        \{? kg} |                           \{?%} |              |         \{?%} |
+          \{?%} v                         \{? kg} v       \{? kg} v       \{? kg} v
+             peels                            juice          steam 100%     fibre
+
+    == Results ==
+
+    Stream  Route            Weight  Water  Dry matter
+    roots   into Peel       1200 kg    64%     =432 kg
+    peeled  Peel to Grate      ? kg     ?%        ? kg
+    mash    Grate to Press     ? kg     ?%        ? kg
+    cake    Press to Dry       ? kg     ?%        ? kg
+    grits   Dry to Sift        ? kg     ?%        ? kg
+    flour   out of Sift        ? kg     ?%        ? kg
+    peels   out of Peel        ? kg     ?%        ? kg
+    juice   out of Press       ? kg     ?%        ? kg
+    steam   out of Dry         ? kg   100%       =0 kg
+    fibre   out of Sift        ? kg     ?%        ? kg
+
+    Step   State   Dry in  Dry out  Water in  Water out
+    Peel   open   =432 kg  =432 kg   =768 kg    =768 kg
+    Grate  open      ? kg     ? kg      ? kg       ? kg
+    Press  open      ? kg     ? kg      ? kg       ? kg
+    Dry    open      ? kg     ? kg      ? kg       ? kg
+    Sift   open      ? kg     ? kg      ? kg       ? kg
+
+    Yield of flour from roots: unknown by weight, unknown by dry matter.
+
+    Measure next, in this order:
+      1. Weigh flour.
+         That settles the yield by weight.
+      2. Weigh peeled.
+         That settles the weight of mash and peels.
+      3. Weigh cake.
+         That settles the weight of juice.
+      4. Weigh grits.
+         That settles the weight of steam and fibre.
+      5. Test the water in peeled.
+         That settles the water in mash and peels.
+      6. Test the water in cake.
+         That settles the water in grits and juice.
+      7. Test the water in flour.
+         That settles the water in fibre.
+
+    = deduced   ~ deduced and rounded   ? unknown
+    """
+  with_tool(() => {
+    expect run_command("", input: drawing) == CommandResult { stdout: "{page}\n" }
+  })
+}
+
+test "with margins too, and the weighing's other lines follow the yield's" with scenarios {
+  drawing = """
+    margins: 0.5 kg, 0.5%
+
+    roots                          peeled
+    1000 kg 65% -------> [Peel] -------------> [Dry] -------------> chips
+                           |                     |
+                           |                     |
+                           v                     v
+                         peels                 steam 100%
+                         200 kg 70%
+    """
+  page = """
+    margins: 0.5 kg, 0.5%
+                                   \{62.9..64.6%}
+    roots                          peeled               \{? kg}
+    1000 kg 65% -------> [Peel] -------------> [Dry] -------------> chips
+                           |    \{799..801 kg}    |       \{?%}
+                           |                     | \{? kg}
+                           v                     v
+                         peels                 steam 100%
+                         200 kg 70%
+
+    == Results ==
+
+    Stream  Route               Weight        Water       Dry matter
+    roots   into Peel    1000 ± 0.5 kg    65 ± 0.5%  344.8..355.2 kg
+    peeled  Peel to Dry    799..801 kg  62.9..64.6%  283.6..296.4 kg
+    chips   out of Dry            ? kg           ?%  283.6..296.4 kg
+    peels   out of Peel   200 ± 0.5 kg    70 ± 0.5%    58.8..61.2 kg
+    steam   out of Dry            ? kg         100%            =0 kg
+
+    Step  State            Dry in          Dry out         Water in        Water out
+    Peel  solved  344.8..355.2 kg  344.8..355.2 kg  644.6..655.4 kg  644.6..655.4 kg
+    Dry   open    283.6..296.4 kg  283.6..296.4 kg  503.3..516.7 kg  503.3..516.7 kg
+
+    Yield of chips from roots: unknown by weight, 82.2..83.5% by dry matter.
+
+    Measure next, in this order:
+      1. Weigh chips.
+         That settles the yield by weight.
+         That settles the weight of steam.
+         That settles the water in chips.
+
+    = deduced   ~ deduced and rounded   ? unknown   a..b range
+    """
+  with_tool(() => {
+    expect run_command("", input: drawing) == CommandResult { stdout: "{page}\n" }
+  })
+}
+
+test "wash water needn't be weighed for the yield" with scenarios {
+  drawing = """
+                       rinse 100%
+                           |
+                           |
+    roots                  v        washed
+    500 kg 62% -------> [Wash] -------------> [Press] -------------> cake (product)
+                           |                     |
+                           |                     |
+                           v                     v
+                          mud                  juice
+    """
+  page = """
+                       rinse 100%
+                           |
+                    \{? kg} |
+    roots                  v        washed               \{? kg}
+    500 kg 62% -------> [Wash] -------------> [Press] -------------> cake (product)
+                           |      \{? kg}  \{?%}   |        \{?%}
+                    \{? kg} |                     | \{? kg}
+                      \{?%} v                     v \{?%}
+                          mud                  juice
+
+    == Results ==
+
+    Stream  Route          Weight  Water  Dry matter
+    rinse   into Wash        ? kg   100%       =0 kg
+    roots   into Wash      500 kg    62%     =190 kg
+    washed  Wash to Press    ? kg     ?%        ? kg
+    cake    out of Press     ? kg     ?%        ? kg
+    mud     out of Wash      ? kg     ?%        ? kg
+    juice   out of Press     ? kg     ?%        ? kg
+
+    Step   State   Dry in  Dry out  Water in  Water out
+    Wash   open   =190 kg  =190 kg      ? kg       ? kg
+    Press  open      ? kg     ? kg      ? kg       ? kg
+
+    Yield of cake from roots: unknown by weight, unknown by dry matter.
+
+    Measure next, in this order:
+      1. Weigh cake.
+         That settles the yield by weight.
+      2. Weigh washed.
+         That settles the weight of juice.
+      3. Weigh rinse.
+         That settles the weight of mud.
+      4. Test the water in washed.
+         That settles the water in mud.
+      5. Test the water in cake.
+         That settles the water in juice.
+
+    = deduced   ~ deduced and rounded   ? unknown
+    """
+  with_tool(() => {
+    expect run_command("--exact", input: drawing) == CommandResult { stdout: "{page}\n" }
+  })
+}
+
+test "products that are added up get the usual advice" with scenarios {
+  drawing = """
+                                   cake
+    mash 800 kg -------> [Press] -------------> [Sift] -------------> grits (product)
+                            |                     |
+                            |                     |
+                            v                     v
+                          juice                 fibre (product)
+    """
+  page = """
+                 \{?%}              cake  \{?%}             \{? kg}
+    mash 800 kg -------> [Press] -------------> [Sift] -------------> grits (product)
+                            |       \{? kg}        |        \{?%}
+                     \{? kg} |              \{? kg} |
+                       \{?%} v                \{?%} v
+                          juice                 fibre (product)
+
+    == Results ==
+
+    Stream  Route          Weight  Water  Dry matter
+    mash    into Press     800 kg     ?%        ? kg
+    cake    Press to Sift    ? kg     ?%        ? kg
+    grits   out of Sift      ? kg     ?%        ? kg
+    juice   out of Press     ? kg     ?%        ? kg
+    fibre   out of Sift      ? kg     ?%        ? kg
+
+    Step   State  Dry in  Dry out  Water in  Water out
+    Press  open     ? kg     ? kg      ? kg       ? kg
+    Sift   open     ? kg     ? kg      ? kg       ? kg
+
+    Yield of grits and fibre from mash: unknown by weight, unknown by dry matter.
+
+    Measure next, in this order:
+      1. Weigh cake.
+         That settles the weight of juice.
+      2. Weigh grits.
+         That settles the weight of fibre.
+      3. Test the water in mash.
+      4. Test the water in cake.
+         That settles the water in juice.
+      5. Test the water in grits.
+         That settles the water in fibre.
+
+    = deduced   ~ deduced and rounded   ? unknown
+    """
+  with_tool(() => {
+    expect run_command("", input: drawing) == CommandResult { stdout: "{page}\n" }
+  })
+}
+
+test "several yield lines get the usual advice" with scenarios {
+  drawing = """
+                                   cake
+    mash 800 kg -------> [Press] -------------> [Sift] -------------> grits
+                            |                     |
+                            |                     |
+                            v                     v
+                          juice                 fibre
+    """
+  page = """
+                 \{?%}              cake  \{?%}             \{? kg}
+    mash 800 kg -------> [Press] -------------> [Sift] -------------> grits
+                            |       \{? kg}        |        \{?%}
+                     \{? kg} |              \{? kg} |
+                       \{?%} v                \{?%} v
+                          juice                 fibre
+
+    == Results ==
+
+    Stream  Route          Weight  Water  Dry matter
+    mash    into Press     800 kg     ?%        ? kg
+    cake    Press to Sift    ? kg     ?%        ? kg
+    grits   out of Sift      ? kg     ?%        ? kg
+    juice   out of Press     ? kg     ?%        ? kg
+    fibre   out of Sift      ? kg     ?%        ? kg
+
+    Step   State  Dry in  Dry out  Water in  Water out
+    Press  open     ? kg     ? kg      ? kg       ? kg
+    Sift   open     ? kg     ? kg      ? kg       ? kg
+
+    Yield of grits from mash: unknown by weight, unknown by dry matter.
+    Yield of fibre from mash: unknown by weight, unknown by dry matter.
+    For one overall yield, write "product" beside its arrow.
+
+    Measure next, in this order:
+      1. Weigh cake.
+         That settles the weight of juice.
+      2. Weigh grits.
+         That settles the weight of fibre.
+      3. Test the water in mash.
+      4. Test the water in cake.
+         That settles the water in juice.
+      5. Test the water in grits.
+         That settles the water in fibre.
+
+    = deduced   ~ deduced and rounded   ? unknown
+    """
+  with_tool(() => {
+    expect run_command("", input: drawing) == CommandResult { stdout: "{page}\n" }
+  })
+}
+
+test "a yield that's known with nothing weighed gets the usual advice" with scenarios {
+  drawing = """
+                                   mash
+    roots 65% -------> [Grate] -------------> [Dry] -------------> flour 12%
+                                                |
+                                                |
+                                                v
+                                              steam 100%
+    """
+  page = """
+              \{? kg}               mash  \{=65%}        \{? kg}
+    roots 65% -------> [Grate] -------------> [Dry] -------------> flour 12%
+                                  \{? kg}        |
+                                         \{? kg} |
+                                                v
+                                              steam 100%
+
+    == Results ==
+
+    Stream  Route         Weight  Water  Dry matter
+    roots   into Grate      ? kg    65%        ? kg
+    mash    Grate to Dry    ? kg   =65%        ? kg
+    flour   out of Dry      ? kg    12%        ? kg
+    steam   out of Dry      ? kg   100%       =0 kg
+
+    Step   State  Dry in  Dry out  Water in  Water out
+    Grate  open     ? kg     ? kg      ? kg       ? kg
+    Dry    open     ? kg     ? kg      ? kg       ? kg
+
+    Yield of flour from roots: ~39.8% by weight, 100% by dry matter.
+
+    Measure next, in this order:
+      1. Weigh roots.
+         That settles the weight of mash, flour and steam.
+
+    = deduced   ~ deduced and rounded   ? unknown
+    """
+  with_tool(() => {
+    expect run_command("", input: drawing) == CommandResult { stdout: "{page}\n" }
+  })
+}
+
+test "a product that's been weighed gets the usual advice" with scenarios {
+  drawing = """
+                                   cake
+    mash 800 kg -------> [Press] -------------> [Dry] -------------> flour 300 kg
+                            |                     |
+                            |                     |
+                            v                     v
+                          juice                 steam 100%
+    """
+  page = """
+                 \{?%}              cake  \{?%}             \{?%}
+    mash 800 kg -------> [Press] -------------> [Dry] -------------> flour 300 kg
+                            |       \{? kg}        |
+                     \{? kg} |              \{? kg} |
+                       \{?%} v                     v
+                          juice                 steam 100%
+
+    == Results ==
+
+    Stream  Route         Weight  Water  Dry matter
+    mash    into Press    800 kg     ?%        ? kg
+    cake    Press to Dry    ? kg     ?%        ? kg
+    flour   out of Dry    300 kg     ?%        ? kg
+    juice   out of Press    ? kg     ?%        ? kg
+    steam   out of Dry      ? kg   100%       =0 kg
+
+    Step   State  Dry in  Dry out  Water in  Water out
+    Press  open     ? kg     ? kg      ? kg       ? kg
+    Dry    open     ? kg     ? kg      ? kg       ? kg
+
+    Yield of flour from mash: 37.5% by weight, unknown by dry matter.
+
+    Measure next, in this order:
+      1. Weigh cake.
+         That settles the weight of juice and steam.
+      2. Test the water in cake.
+         That settles the water in flour.
+      3. Test the water in mash.
+         That settles the water in juice.
+
+    = deduced   ~ deduced and rounded   ? unknown
+    """
+  with_tool(() => {
+    expect run_command("", input: drawing) == CommandResult { stdout: "{page}\n" }
+  })
+}

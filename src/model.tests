@@ -341,3 +341,7 @@ pub fn Model.kilograms(self, streams: [Size], counted: Counted) -> Figure {
 pub fn Model.percentage(self, part: [Size], whole: [Size], counted: Counted) -> Figure {
   @figure_of(flow => (100 * total(flow, part, counted), total(flow, whole, counted)))
 }
+
+pub fn Model.has_settled_percentage(self, part: [Size], whole: [Size]) -> Bool {
+  @is_settled_by(flow => (total(flow, part, :both), total(flow, whole, :both)))
+}

@@ -7,12 +7,12 @@ import ./balance { Solution, amount, kilogram, measured, weight }
 import ./linear { Equations, Sum }
 import ./ratio { Ratio }
 import ./sheet { Kind }
-import ./yields { Yield, find_yields }
+import ./yields { Yield, find_yields, total_weight }
 
 pub data Quantity { stream: Size, kind: Kind }
 
 // `settles` is what becomes known once this and all the earlier measurements are in.
-pub data Advice { measure: Quantity, settles: List<Quantity> }
+pub data Advice { measure: Quantity, settles: List<Quantity>, settles_yield: Bool }
 
 pub fn plan_measurements(solution: Solution) -> List<Advice> {
   plan_for(solution, wanted_yield(solution))
@@ -38,7 +38,8 @@ fn plan_for(solution: Solution, wanted: Yield?) -> List<Advice> {
 
   while not open.is_empty() {
     directions = open.map(quantity => sole_direction(changes, quantity))
-    best = if plan.is_empty() and wanted is some(found) {
+    aim = if plan.is_empty() { wanted } else { none }
+    best = if aim is some(found) {
       open.find(Quantity { stream: found.products[0], kind: :weight }) else panic("it's unsettled")
     } else {
       best_choice(solution, open, directions)
@@ -56,7 +57,9 @@ fn plan_for(solution: Solution, wanted: Yield?) -> List<Advice> {
       }
     }
 
-    plan.push(Advice { measure: open[best], settles })
+    // The product's weight only gives the yield if the feeds' total is settled by then.
+    settles_yield = aim is some(found) and changes.implies(total_weight(found.feeds))
+    plan.push(Advice { measure: open[best], settles, settles_yield })
     open = still_open
   }
 

@@ -76,6 +76,10 @@ test "by the model, following the plan settles what it says, and in the end ever
 
     after = model_of(sheet, sheet.readings) else panic("true readings agree")
     expect advice.settles.all(settled => after.figure(settled.stream, settled.kind) != :unknown)
+    if advice.settles_yield {
+      Yield { products, feeds } = find_yields(sheet)[0]
+      expect after.percentage(products, feeds, :both) != :unknown
+    }
   }
 
   last = model_of(sheet, sheet.readings) else panic("true readings agree")
@@ -162,9 +166,15 @@ test "the product comes first just when it should, the rest is as usual, and it'
     expect advice.measure
       == if at == 0 and first is not none { first } else { expected_next(sheet, slow) }
     slow.learn(advice.measure.stream, advice.measure.kind)
+    expect advice.settles_yield == (at == 0 and first is not none and has_yield(sheet, slow))
   }
 
   expect unsettled(sheet, slow).is_empty()
+}
+
+fn has_yield(sheet: sheet.Sheet, slow: Model) -> Bool {
+  Yield { products, feeds } = find_yields(sheet)[0]
+  slow.has_settled_percentage(products, feeds)
 }
 
 test "a product that's pure water is weighed first too" {
@@ -204,6 +214,7 @@ test "on a large sheet too, the plan keeps its promises, with the weighings firs
 
     solution = solve(sheet) else panic("true readings agree")
     expect advice.settles.all(settled => solution.figure(settled.stream, settled.kind) != :unknown)
+    if advice.settles_yield { expect find_yields(sheet)[0].by_weight(solution) != :unknown }
   }
 
   expect unknown_quantities(solution).is_empty()

@@ -176,6 +176,7 @@ fn advice_text(sheet: Sheet, advice: Advice) -> Text {
     :moisture => "Test the water in {name}.\n"
   }
 
+  if advice.settles_yield { text.add("     That settles the yield by weight.\n") }
   for (kind, phrase) in [(Kind.weight, "the weight of"), (Kind.moisture, "the water in")] {
     streams = advice.settles.filter(settled => settled.kind == kind).map(settled => settled.stream)
     if not streams.is_empty() {

@@ -177,6 +177,7 @@ test "the advice says which weights and which water figures a weighing settles" 
   expect plain_lines(plan_lines(solve(sheet_of(rows)) else panic("the readings agree"))) == [
     "Measure next, in this order:",
     "1. Weigh flour.",
+    "That settles the yield by weight.",
     "That settles the weight of vapour and chips.",
     "That settles the water in chips and flour.",
   ]
@@ -245,4 +246,38 @@ test "no upper limit counts as widest, even for wash water" {
 
 test "a water test that would settle something comes before any narrowing" {
   expect advice(["in - Grate 9±1 -", "out Grate - - -"]).contains("1. Test the water in in.")
+}
+
+test "the yield isn't promised while a feed has still to be weighed" {
+  expect advice([
+    "roots - Peel - 60",
+    "peels Peel - - 60",
+    "white Peel Dry - 60",
+    "chips Dry - - -",
+  ]) == """
+    Measure next, in this order:
+      1. Weigh chips.
+         That settles the weight of white.
+      2. Weigh roots.
+         That settles the weight of peels.
+
+    """
+  text = advice([
+    "salt - Mix - 0", "meal - Mix 80 10", "dust Mix - - -", "mix Mix Bag - -", "bags Bag - - -",
+  ])
+  expect text.contains("1. Weigh bags.") and not text.contains("yield")
+}
+
+test "the yield is promised if the product's weight gives that of the feeds" {
+  expect advice([
+    "roots - Peel - 60",
+    "peels Peel - 20±1 60",
+    "white Peel Dry - -",
+    "chips Dry - - -",
+  ]).contains("1. Weigh chips.\n     That settles the yield by weight.\n")
+
+  // Here it gives only their total.
+  expect advice([
+    "old - Mix - -", "new - Mix - -", "dust Mix - 5 -", "mix Mix Bag - -", "bags Bag - - -",
+  ]).contains("1. Weigh bags.\n     That settles the yield by weight.\n")
 }

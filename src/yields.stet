@@ -34,7 +34,7 @@ pub fn Yield.of_dry_matter(self, solution: Solution) -> Figure {
   solution.figure_of(percentage(total_dry_matter(@products), total_dry_matter(@feeds)))
 }
 
-fn total_weight(streams: [Size]) -> Sum {
+pub fn total_weight(streams: [Size]) -> Sum {
   claim every flow: List<Integer> {
     result.value(flow) == streams.sum(stream => whole_amount(flow, stream))
   }
