@@ -3,10 +3,11 @@
 // What's unknown is how far the flow could be moved along each of a few directions. A measurement
 // pins down one direction, whatever it turns out to read, and that settles every figure which
 // depends on no other.
-import ./balance { Solution, amount, kilogram, measured, weight }
+import ./balance { Solution, amount, first_corner, kilogram, measured, weight }
+import ./cone { Cone }
 import ./linear { Equations, Sum }
 import ./ratio { Ratio }
-import ./sheet { Kind }
+import ./sheet { Kind, Sheet }
 import ./yields { Yield, find_yields, total_weight }
 
 pub data Quantity { stream: Size, kind: Kind }
@@ -58,12 +59,35 @@ fn plan_for(solution: Solution, wanted: Yield?) -> List<Advice> {
     }
 
     // The product's weight only gives the yield if the feeds' total is settled by then.
-    settles_yield = aim is some(found) and changes.implies(total_weight(found.feeds))
+    settles_yield = aim is some(found)
+      and changes.implies(total_weight(found.feeds))
+      and not stays_unlimited(solution, found)
     plan.push(Advice { measure: open[best], settles, settles_yield })
     open = still_open
   }
 
   plan
+}
+
+// Whether the product could come from no feed at all, whatever it weighs. Margins can allow that if
+// wash water goes in, and then the yield has no upper limit and is still shown as unknown.
+fn stays_unlimited(solution: Solution, found: Yield) -> Bool {
+  sheet = solution.sheet
+  var equations = copy solution.flows.equations
+  equations.add(total_weight(found.feeds))
+  unfed = Cone(equations)
+  if kilogram(sheet).at(unfed.inside).is_zero() { return false }
+
+  product = found.products[0]
+  weight_limits(sheet, unfed, product) == weight_limits(sheet, solution.flows, product)
+}
+
+// Returns the least and the most that a stream could weigh, or none where there's no limit.
+fn weight_limits(sheet: Sheet, flows: Cone, stream: Size) -> (Ratio?, Ratio?) {
+  quotient = measured(sheet, stream, :weight)
+  var corner = first_corner(sheet, flows)
+  low = corner.extreme(quotient, :low)
+  (low, corner.extreme(quotient, :high))
 }
 
 fn unknown_quantities(solution: Solution) -> List<Quantity> {

@@ -6,7 +6,7 @@ import ./model {
 
 fn solved(rows: [Str]) -> Solution { solve(sheet_of(rows)) else panic("the readings agree") }
 
-fn in_words(sheet: sheet.Sheet, plan: [Advice]) -> List<Text> {
+fn in_words(sheet: Sheet, plan: [Advice]) -> List<Text> {
   plan.map(advice => {
     ([advice.measure] + advice.settles)
       .map(quantity => "{sheet.streams[quantity.stream].name} {quantity.kind.name}")
@@ -114,7 +114,7 @@ test "with margins too, each measurement is needed and settles just what the pla
   expect open.is_empty()
 }
 
-fn unsettled(sheet: sheet.Sheet, slow: Model) -> Set<Quantity> {
+fn unsettled(sheet: Sheet, slow: Model) -> Set<Quantity> {
   var open = Set<Quantity>()
   for stream in 0..sheet.streams.size {
     for kind in Kind.all {
@@ -126,7 +126,7 @@ fn unsettled(sheet: sheet.Sheet, slow: Model) -> Set<Quantity> {
 }
 
 // The stream that the owner wants weighed first, going by the model's figures.
-fn expected_first(sheet: sheet.Sheet, slow: Model) -> Quantity? {
+fn expected_first(sheet: Sheet, slow: Model) -> Quantity? {
   yields = find_yields(sheet)
   if yields.size != 1 or yields[0].products.size != 1 { return none }
   Yield { products, feeds } = yields[0]
@@ -136,7 +136,7 @@ fn expected_first(sheet: sheet.Sheet, slow: Model) -> Quantity? {
 }
 
 // Tries each measurement on the model, to see which leaves the fewest figures open.
-fn expected_next(sheet: sheet.Sheet, slow: Model) -> Quantity? {
+fn expected_next(sheet: Sheet, slow: Model) -> Quantity? {
   open = unsettled(sheet, slow).keys()
   copy try open.min_by(quantity => {
     var trial = copy slow
@@ -172,9 +172,47 @@ test "the product comes first just when it should, the rest is as usual, and it'
   expect unsettled(sheet, slow).is_empty()
 }
 
-fn has_yield(sheet: sheet.Sheet, slow: Model) -> Bool {
+// Whether the yield is settled, and some weight of the product would need a feed.
+fn has_yield(sheet: Sheet, slow: Model) -> Bool {
   Yield { products, feeds } = find_yields(sheet)[0]
+  unfed = Model {
+    flows: slow.flows.filter(flow => feeds.all(at => flow[2 * at] + flow[2 * at + 1] == 0)),
+  }
+
   slow.has_settled_percentage(products, feeds)
+    and ends(unfed, products[0]) != ends(slow, products[0])
+}
+
+// Returns a stream's least and greatest weights, and whether it can go on past those.
+fn ends(slow: Model, stream: Size) -> (Ratio?, Ratio?, Bool) {
+  weights = slow.extremes(stream, :weight)
+  var finite = weights.filter_map(value => value)
+  finite.sort_with((a, b) => a.compare(b) < 0)
+  is_endless = finite.size < weights.size
+  (finite.first(), if is_endless { none } else { finite.last() }, is_endless)
+}
+
+test "the yield isn't promised if it would still be shown as unknown, for want of an upper limit" {
+  (chips, rinse, water, is_promised) = each(
+    ("1±2 -", "-", "-", false),
+    ("1±1 -", "-", "-", false),
+    ("1±0.9 -", "-", "-", true),
+    ("- 10", "-", "99±1", false),
+    ("- -", "20", "-", true),
+    ("- -", "20±1", "-", true),
+  )
+  rows = ["chips - Soak {chips}", "rinse - Soak {rinse} 100"]
+  first = plan_measurements(solved(rows + ["mash Soak - - {water}"]))[0]
+  expect first.measure == Quantity { stream: 2, kind: :weight }
+  expect first.settles_yield == is_promised
+
+  after = solved(rows + ["mash Soak - 50 {water}"])
+  expect (find_yields(after.sheet)[0].by_weight(after) != :unknown) == is_promised
+}
+
+test "a feed that could be nothing still gives a yield, if no water is added" {
+  rows = ["roots - Peel 1±2 -", "peels Peel - - -", "white Peel Dry - -", "chips Dry - - -"]
+  expect plan_measurements(solved(rows))[0].settles_yield
 }
 
 test "a product that's pure water is weighed first too" {
