@@ -66,3 +66,10 @@ assert "== Results ==\n\nGap 1: " in page and page.count(" solved ") == STEPS
 
 page = run("conflict", drawing(f"{int(most) + 2} kg"), 1)
 assert f"the others allow at most {most} kg" in page
+
+# With the water in one juice untested, one weighing is left, and it's that of the flour.
+untested = f" juice9 {JUICES[9]}%", " juice9"
+page = run("product first", drawing("(product)").replace(*untested), 0)
+assert "  1. Weigh flour.\n     That settles the yield by weight.\n" in page and "  2. " not in page
+page = run("product weighed", drawing(f"{int(most)} kg (product)").replace(*untested), 0)
+assert re.search(r"from roots: \S+\.\.\S+% by weight", page) and "Measure next" not in page
