@@ -69,6 +69,19 @@ Conflict 1: these figures can't all be true.
 It exits with 0 if the figures agree, even with gaps or with streams left unknown, 1 if they
 conflict, 2 if the drawing can't be read, and 3 if the output couldn't be written.
 
+## The product first
+If the yield by weight is unknown and the product's weight isn't settled, the advice begins with the
+product, with or without margins. The list is no longer for it.
+
+```text
+  1. Weigh flour.
+     That settles the yield by weight.
+```
+
+The second line is left out if that weighing won't give the yield, as when a feed has still to be
+weighed too. The product is the stream that the yield line names. If several are added up, or there
+are several yield lines or none, no stream is put first.
+
 ## Margins
 To say how good a figure is, write its margin after it: `800 ± 5 kg`, `1 t +/- 5 kg` or
 `65% ± 0.5% water`, where the margin is in percentage points. One line such as
@@ -133,6 +146,8 @@ Nothing warns you of these:
 - **Some text isn't read:** a figure in a step's name (`[mash 80 kg]`), a line that starts with `#`
   (`#1 grade 90 kg`), anything under `== Results ==`, a title (even `All figures on a dry basis`),
   and `solids` or `product` two spaces after a label.
+- **A yield that's settled can still have no upper limit,** and so stay unknown. That happens if the
+  product turns out so light that, within the margins, it could all be wash water.
 
 ## What's proved, checked and tested
 A *possible flow* gives each arrow some dry matter and water, none of it negative, so that every
@@ -174,9 +189,12 @@ arrows and measurements.
   ranges are the same. These are compared with the model too, and one range through twenty steps
   with a formula. What's settled is judged at true values that are drawn at random, with a fixed
   seed, so there's a chance of under one in a trillion that a coincidence misleads it.
-- That a sheet with no margins gets the answers that it did before, by the tests from that time.
+- That margins make no difference to a sheet that has none, by the tests from before there were any.
 - The "at most" and "at least" in a conflict, and which streams count as feed and product, against
-  models on random small processes. The order of the advice is tested mostly on examples.
+  models on random small processes.
+- The order of the advice, when the product comes first and when it's said to settle the yield,
+  against the model. That the list is as long as it would be in the usual order, and is the same
+  list if the yield by weight is given.
 - Getting the figures into the tables and beside the right arrows, against the model, and rounding
   them, outward for a range. That the gaps are printed, row for row as the conflicts would be.
 - That the drawing comes back with all its words, and reads back as itself.
