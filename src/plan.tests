@@ -238,10 +238,12 @@ test "on a large sheet too, the plan keeps its promises, with the weighings firs
   routes: [LongRoute; 6],
   samples: [(u8, Kind); 40],
   count: u8,
+  marks: List<u8>,
 ) {
   set_time_limit(120s)
   (process, start) = large_process(routes, samples, count)
-  var sheet = copy start, solution = solve(start) else panic("true readings agree")
+  var sheet = with_products(start, marks)
+  var solution = solve(sheet) else panic("true readings agree")
   plan = plan_measurements(solution)
   expect plan.map(advice => advice.measure.kind == :moisture).is_sorted()
   expect plan.size == plan_for(solution, none).size
