@@ -108,8 +108,9 @@ roots   into Grate    800 ± 5 kg  60 ± 1%  310..327.2 kg
 mash    out of Grate  796 ± 2 kg  59..61%  310..327.2 kg
 ```
 
-- **A gap** is a conflict that the sheet would have with no margins, so a margin hides no loss. If
-  even the margins allow no flow, that's still a conflict.
+- **A gap** is a conflict that the sheet would have with no margins. So figures that disagree as
+  written always get a gap, though not one for every loss (see "What's proved"). If even the margins
+  allow no flow, that's still a conflict.
 - **A range** is the tightest that all the figures together allow, with its low end rounded down and
   its high end up. What you measured is shown as you wrote it, and never narrowed.
 - **A figure gets a range only if it's settled.** That means that it would have one value once the
@@ -150,36 +151,41 @@ Nothing warns you of these:
   product turns out so light that, within the margins, it could all be wash water.
 
 ## What's proved, checked and tested
-A *possible flow* gives each arrow some dry matter and water, none of it negative, so that every
-step balances exactly, every measurement is kept to within its margin, and no water sample is of an
-empty stream. `fits` in src/audit.stet defines that. The proofs start from the steps, arrows,
-measurements and margins that were read, and end at exact fractions. They don't say that a run
-finishes, or that it never panics.
+A *possible flow* is one way that the batch could have gone. Each arrow carries some dry matter and
+water, never a negative amount. Every step balances exactly, every measurement is true to within its
+margin, and no water sample is of an empty stream. `fits` in src/audit.stet defines that.
+
+The proofs start from the steps, arrows and figures that were read, and end before anything is
+rounded or printed. A stream or a figure that's missed or misread gives a wrong answer that they
+can't catch, so compare the table of streams with your drawing. Nor do they say that a run finishes,
+or that it never crashes.
 
 **Proved:**
 - Nothing is guessed. A weight, water figure, amount of dry matter, step total or yield that's
-  given one value has it in every possible flow. (A percentage says nothing about a flow in which it
-  would be a share of nothing.)
+  given one value has it in every possible flow.
 - If one of those is given a range, it's inside that range in every possible flow.
 - If what goes into a step and what comes out each have one value, they're exactly equal.
-- Where a conflict says that "the others make it" some figure, every flow that they allow has it.
+- Where a conflict says that "the others make it" some value, its other figures allow no different
+  one.
 
-**Checked on every run.** It's proved that these checks are enough, and that no answer skips them.
-If one failed, the program would panic and print no figures.
-- Whenever measurements are found to agree, a separate audit confirms a possible flow. So the known
-  figures all belong to one flow that balances, and no conflict is missed. The measurements that are
-  in no listed conflict agree with each other, and so do a conflict's without any one of them.
-- Each amount that the solver leaves at zero has to be zero by its equations, which are proved to
-  lose no possible flow. So a conflict is reported only if there's no possible flow, each listed
-  group is of your own measurements and can't all be true, and a stream is called empty only if it
-  has to be.
-- By those two checks, a solved sheet has a gap if, and only if, its figures can't all be true as
-  they're written.
-- Dividing out a common factor leaves no remainder, and a few more facts hold of the form of the
-  equations. All of the above relies on that.
+These say nothing about the water figure of a stream that turns out to be empty, or about a yield if
+nothing turns out to be fed in.
 
-A stretched drawing is also checked, by reading it again. It's kept only if it has the same steps,
-arrows and measurements.
+**Checked on every run.** The program checks its own working, and if a check failed it would crash
+and print no figures. It's proved that any answer which it does give keeps the rules above, and
+these:
+- A sheet is solved if it has a possible flow, and gets a conflict if it has none. The figures that
+  are given one value all fit one such flow.
+- A solved sheet gets a gap if, and only if, its figures can't all be true as they're written.
+- Each conflict lists measurements of yours that can't all be true, and that would agree without any
+  one of them. The measurements that are in no conflict agree with each other.
+- A stream is called empty only if it has to be.
+
+That promises at least one conflict or gap, but not one for every loss. If a batch weighs 100 kg,
+then 99 kg and then 90 kg, with two steps between the weighings, only the loss of 1 kg is listed.
+
+A drawing that's stretched to make room for notes is checked too, by reading it again. It's kept
+only if it has the same steps, arrows and measurements.
 
 **Only tested:**
 - That every figure which the measurements determine is filled in, and that the advice settles what
