@@ -841,3 +841,19 @@ test "a product that's been weighed gets the usual advice" with scenarios {
     expect run_command("", input: drawing) == CommandResult { stdout: "{page}\n" }
   })
 }
+
+test "a water figure that's typed over a note isn't given to the next arrow" with scenarios {
+  drawing = """
+                              \{=800 kg}    \{=500 kg}
+    roots 1000 kg 65% --> [Peel] ---> [Press] --> cake (product)
+                            |   63% water |   \{?%}
+                       \{?%} v        \{?%} v
+                          peels         juice
+                          200 kg        300 kg
+    """
+  with_tool(() => {
+    expect refusal(drawing).starts_with(
+      "line 3, column 29: \"63% water\" is as close to one arrow as to another. Move it"
+    )
+  })
+}
