@@ -82,6 +82,35 @@ test "a weight that's typed over a note counts for that note's arrow" (lattice: 
   }
 }
 
+test "a figure that's longer than its note counts for the same arrow, or has to be moved" (
+  lattice: Lattice,
+) {
+  set_time_limit(120s)
+  drawing = read_drawing(lattice.text())
+  notes = List.filled_by(drawing.sheet.streams.size, arrow => Note { arrow, text: "={arrow}%" })
+  grid = annotate(drawing, notes).grid
+  for start in grid.inked().filter(at => grid.symbol(at) == '{') {
+    span = grid.bracketed(start, '}')
+    note = notes.first_where(note => note.braced() == grid.text_at(span)) else panic("it's a note")
+    added = Reading { stream: note.arrow, kind: :moisture, value: Ratio.of(63) }
+
+    // It's typed into blank space, so that nothing else moves.
+    var room = span.width
+    while room < 14 and grid.is_blank(start.moved(:right, room)) { room += 1 }
+    for width in span.width..=room {
+      var typed = copy grid
+      typed.write(start, "63%".pad_start(width, '0'))
+      readings = read_drawing(typed.text()).sheet.readings catch problem {
+        expect problem.message.contains("Move it")
+        continue
+      }
+
+      expect readings.has(added)
+      expect readings.filter(other => other != added) == drawing.sheet.readings
+    }
+  }
+}
+
 test "a weight that's deduced is written beside its own arrow, and no other is" (lattice: Lattice) {
   set_time_limit(120s)
   sheet = read_drawing(lattice.text()).sheet
