@@ -57,6 +57,9 @@
   ends of a range have the same digits.
 - A label belongs first to a loose end that points at it, then to an upright line within one space
   or a level line that it lies wholly along, and last to any other line that it touches.
+- A label with a figure is refused, as a tie is, if it's even partly right above or below a level
+  arrow and ends within one space to the left of another arrow's upright line. That's so even at a
+  loose end. A corner is part of both its lines.
 - Text that's right above or below another arrow's label is refused if it could be one more line of
   it. That's so if the label is at the end of an upright arrow and the text is straight on from it.
   It's also so if the text barely touches its own arrow, or doesn't, or if it starts in the label's

@@ -2,7 +2,7 @@
 import ./diagram { Diagram }
 import ./grid { Direction, Point, Problem, Span }
 import ./margins { has_margin }
-import ./wording { is_numeral }
+import ./wording { is_numeral, mentions_figure }
 
 // From the closest to the loosest. Text is beside an arrow if it's within a blank of an upright
 // line, or wholly along a level one. It's near if it's two blanks off, or only partly along.
@@ -83,6 +83,7 @@ pub fn attach_labels(diagram: Diagram) -> List<Label> {
     found = contacts(diagram, span)
     if found.min_by(each => Int(each.closeness)) is some(closest) {
       rivals = found.filter(each => each.closeness == closest.closeness)
+      refuse_overrun(diagram, span, found)
       labels.push(Label { span, contact: only_arrow(diagram, span, rivals) })
     } else {
       loose.push(span)
@@ -111,6 +112,21 @@ pub fn attach_labels(diagram: Diagram) -> List<Label> {
 
   for span in loose { refuse_stray_figure(diagram, span) }
   labels.sorted_by(label => (label.span.start.row, label.span.start.column))
+}
+
+// Text grows to the right as it's typed. So a figure that ends at an upright line may have been
+// meant for the level arrow that's above or below it, however little of that it touches.
+fn refuse_overrun(diagram: Diagram, span: Span, found: [Contact]) {
+  upright = found.first_where(each => {
+    each.at.row == span.start.row
+      and each.at.column - span.last().column is 1 | 2
+      and diagram.runs(each.at, :down)
+  }) else return
+
+  level = found.filter(each => each.at.row != span.start.row and diagram.runs(each.at, :right))
+  if mentions_figure(diagram.grid.text_at(span)) {
+    _ = only_arrow(diagram, span, [upright] + level)
+  }
 }
 
 fn stacked_contacts(labels: [Label], span: Span) -> List<Contact> {

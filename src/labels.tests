@@ -47,6 +47,34 @@ test "a label that could belong to two arrows is refused" {
   expect attached(drawing.lines()).starts_with("\"200 kg\" is as close to one arrow as to another")
 }
 
+// Draws a level arrow above or below a label, and an upright one to the label's right.
+fn before_upright(label: Str, blanks: Size, overlap: Size) -> Text {
+  var grid = Grid.parse([])
+  grid.write(Point { row: each(1, 3), column: overlap }, "--------->")
+  grid.write(Point { row: 2, column: 10 }, label)
+  for row in 1..=4 {
+    grid.write(Point { row, column: 10 + label.size + blanks }, if row < 4 { "|" } else { "v" })
+  }
+
+  attached(grid.text().lines())
+}
+
+test "a figure that runs from a level arrow up to an upright one has to be moved" {
+  label = each("63% water", "mash 8 kg", "80+/-5 kg")
+  expect before_upright(label, blanks: each(0, 1), overlap: each(1..8))
+    .starts_with("\"{label}\" is as close to one arrow as to another. Move it")
+}
+
+test "it needn't be if it's clear of the level arrow, or isn't a figure" {
+  (label, overlap) = each(("63% water", 0), ("wet juice", 4), ("TME419 ? kg", 4))
+  expect before_upright(label, blanks: 1, overlap).starts_with("{label}=")
+}
+
+test "nor if it stops two blanks short, or both lines are of one arrow" {
+  expect attached(["---------->  |", "  63% water  |", "             v"]) == "63% water=0"
+  expect attached(["-----------+", " 63% water |", "           v"]) == "63% water=0"
+}
+
 test "a stray title is left alone, but a stray figure is refused" {
   expect attached(["Flour line", "", "--> [A]"]) == ""
   expect attached(["5 kg", "", "--> [A]"]).starts_with("\"5 kg\" isn't beside an arrow")

@@ -34,6 +34,10 @@ pub fn is_number(word: Str) -> Bool {
   word == "?" or (word.chars.any(is_numeral) and not word[0].is_letter())
 }
 
+pub fn mentions_figure(text: Str) -> Bool {
+  words_of(text).any(word => is_number(word) and word != "?")
+}
+
 // Only 0 to 9 can be read, but ½ or another script's digit mustn't pass for a letter.
 pub fn is_numeral(char: Char) -> Bool { unicode.category(char) is :decimal_number | :other_number }
 
