@@ -857,3 +857,16 @@ test "a water figure that's typed over a note isn't given to the next arrow" wit
     )
   })
 }
+
+test "a yield isn't taken for the water in the flour" with scenarios {
+  drawing = """
+    roots 1000 kg 65% --> [Dry] --> flour, yield of 40%
+                            |
+                            v
+                          steam 100%
+    """
+  with_tool(() => {
+    expect refusal(drawing).starts_with("line 1, column 33: ")
+      and refusal(drawing).contains("write \"40% water\"")
+  })
+}
