@@ -252,6 +252,58 @@ test "a percentage is of water if it says so, or if nothing else is named" {
   expect sheet.reading(1, :moisture)?.value.exact() == "25"
 }
 
+table Share | is_loss: Bool {
+  yield     | false
+  recovery  | false
+  share     | false
+  loss      | true
+  losses    | true
+  lost      | true
+  removed   | true
+}
+
+table Spelling | before: Str | after: Str {
+  plain        | ""          | ""
+  quoted       | "\""        | "\""
+  hyphenated   | "peel-"     | ""
+  in_phrase    | "total "    | " by weight"
+  with_of      | ""          | " of"
+  of_water     | "water "    | " is"
+}
+
+// The places for a label: on two lines above an arrow, below it, and at its end.
+type Place = Int where 0 <= it <= 3
+
+// Returns a drawing whose second arrow has these labels. Those in one place share a line.
+fn labeled(labels: [(Place, Text)]) -> List<Text> {
+  var texts: List<Text> = ["", "", "", ""]
+  for (place, label) in labels {
+    texts[place] += if texts[place].is_empty() { copy label } else { " {label}" }
+  }
+
+  indent = " ".repeat(12)
+  [
+    indent + texts[0],
+    indent + (if texts[1].is_empty() { "meal" } else { texts[1] }),
+    "a --> [A] {"-".repeat(50)}> {if texts[3].is_empty() { "b" } else { texts[3] }}",
+    indent + texts[2],
+  ]
+}
+
+test "wherever a yield or a loss is named on an arrow, a bare percentage isn't its water" (
+  share: Share,
+  spelling: Spelling,
+  is_capital: Bool,
+  places: [Place; 2],
+) {
+  word = if is_capital { share.name.upper_ascii() } else { copy share.name }
+  for percentage in ["40%", "5 ± 1%"] + List.filled(if share.is_loss { 0 } else { 1 }, "100%") {
+    drawing =
+      labeled([(places[0], spelling.before + word + spelling.after), (places[1], percentage)])
+    expect refusal(drawing.map(line => line[..])) != "accepted"
+  }
+}
+
 test "no numeral is passed over, in a label or astray" {
   for code in 0x30..0x10000 {
     numeral = Char.of(u32(code)) else continue
