@@ -72,8 +72,12 @@
 - Punctuation that leads away from a step, such as `\`, `:` or `===`, is refused as a line.
 - A `<` or `>` with no shaft isn't an arrow if a number comes next.
 - On an arrow that has a figure, `solids` means dry matter, and so does `dry` unless it leads a name
-  in the same line, as in `dry flour`. `loss 5%` and `yield 25%` are refused, but `starch 25%` is
-  starch with 25% water.
+  in the same line, as in `dry flour`. `starch 25%` is starch with 25% water.
+- If any of an arrow's labels has the word `yield`, `recovery`, `share`, `loss`, `losses`, `lost` or
+  `removed`, even as in `peel-loss`, each of its percentages needs its own `water` or `moisture`.
+  That comes right after it or right before, as in `moisture content of 12%`, and may be on the next
+  line of the same label. `100%` needs none, unless the arrow has one of the first three words.
+  `20% water removed` is refused too.
 - If an arrow's words come in several pieces, as in `roots, starch 25%` or `roots (fresh) 65%`, a
   percentage that follows a word has to say that it's of water, unless it's 100%.
 - Words right under a bare percentage are the stream's name if it has no other, and are refused if

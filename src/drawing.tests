@@ -262,13 +262,13 @@ table Share | is_loss: Bool {
   removed   | true
 }
 
-table Spelling | before: Str | after: Str {
-  plain        | ""          | ""
-  quoted       | "\""        | "\""
-  hyphenated   | "peel-"     | ""
-  in_phrase    | "total "    | " by weight"
-  with_of      | ""          | " of"
-  of_water     | "water "    | " is"
+table Spelling | before: Str  | after: Str {
+  plain        | ""           | ""
+  quoted       | "\""         | "\""
+  hyphenated   | "peel-"      | ""
+  in_phrase    | "total "     | " by weight"
+  with_of      | ""           | " of"
+  of_water     | "its water " | " is"
 }
 
 // The places for a label: on two lines above an arrow, below it, and at its end.
@@ -302,6 +302,40 @@ test "wherever a yield or a loss is named on an arrow, a bare percentage isn't i
       labeled([(places[0], spelling.before + word + spelling.after), (places[1], percentage)])
     expect refusal(drawing.map(line => line[..])) != "accepted"
   }
+}
+
+test "a percentage that says it's of water is still read there" {
+  label = each(
+    "loss 25% water",
+    "loss 25 ± 1% Moisture",
+    "loss, moisture: 25%",
+    "losses, moisture content of 25%",
+    "share of water 25%",
+    "lost 8 kg/25%/water",
+    "lost peel/moisture/25%",
+    "high-yield roots 25% water",
+    "lossless shared floss 25%",
+  )
+  sheet = sheet_in(with_outlet(label).map(line => line[..]))
+  expect sheet.reading(1, :moisture)?.value.exact() == "25"
+}
+
+test "a word for water speaks for just one percentage, which it has to be next to" {
+  label = each(
+    "yield of 40%, water 12%",
+    "yield is 12% water, 40%",
+    "yield of 40%, water ?%",
+    "yield of/40%/moisture 12%",
+  )
+  expect outlet_refusal(label).contains("\"yield\" makes it unclear what 40% is of")
+
+  drawing = labeled([(1, "yield"), (3, "wash water"), (2, "40%")])
+  expect refusal(drawing.map(line => line[..])) != "accepted"
+}
+
+test "a loss may be marked 100%, or have no percentage yet" {
+  label = each("lost 100%", "loss of 100%", "steam removed/8 kg/100.0%", "loss of 8 kg, ?%")
+  expect outlet_refusal(label) == "accepted"
 }
 
 test "no numeral is passed over, in a label or astray" {

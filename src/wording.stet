@@ -108,6 +108,7 @@ pub fn read_lines(written: [Line]) -> List<Wording> {
     }
   }
 
+  refuse_percentage_of_share(lines)
   wordings
 }
 
@@ -145,11 +146,63 @@ fn refuse_named_percentage(text: Str) {
     is_bare = word == "%" and number is not ("?" | "100") and not is_water(after)
     if is_bare and is_name_word(before) and before is not ("" | "mc") {
       fail BadWording {
-        message: "this could be the share of \"{before}\". If it's the share of water, write "
-          + "\"{number}% water\"",
+        message: "this could be the share of \"{before}\". {ask_for_water(number)}",
       }
     }
   }
+}
+
+fn ask_for_water(number: Str) -> Text { "If it's the share of water, write \"{number}% water\"" }
+
+// If a yield or a loss is named anywhere on an arrow, any of its percentages could be that one.
+fn refuse_percentage_of_share(lines: [Line]) {
+  text = joined(lines, " ").lower_ascii()
+  shares = unicode.split_where(text, char => not unicode.is_letter(char)).filter(is_share)
+  share = shares.first() else return
+  for words in stacked_words(lines) {
+    for at in 1..words.size {
+      number = words[at - 1].text
+      if words[at].text != "%" or number == "?" or says_water(words, at) { continue }
+      if Ratio.parse(number) == Ratio.of(100) and shares.all(is_loss) { continue }
+      message = "\"{share}\" makes it unclear what {number}% is of. {ask_for_water(number)}"
+      fail BadLine { line: words[at].line, message }
+    }
+  }
+}
+
+// A word is set off if it begins its line, or comes after punctuation.
+data Word { text: Text, line: Size, is_set_off: Bool }
+
+// Returns the words of each stack of lines. It leaves out those that only link a word to its
+// figure, as in "moisture content of 12%".
+fn stacked_words(lines: [Line]) -> List<List<Word>> {
+  var stacks = List<List<Word>>(), stack_of = List<Size>()
+  for line, written in lines {
+    stack_of.push(written.above.first().map(upper => stack_of[upper]) else stacks.size)
+    if written.above.is_empty() { stacks.push([]) }
+    tokens = tokens_of(written.text.lower_ascii())
+    for at, text in tokens {
+      if text is "," | "content" | "of" | "at" | "is" { continue }
+      is_set_off = word_at(tokens, at - 1) is "" | ","
+      stacks[stack_of[line]].push(Word { text, line, is_set_off })
+    }
+  }
+
+  stacks
+}
+
+// Whether the % at this position has a word for water of its own, before or after it.
+fn says_water(words: [Word], at: Size) -> Bool {
+  [at - 2, at + 1].any(near => {
+    words.get(near) is some(word) and is_water(bare(word.text)) and percent_of(words, near) == at
+  })
+}
+
+// Returns where the % is that a word goes with. That's the first in "12% water, 40%", and the
+// second in "40%, water 12%".
+fn percent_of(words: [Word], at: Int) -> Int {
+  (before, after) = (words.get(at - 1)?.text == "%", words.get(at + 2)?.text == "%")
+  if before and not (after and words[at].is_set_off) { at - 1 } else { at + 2 }
 }
 
 fn read_wording(label: Str) -> Wording {
@@ -351,9 +404,9 @@ fn follows_named_figure(words: [Text], at: Size) -> Bool {
   words[..figure].any(word => is_name_word(word))
 }
 
-fn is_share(word: Str) -> Bool {
-  word is "yield" | "recovery" | "share" | "loss" | "losses" | "lost" | "removed"
-}
+fn is_share(word: Str) -> Bool { word is "yield" | "recovery" | "share" or is_loss(word) }
+
+fn is_loss(word: Str) -> Bool { word is "loss" | "losses" | "lost" | "removed" }
 
 // Refuses "loss 5%", "20% water removed", "20% water of roots" and "60% to 65%". A stream
 // that's called "loss" may still be marked 100%.
