@@ -1,3 +1,4 @@
+import ./balance { solve }
 import ./model { Doubt, Route, Sampling, model_of, process_of, sheet_of, with_margins }
 
 fn described(rows: [Str]) -> List<Text> {
@@ -104,4 +105,68 @@ fn check_conflicts(sheet: Sheet) {
   }
 
   expect model_of(sheet, rest) is not none
+}
+
+type Place = Int where 0 <= it <= 6
+type Kilograms = Int where 1 <= it <= 9
+
+// An arrow between two of six steps. Place 6 is outside the process.
+data Link { from: Place, to: Place, kilograms: Kilograms? }
+
+// Returns a line of six steps that's weighed at both ends, and some more arrows.
+fn links_of(ends: [Kilograms; 2], between: [Kilograms?; 5], extra: [Link]) -> List<Link> {
+  var links: List<Link> = [Link { from: 6, to: 0, kilograms: ends[0] }]
+  for at, kilograms in between { links.push(Link { from: at, to: at + 1, kilograms }) }
+  links.push(Link { from: 5, to: 6, kilograms: ends[1] })
+  links + extra.first_items(3).filter(link => link.from != 6 or link.to != 6)
+}
+
+fn sheet_with(links: [Link], margin: Int) -> Sheet {
+  sheet_of(
+    links
+      .map(link => {
+        [from, to] = [link.from, link.to].map(place => if place == 6 { "-" } else { "S{place}" })
+          else panic("there are two ends")
+        "s {from} {to} {link.kilograms.map(weight => "{weight}±{margin}") else "-"} -"
+      })
+      .map(row => row[..])
+  )
+}
+
+// A set of steps has a bit for each. Returns 1 for an arrow into it, and -1 for one out of it.
+fn Link.crossing(self, steps: Int) -> Int { ((steps >> @to) & 1) - ((steps >> @from) & 1) }
+
+// Tries every set of steps. The groups are the smallest sets with a weight on all that crosses
+// them.
+fn check_every_loss_is_listed(links: [Link], margin: Int, listed: [Conflict]) {
+  weighed = List.filled_by(63, at => at + 1).filter(steps => {
+    links.all(link => link.crossing(steps) == 0 or link.kilograms is not none)
+  })
+
+  for steps in weighed {
+    if weighed.any(part => part != steps and part & steps == part) { continue }
+    loss = links.sum(link => link.crossing(steps) * (link.kilograms else 0))
+    if loss.abs() <= margin * links.count(link => link.crossing(steps) != 0) { continue }
+    expect listed.any(conflict => {
+      conflict.suspects.all(suspect => links[suspect.reading.stream].crossing(steps) != 0)
+    })
+  }
+
+  for conflict in listed { expect listed.count(other => other == conflict) == 1 }
+}
+
+test "every step or group whose weights don't add up has a gap or a conflict, listed once" (
+  ends: [Kilograms; 2],
+  between: [Kilograms?; 5],
+  extra: List<Link>,
+) {
+  set_time_limit(120s)
+  links = links_of(ends, between, extra)
+  for margin in [0, 1, 9] {
+    sheet = sheet_with(links, margin)
+    match solve(sheet) {
+      some(solution) => check_every_loss_is_listed(links, margin: 0, find_gaps(solution))
+      none => check_every_loss_is_listed(links, margin, find_conflicts(sheet))
+    }
+  }
 }
