@@ -17,6 +17,8 @@
 8. Every value that my figures and margins allow lies inside the range that I'm shown, and only
    rounding makes it wider.
 9. A margin never hides a loss. If my figures disagree as written, I'm shown a gap or a conflict.
+   On a solved sheet, every step or group whose weights in and out are all given, and don't add up,
+   has a gap. A group is the steps that are joined by unweighed arrows.
 10. The rules for margins make no difference to a sheet that has none.
 11. Putting the product first changes only the "Measure next" list, and never makes it longer. It
     changes nothing on a sheet whose yield by weight is already given.
@@ -41,8 +43,11 @@
 - An arrow may have two weights or two water figures. Both hold, and the table shows the first. So
   if they differ, that's a gap or a conflict, though not between the water figures of an arrow that's
   weighed at 0 kg.
-- Conflicts are looked for around each step, and then among the figures that are left. Those in no
-  listed conflict agree with each other, but mending one conflict may bring another to light.
+- Conflicts and gaps are looked for around each step, then among the weights around each group of
+  two or more whose totals differ as written, and last among the figures that are in no step's
+  conflict. They're listed in that order, and none twice. The figures in no listed conflict agree
+  with each other, but mending one conflict may bring another to light.
+- A group's totals count the first weight of an arrow that has two.
 - The advice begins with the product if there's one yield line, it names one product, its yield by
   weight is unknown and that product's weight isn't settled. That's so even for a product that's
   pure water. Only that weighing can say "That settles the yield by weight", ahead of its other lines.

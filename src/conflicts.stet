@@ -3,6 +3,7 @@ import big { Integer }
 import ./audit { fits, has_figure, is_impossible, whole_amount }
 import ./balance { Solution, first_corner, measured, possible_flows }
 import ./corner { Side }
+import ./groups { unbalanced_weights }
 import ./ratio { Ratio }
 import ./sheet { Reading, Sheet }
 
@@ -97,8 +98,13 @@ fn conflicting_groups(sheet: Sheet) -> List<List<Reading>> {
     for group in separate_groups(sheet, nearby) { groups.push_unique(group) }
   }
 
+  // Then look around the steps that only unweighed arrows join, for the same reason. What's found
+  // there stays among the rest, or a small loss could hide a large gap in the water figures.
   rest = sheet.readings.filter(reading => not groups.any(group => group.has(reading)))
-  groups.append(separate_groups(sheet, rest))
+  for readings in unbalanced_weights(sheet) + [rest] {
+    for group in separate_groups(sheet, readings) { groups.push_unique(group) }
+  }
+
   groups
 }
 

@@ -29,6 +29,33 @@ test "two losses that share a weight are both reported" {
     == ["a weight = 90, b weight = 100", "b weight = 80, c weight = 90"]
 }
 
+test "so are losses that are each spread over two steps, in their order" {
+  rows = ["a - A 100 -", "b A B - -", "c B C 99 -", "d C D - -", "e D E 90 -", "f E F - -"]
+  expect described(rows + ["g F - 89.5 -"]) == [
+    "a weight = 99, c weight = 100",
+    "c weight = 90, e weight = 99",
+    "e weight = 89.5, g weight = 90",
+  ]
+}
+
+test "such a loss isn't a conflict if the margins can close it" {
+  expect described(["a - A 100±1 -", "b A B 90±1 -", "c B C - -", "d C - 88±1 -"])
+    == ["a weight <= 91, b weight >= 99"]
+}
+
+test "a small loss in a group doesn't hide a conflict of its water figures" {
+  found = described(["a - A 100 60", "b A B - -", "c B - 80 20", "d B - 19 -"])
+  expect found.size == 2 and found[0] == "a weight = 99, c weight = 81, d weight = 20"
+  expect found[1].contains("c moisture >= 50")
+}
+
+test "nor does an arrow's second weight hide the loss" {
+  var sheet = sheet_of(["a - A 100 -", "b A B - -", "c B - 90 -"])
+  sheet.readings.insert(1, Reading { stream: 0, kind: :weight, value: Ratio.of(99) })
+  expect find_conflicts(sheet).map(found => found.suspects.map(each => each.reading.value.exact()))
+    == [["100", "99"], ["100", "90"]]
+}
+
 test "a conflict can reach across steps and round a loop" {
   expect described(["a - Mill 90 -", "b Mill Sift - 9", "c Sift Mill 5 -", "d Sift - 80 -"])
     == ["a weight = 80, d weight = 90"]

@@ -73,6 +73,11 @@ pub fn Ratio.compare(self, other: Ratio) -> Int {
   @numerator.mul(other.denominator).compare(other.numerator.mul(@denominator))
 }
 
+pub fn Ratio.plus(self, other: Ratio) -> Ratio {
+  sum = @numerator.mul(other.denominator).add(other.numerator.mul(@denominator))
+  Ratio(sum, @denominator.mul(other.denominator))
+}
+
 pub fn Ratio.times(self, other: Ratio) -> Ratio {
   Ratio(@numerator.mul(other.numerator), @denominator.mul(other.denominator))
 }
