@@ -935,3 +935,19 @@ test "a small gap doesn't hide a larger loss" with scenarios {
     expect run_command("", input: drawing) == CommandResult { stdout: "{page}\n" }
   })
 }
+
+test "a margin and a measurement aren't taken for each other" with scenarios {
+  drawing = each(
+    "margins: 0.5%                    780 kg\n"
+      + "roots 800 kg --> [Wash] ---------------------> [Grate] --> mash 500 kg\n",
+    "margins: 0.5 kg\n         0.5%\nroots 1000 kg --> [Peel] --> flour\n",
+    "margin: 0.5 kg\n"
+      + "roots 65% water --> [Dry] --> chips 12% water\n"
+      + "                      |\n"
+      + "                      v\n"
+      + "                    steam 100%\n",
+    "roots 800 kg -/+ 5 kg --> [Grate] --> mash",
+    "roots 800 ± 1% --> [Grate] --> mash",
+  )
+  with_tool(() => { expect refusal(drawing).contains("margin") })
+}
