@@ -416,3 +416,54 @@ test "a stream may still be called margins" {
   expect sheet_in(["{label} --> [Trim] --> out"])
     == sheet_of(["margins - Trim 5 -", "out Trim - - -"])
 }
+
+type Column = Int where 0 <= it <= 12
+
+// Returns the weights and water figures in a drawing with their margins, or else its refusal.
+fn figures_under(heading: [Text]) -> Text {
+  lines = heading + ["a {"-".repeat(60)}> [A] --> b 9 kg 9%"]
+  sheet = sheet_in(lines.map(line => line[..])) catch problem { return problem.message }
+  sheet.readings.map(reading => "{reading.value.exact()}±{reading.margin.exact()}").join(" ")
+}
+
+fn is_refused_as_margin(heading: [Text]) -> Bool {
+  // The word has to be the program's own, and not just in the label that it quotes.
+  figures_under(heading).split('"').list().chunks(2).any(parts => parts[0].contains("margin"))
+}
+
+test "a measurement that's apart from the margins on their row never becomes one" (gap: Column) {
+  for (margin, figure) in [("1%", "780 kg"), ("1% water", "7 t"), ("1 kg", "45% water")] {
+    for blank in [" ", "\u{a0}"] {
+      expect is_refused_as_margin(["margins: {margin} {blank.repeat(gap + 1)}{figure}"])
+    }
+  }
+}
+
+test "a margin that's wrapped onto the next row never becomes a measurement" (
+  indent: Column,
+  offset: Column,
+) {
+  for (first, second) in [("0.5 kg", "0.5%"), ("0.5 kg", "1% water"), ("0.5%", "500 g")] {
+    heading = [" ".repeat(indent) + "margins: {first}", " ".repeat(indent + offset) + second]
+    expect is_refused_as_margin(heading)
+  }
+}
+
+test "nor does one in a mistyped margins line, wherever that stands" (indent: Column) {
+  for word in ["margin", "Margins", "MARGIN", "(margins", "margin of error"] {
+    for rest in [" 5 kg", " = 0.5 kg, 1%", " - 1%", " are 5 kg"] {
+      line = " ".repeat(indent) + word + rest
+      expect is_refused_as_margin([line]) and is_refused_as_margin([line, ""])
+    }
+  }
+}
+
+test "nor one whose sign is the wrong way round, wherever that stands" (indent: Column) {
+  for label in ["80 kg -/+ 5 kg", "80-/+5 kg", "60% -/+ 1%", "-/+ 5 kg"] {
+    line = " ".repeat(indent) + label
+    expect is_refused_as_margin([line]) and is_refused_as_margin([line, ""])
+    if indent < 8 and line.size > 7 {
+      expect refusal([line, "       |", "       v", "      [A] --> b"]).contains("margin")
+    }
+  }
+}
