@@ -36,6 +36,12 @@
 - A margins line begins with `margins:`, in any case, and may stand anywhere above the results. A
   second or unreadable one is refused. A line that also has a step and an arrow is part of the
   drawing.
+- These are refused, so that a margin and a measurement aren't taken for each other:
+  - a margins line whose parts are two or more spaces or a tab apart, with no comma between them;
+  - a label that's only a figure, in the row right under the margins line and sharing a column with
+    it. `65% water` is only a figure, but `800 ± 5 kg` and `800 kg 65%` are more;
+  - a label that has a figure and begins with the word `margin` or `margins`, on a row with no step;
+  - `-/+` in a label.
 - Any step may separate its material, so two arrows out of one step needn't be equally wet.
 - A water figure means that a sample was taken, so it's a conflict if the other figures leave that
   arrow empty. That doesn't apply to 100%, or to an arrow that's weighed at 0 kg.

@@ -51,22 +51,18 @@ fn Diagram.add_step(edit self, start: Point) {
 }
 
 // A step's name reads as plain letters, so that the - in [Sun-dry] isn't a line. So does the +/-
-// of a margin.
+// of a margin, or a -/+ that's meant for one.
 fn Diagram.symbol(self, at: Point) -> u8 {
   symbol = @grid.symbol(at)
-  is_in_sign = match symbol {
-    '+' => @starts_margin_sign(at)
-    '-' => @starts_margin_sign(at.moved(:left, 2))
-    else => false
-  }
-
+  is_in_sign =
+    symbol is '+' | '-' and (@is_margin_sign(at.moved(:right)) or @is_margin_sign(at.moved(:left)))
   if is_in_sign or @owners.get(at) is some(:step(_)) { 'x' } else { symbol }
 }
 
-fn Diagram.starts_margin_sign(self, at: Point) -> Bool {
-  @grid.symbol(at.moved(:right)) == '/'
-    and @grid.symbol(at) == '+'
-    and @grid.symbol(at.moved(:right, 2)) == '-'
+fn Diagram.is_margin_sign(self, middle: Point) -> Bool {
+  @grid.symbol(middle) == '/'
+    and (@grid.symbol(middle.moved(:left)), @grid.symbol(middle.moved(:right))) is ('+', '-')
+      | ('-', '+')
 }
 
 // Returns what's within reach in that direction, or else the next cell, which may be a blank

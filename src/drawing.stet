@@ -2,7 +2,7 @@
 import ./diagram { Arrow, Diagram, End }
 import ./grid { Grid, Point, Problem }
 import ./labels { Label, attach_labels, is_stacked }
-import ./margins { Defaults }
+import ./margins { Defaults, refuse_margins_in_drawing }
 import ./sheet { Reading, Sheet, Stream }
 import ./wording { Line, WrittenFigure, read_lines }
 
@@ -16,6 +16,7 @@ pub fn Drawing.new(take grid: Grid) -> Drawing {
     fail Problem { at: Point { row: 0, column: 0 }, message }
   }
 
+  refuse_margins_in_drawing(diagram)
   labels = attach_labels(diagram)
   var sheet = Sheet { steps: diagram.steps.map(step => copy step.name), streams: [], readings: [] }
   for index, arrow in diagram.arrows {

@@ -467,3 +467,26 @@ test "nor one whose sign is the wrong way round, wherever that stands" (indent: 
     }
   }
 }
+
+test "labels near the margins line, and margins that are spaced out, are read if they're clear" {
+  expect figures_under(["margins:   1  kg,      2%"]) == "9±1 9±2"
+  expect figures_under(["margins: 2% water   , 1 kg"]) == "9±1 9±2"
+  expect figures_under(["  marginal 9 kg"]) == "9±0 9±0 9±0"
+  expect figures_under(["  margin trim"]) == "9±0 9±0"
+  for heading in [
+    "margins: 1 kg\n  roots 9 kg",
+    "margins: 1 kg\n  9 ± 1 kg",
+    "margins: 1 kg\n\n  9 kg",
+    "margins: 1 kg\n             9 kg",
+    "      margins: 1 kg\n  9 kg",
+  ] {
+    expect figures_under(heading.lines().map(line => copy line)) == "9±1 9±1 9±0"
+  }
+
+  expect refusal(["a --> [A] --> b", "              9 kg", "            margins: 1 kg"])
+    == "accepted"
+}
+
+test "a word for water doesn't bridge the space before a margin" {
+  expect is_refused_as_margin(["margins: 1%{each("      water ", " water      ", "\t")}780 kg"])
+}

@@ -61,12 +61,14 @@ fn is_margins_line(line: Str) -> Bool {
   unicode.trim(word).lower_ascii() == "margins" and not is_drawn
 }
 
-// Returns where each margins line is, and what follows its colon.
-pub fn Grid.margins_lines(self) -> List<(Point, Text)> {
-  var found = List<(Point, Text)>()
+// Returns where each margins line is, without the blanks around it, and what follows its colon.
+pub fn Grid.margins_lines(self) -> List<(Span, Text)> {
+  var found = List<(Span, Text)>()
   for row, content in @rows {
     if content is :comment(text) and is_margins_line(text) and text.cut(':').1 is some(rest) {
-      found.push((Point { row, column: 0 }, rest))
+      indent = unicode.split_prefix_where(text, char => char.is_space()).0
+      start = Point { row, column: unicode.display_width(indent) }
+      found.push((Span { start, width: unicode.display_width(unicode.trim(text)) }, rest))
     }
   }
 

@@ -1,17 +1,26 @@
 // Reads margins, from a label such as "800 ± 5 kg" or a line such as "margins: 0.5 kg, 0.1%".
 import unicode
-import ./grid { Grid, Problem }
+import ./diagram { Diagram }
+import ./grid { Grid, Point, Problem }
+import ./labels { is_stacked, phrases }
 import ./ratio { Ratio }
 import ./sheet { Kind }
-import ./wording { BadWording, is_number, is_unit, is_water, kilograms_in, read_figure, words_of }
+import ./wording {
+  BadWording, is_number, is_unit, is_water, kilograms_in, mentions_figure, read_figure,
+  read_wording, words_of,
+}
 
 // A label as it would be written with no margins, so that all the rules for labels apply to it
 // unchanged. Each margin is listed under its figure's position among the label's figures.
 pub data Stripped { text: Text, margins: Map<Size, Ratio> }
 
-pub fn has_margin(text: Str) -> Bool { text.contains("±") or text.contains("+/-") }
+pub fn has_margin(text: Str) -> Bool { ["±", "+/-", "-/+"].any(sign => text.contains(sign)) }
 
 pub fn strip_margins(label: Str) -> Stripped {
+  if label.contains("-/+") {
+    fail BadWording { message: "write a margin with ± or +/-, and not -/+" }
+  }
+
   pieces = label.replace("+/-", "±").split_text("±").map(piece => copy piece)
   var text = copy pieces[0], margins = Map<Size, Ratio>()
   for piece in pieces[1..] {
@@ -22,6 +31,7 @@ pub fn strip_margins(label: Str) -> Stripped {
 
     margin = read_margin(piece)
     unit = (own_unit else margin.unit) else fail needs_unit()
+    if own_unit is none { refuse_percentage_of_weight(number, unit) }
     check_margin(margin, number, unit)
 
     figure = words.count(word => is_number(word) and word != "?") - 1
@@ -93,6 +103,13 @@ fn is_always_exact(kind: Kind, value: Ratio) -> Bool {
   }
 }
 
+// In "800 ± 1%" the figure would take its margin's unit, but it can only be a weight.
+fn refuse_percentage_of_weight(number: Str, unit: Str) {
+  if unit == "%" and Ratio.parse(number) is some(value) and value.compare(Ratio.of(100)) > 0 {
+    fail BadWording { message: "{number}% is over 100%, and a weight's margin is in kg, g or t" }
+  }
+}
+
 fn check_margin(margin: Margin, number: Str, unit: Str) {
   (kind, value) = read_figure(number, unit)
   if is_always_exact(kind, value) {
@@ -109,9 +126,11 @@ pub type Defaults { by_kind: Map<Kind, Ratio> }
 
 pub fn Defaults.new(grid: Grid) -> Defaults {
   lines = grid.margins_lines()
-  (at, text) = lines.first() else return Defaults { by_kind: Map() }
+  (span, text) = lines.first() else return Defaults { by_kind: Map() }
+  at = Point { row: span.start.row, column: 0 }
   if lines.get(1) is some((second, _)) {
-    fail Problem { at: second, message: "there's already a margins line, on line {at.row + 1}" }
+    message = "there's already a margins line, on line {at.row + 1}"
+    fail Problem { at: Point { row: second.start.row, column: 0 }, message }
   }
 
   by_kind = read_parts(text) catch bad {
@@ -136,8 +155,57 @@ fn read_parts(text: Str) -> Map<Kind, Ratio> {
     word = after[..after.bytes.skip(0, letters)]
     if kind == :moisture and is_water(word) { after = unicode.trim(after[word.size..]) }
     if after.is_empty() { return by_kind }
+
+    // Two blanks end a label, so what comes after them may be a measurement beside an arrow.
+    between = margin.rest[..margin.rest.size - after.size]
+    if not after.starts_with(",")
+        and unicode.split_where(between, char => not char.is_space()).any(is_wide) {
+      fail BadWording {
+        message: "\"{after}\" could be a margin or a label. Put a comma before it, or move it",
+      }
+    }
+
     rest = copy after.trim_prefix(",")
   }
+}
+
+fn is_wide(blanks: Str) -> Bool { unicode.display_width(blanks) > 1 or blanks.has('\t') }
+
+// Refuses text in the drawing that may have been meant as a margins line, or as the rest of one.
+pub fn refuse_margins_in_drawing(diagram: Diagram) {
+  lines = diagram.grid.margins_lines()
+  for span in phrases(diagram) {
+    (at, text) = (span.start, diagram.grid.text_at(span))
+    is_under_line = lines.any(((line, _)) => line.start.row < at.row and is_stacked(line, span))
+    if is_under_line and is_only_figure(text) {
+      message = "\"{text}\" could be one more margin. Put it on the margins line, or leave a blank "
+        + "line under that"
+      fail Problem { at, message }
+    }
+
+    if starts_with_margin(text)
+        and mentions_figure(text)
+        and not diagram.steps.any(step => step.span.start.row == at.row) {
+      message =
+        "\"{text}\" looks like a margins line. Write one such as \"margins: 0.5 kg, 0.1%\", "
+          + "or give the stream another name"
+      fail Problem { at, message }
+    }
+  }
+}
+
+// A label that can't be read is refused later, with its own reason.
+fn is_only_figure(label: Str) -> Bool {
+  wording = read_wording(label) catch _ { return false }
+  wording.figures is [figure]
+    and figure.margin is none
+    and wording.name.is_empty()
+    and not wording.is_product
+}
+
+fn starts_with_margin(label: Str) -> Bool {
+  inner = unicode.trim_where(label, unicode.is_punctuation_or_symbol)
+  unicode.split_prefix_where(inner, unicode.is_letter).0.lower_ascii() is "margin" | "margins"
 }
 
 pub fn Defaults.margin_of(self, kind: Kind, value: Ratio) -> Ratio {

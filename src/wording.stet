@@ -205,7 +205,7 @@ fn percent_of(words: [Word], at: Int) -> Int {
   if before and not (after and words[at].is_set_off) { at - 1 } else { at + 2 }
 }
 
-fn read_wording(label: Str) -> Wording {
+pub fn read_wording(label: Str) -> Wording {
   Stripped { text, margins } = strip_margins(label)
 
   // A # before a digit is a number sign, as in "lot#2".
