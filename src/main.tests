@@ -951,3 +951,18 @@ test "a margin and a measurement aren't taken for each other" with scenarios {
   )
   with_tool(() => { expect refusal(drawing).contains("margin") })
 }
+
+test "peels on a long dash aren't left out of the balance" with scenarios {
+  drawing = """
+    roots 1000 kg 65%
+      |
+      v
+    [Peel] — peels
+      |
+      v
+    peeled
+    """
+  with_tool(() => {
+    expect refusal(drawing).starts_with("line 4, column 8: this line isn't part of an arrow")
+  })
+}
