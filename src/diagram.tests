@@ -86,6 +86,53 @@ test "nor is a line with no head, on any side of a step" {
   }
 }
 
+fn is_refused_as_line(lines: [Text]) -> Bool {
+  traced(lines.map(line => line[..])).contains("this line isn't part of an arrow")
+}
+
+// Returns drawings in which the stroke leads to words from each side of a step.
+fn strokes_around(stroke: Str) -> List<List<Text>> {
+  [
+    ["[Peel] {stroke} peels"],
+    ["water {stroke} [Peel]"],
+    ["[Peel]", "  {stroke}", " peels"],
+    [" water", "  {stroke}", "[Peel]"],
+  ]
+}
+
+fn chars_in(ranges: [(Int, Int)]) -> List<Char> {
+  ranges
+    .flat_map(((first, last)) => List.filled_by(last - first + 1, at => first + at))
+    .filter_map(code => Char.of(u32(code)))
+    .filter(char => unicode.is_punctuation_or_symbol(char))
+}
+
+test "nor is any dash or arrow sign, even one that runs into its words" {
+  dashes = chars_in([(0x21, 0xffff)]).filter(char => unicode.category(char) == :dash_punctuation)
+  arrows = chars_in([(0x2190, 0x21ff), (0x2900, 0x297f), (0x2b60, 0x2bb9), (0x1f800, 0x1f8ad)])
+  for sign in dashes + arrows + ['−', '…', '👉'] {
+    for stroke in ["{sign}", "{sign}{sign}", "-{sign}"] {
+      for drawing in strokes_around(stroke) { expect is_refused_as_line(drawing) }
+      expect is_refused_as_line(["[Peel]{stroke}peels"])
+      expect is_refused_as_line(["water{stroke}[Peel]"])
+      expect is_refused_as_line(["[Peel]", "  {stroke} peels"])
+    }
+  }
+}
+
+test "nor is a run of any punctuation" {
+  for mark in chars_in([(0x21, 0x7e), (0x2010, 0x205e)]) {
+    if mark is '[' | '#' | '<' | '>' | '^' { continue }  // These have their own meanings.
+    for drawing in strokes_around("{mark}{mark}") { expect is_refused_as_line(drawing) }
+  }
+
+  indent = " ".repeat(each(0..6))
+  stroke = each("\\/", "\\__", "\\_", "__/", "'—", "`~~", ":..", "\\—")
+  expect is_refused_as_line(["[Peel]", "{indent}{stroke}", "{indent}peels"])
+  expect is_refused_as_line(["[Peel]", "{indent}{stroke} peels"])
+  expect is_refused_as_line(["      [Peel]", "{indent}peels {stroke}"])
+}
+
 test "punctuation next to a step is still text" {
   above = each("8 kg / 65%", "TMS98/0505", "roots: ", "==========", "hot!")
   expect traced([above, "[Peel and wash]", "by hand"]) == ""
