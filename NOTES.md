@@ -80,7 +80,10 @@
 - A number in a label is written with 0 to 9, and needs a unit. A decimal comma, a range, a figure
   for dry matter and a percentage of something else are refused. So are a limit (`≤ 12%`, `at least
   5 kg`), an estimate (`about 5 kg`) and the weight of one among several (`50 kg x20`, `50 kg each`).
-- Punctuation that leads away from a step, such as `\`, `:` or `===`, is refused as a line.
+- A dash, an arrow sign or punctuation that leads away from a step, such as `—`, `🡪`, `\__`, `:` or
+  `===`, is refused as a line. Most single marks aren't if they're written on to a word or the step,
+  as in `etc.` or `[Peel]*`. Right above or below a step, nor is punctuation between words, a dash in
+  a label at an arrow's side, a bullet, or a title's frame or underline.
 - A `<` or `>` with no shaft isn't an arrow if a number comes next.
 - On an arrow that has a figure, `solids` means dry matter, and so does `dry` unless it leads a name
   in the same line, as in `dry flour`. `starch 25%` is starch with 25% water.

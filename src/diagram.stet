@@ -1,6 +1,7 @@
 // Finds the steps and traces the arrows in a grid. Whatever is left over is text.
 import unicode
 import ./grid { Direction, Grid, Point, Problem, Span }
+import ./strokes { is_arrow_or_box_drawing, is_stroke_from_step }
 
 pub data Step { name: Text, span: Span }
 
@@ -54,15 +55,16 @@ fn Diagram.add_step(edit self, start: Point) {
 // of a margin, or a -/+ that's meant for one.
 fn Diagram.symbol(self, at: Point) -> u8 {
   symbol = @grid.symbol(at)
-  is_in_sign =
-    symbol is '+' | '-' and (@is_margin_sign(at.moved(:right)) or @is_margin_sign(at.moved(:left)))
+  is_in_sign = symbol is '+' | '-' and @is_in_margin_sign(at)
   if is_in_sign or @owners.get(at) is some(:step(_)) { 'x' } else { symbol }
 }
 
-fn Diagram.is_margin_sign(self, middle: Point) -> Bool {
-  @grid.symbol(middle) == '/'
-    and (@grid.symbol(middle.moved(:left)), @grid.symbol(middle.moved(:right))) is ('+', '-')
-      | ('-', '+')
+pub fn Diagram.is_in_margin_sign(self, at: Point) -> Bool {
+  [at.moved(:left), at, at.moved(:right)].any(middle => {
+    @grid.symbol(middle) == '/'
+      and (@grid.symbol(middle.moved(:left)), @grid.symbol(middle.moved(:right))) is ('+', '-')
+        | ('-', '+')
+  })
 }
 
 // Returns what's within reach in that direction, or else the next cell, which may be a blank
@@ -122,30 +124,7 @@ fn Diagram.is_line(self, at: Point) -> Bool {
     or @head_direction(at) is not none
     or @grid.text_at(Span { start: at, width: 1 }).chars.any(is_arrow_or_box_drawing)
     or Direction.all.any(direction => @runs(at, direction) and @next(at, direction) is not none)
-    or @is_stroke_from_step(at)
-}
-
-// Whether there's punctuation here that's no part of any words, and leads away from a step.
-fn Diagram.is_stroke_from_step(self, at: Point) -> Bool {
-  sides = [Direction.left, Direction.right]
-  match @symbol(at) {
-    '-' | '=' | '~' | '_' | '.' => sides.any(side => {
-      @step_beyond(at, side) is not none and not @symbol(at.moved(side.opposite())).is_letter()
-    })
-    '\\' | '/' | ':' | '!' => {
-      is_alone = sides.all(side => @grid.is_blank(at.moved(side)))
-        and sides.any(side => @grid.touched(at, side) is none)
-      is_alone and [at.moved(:left), at, at.moved(:right)].any(near => {
-        @step_beyond(near, :up) is not none or @step_beyond(near, :down) is not none
-      })
-    }
-    else => false
-  }
-}
-
-fn is_arrow_or_box_drawing(char: Char) -> Bool {
-  char is '\u{2190}'..='\u{21ff}' | '\u{2500}'..='\u{25ff}' | '\u{2794}'..='\u{27ff}'
-    | '\u{2b00}'..='\u{2b0d}'
+    or is_stroke_from_step(self, at)
 }
 
 // Traces an arrow back from its last head. It may have more heads on the way, to guide the eye.

@@ -139,6 +139,31 @@ test "punctuation next to a step is still text" {
   expect traced(["etc. [Peel]"]) == ""
 }
 
+test "so is a dash between words, and the other punctuation of labels and titles" {
+  text = each(
+    "roots — fresh",
+    "roots–fresh",
+    "\"roots\" - (fresh)",
+    "by-",
+    "wait… 70%,",
+    "70 % ? kg",
+    "8 +/- 1 kg",
+    "* washed",
+    "== Flour ==",
+    "roots 🡪 flour",
+    "✓",
+  )
+  line = " ".repeat(each(0..8)) + text
+  expect traced(["Title", line, "   [Peel and wash]", line]).is_empty()
+}
+
+test "so is a mark on a step's name, or in a label beside an arrow" {
+  expect traced([each("[Peel]*", "[Peel]: by hand", "[Peel] (by hand)", "[Peel] ✓ done")]) == ""
+
+  label = each("- peels 200 kg", " – 200 kg", " peels —", " = 200 kg", " : 200 kg", " peels &")
+  expect traced(["[Peel and wash]", " |{label}", " v"]) == "Peel and wash>"
+}
+
 test "a sign before a number isn't taken for an arrow" {
   line = "[A]{each("", " ", "  ")}{each("<", ">")}{each("", " ")}12%"
   expect traced([line]).contains("this line isn't part of an arrow")

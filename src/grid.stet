@@ -115,6 +115,13 @@ pub fn Grid.symbol(self, at: Point) -> u8 {
   if cell.size == 1 { cell[0] } else { 'x' }
 }
 
+// Returns the character that covers a point, without its accents. A comment reads as blank.
+pub fn Grid.char_at(self, at: Point) -> Char {
+  some(:cells(cells)) = @rows.get(at.row) else return ' '
+  cell = cells.get(at.column) else return ' '
+  cell.char_list().first() else @char_at(at.moved(:left))
+}
+
 pub fn Grid.is_blank(self, at: Point) -> Bool { @symbol(at) == ' ' }
 
 // Returns the points that aren't blank or in a comment, in reading order.
