@@ -17,16 +17,34 @@ pub data Conflict { suspects: List<Suspect> }
 
 spec fn Conflict.readings(self) -> [Reading] { @suspects.map(suspect => suspect.reading) }
 
-// Whether these are readings of the sheet, and can't all be true.
-spec fn is_conflict(sheet: Sheet, group: [Reading]) -> Bool {
-  is_impossible(sheet, group) and every reading in group { sheet.readings.has(reading) }
+spec fn are_among(group: [Reading], readings: [Reading]) -> Bool {
+  every reading in group { readings.has(reading) }
 }
 
-// If some of a sheet's readings can't all be true, then nor can all of them.
-proof fn spreads(sheet: Sheet, group: [Reading]) {
-  require is_conflict(sheet, group)
+// Whether each step whose figures can't all be true has a conflict among them, and likewise each
+// group of steps whose weights were found not to add up.
+spec fn hides_none(sheet: Sheet, conflicts: [Conflict]) -> Bool {
+  every step in 0..sheet.steps.size { is_listed(sheet, conflicts, around(sheet, step)) }
+    and if unbalanced_weights(sheet) returns unbalanced {
+      every weights in unbalanced { is_listed(sheet, conflicts, weights) }
+    }
+}
 
-  claim is_impossible(sheet, sheet.readings)
+spec fn is_listed(sheet: Sheet, conflicts: [Conflict], readings: [Reading]) -> Bool {
+  not is_impossible(sheet, readings)
+    or any conflict in conflicts { are_among(conflict.readings(), readings) }
+}
+
+// Whether these are readings of the sheet, and can't all be true.
+spec fn is_conflict(sheet: Sheet, group: [Reading]) -> Bool {
+  is_impossible(sheet, group) and are_among(group, sheet.readings)
+}
+
+// If some of these readings can't all be true, then nor can all of them.
+proof fn spreads(sheet: Sheet, group: [Reading], readings: [Reading]) {
+  require are_among(group, readings)
+
+  claim if is_impossible(sheet, group) { is_impossible(sheet, readings) }
 }
 
 // Whether the rest of the group agree, and allow what the suspect says. Limits are only tested.
@@ -51,6 +69,8 @@ pub fn find_conflicts(sheet: Sheet) -> List<Conflict> {
       and every each in conflict.suspects { is_explained(sheet, conflict.readings(), each) }
   }
 
+  claim hides_none(sheet, result)
+
   // The readings that aren't in any of the conflicts agree with each other.
   claim not is_impossible(
     sheet,
@@ -59,7 +79,7 @@ pub fn find_conflicts(sheet: Sheet) -> List<Conflict> {
 
   groups = conflicting_groups(sheet)
   prove if not groups.is_empty() { is_impossible(sheet, sheet.readings) } by {
-    spreads(sheet, groups[0])
+    spreads(sheet, groups[0], sheet.readings)
   }
 
   groups.map(group => explained(sheet, group))
@@ -70,6 +90,7 @@ pub fn find_gaps(solution: Solution) -> List<Conflict> {
   // A margin never hides a loss.
   claim if solution.sheet.without_margins() returns written {
     result.is_empty() == not is_impossible(written, written.readings)
+      and hides_none(written, result)
   }
 
   exact = solution.sheet.without_margins()
@@ -80,32 +101,77 @@ spec fn ungrouped(readings: [Reading], groups: [List<Reading>]) -> [Reading] {
   readings.filter(reading => not groups.any(group => group.has(reading)))
 }
 
+spec fn has_group_among(groups: [List<Reading>], readings: [Reading]) -> Bool {
+  any group in groups { are_among(group, readings) }
+}
+
 fn conflicting_groups(sheet: Sheet) -> List<List<Reading>> {
   claim every group in result { is_conflict(sheet, group) }
   claim not is_impossible(sheet, ungrouped(sheet.readings, result))
+  claim every step in 0..sheet.steps.size {
+    if is_impossible(sheet, around(sheet, step)) { has_group_among(result, around(sheet, step)) }
+  }
+
+  claim if unbalanced_weights(sheet) returns unbalanced {
+    every weights in unbalanced {
+      if is_impossible(sheet, weights) { has_group_among(result, weights) }
+    }
+  }
 
   // Look around each step first. That gives the groups that are easiest to follow, and finds both
   // of two neighbouring losses, which share a reading.
   var groups = List<List<Reading>>()
   for step in 0..sheet.steps.size {
     invariant every group in groups { is_conflict(sheet, group) }
+    invariant every done in 0..step {
+      if is_impossible(sheet, around(sheet, done)) { has_group_among(groups, around(sheet, done)) }
+    }
 
-    nearby = sheet.readings.filter(reading => {
-      stream = sheet.streams[reading.stream]
-      stream.from == step or stream.to == step
-    })
-
-    for group in separate_groups(sheet, nearby) { groups.push_unique(group) }
+    add_groups(edit groups, sheet, around(sheet, step))
   }
 
   // Then look around the steps that only unweighed arrows join, for the same reason. What's found
   // there stays among the rest, or a small loss could hide a large gap in the water figures.
   rest = sheet.readings.filter(reading => not groups.any(group => group.has(reading)))
-  for readings in unbalanced_weights(sheet) + [rest] {
-    for group in separate_groups(sheet, readings) { groups.push_unique(group) }
+  spec at_steps = groups
+  unbalanced = unbalanced_weights(sheet)
+  for at, weights in unbalanced {
+    invariant every group in groups { is_conflict(sheet, group) }
+    invariant every group in at_steps { groups.has(group) }
+    invariant every done in unbalanced[..at] {
+      if is_impossible(sheet, done) { has_group_among(groups, done) }
+    }
+
+    add_groups(edit groups, sheet, weights)
   }
 
+  add_groups(edit groups, sheet, rest)
+  proof spreads(sheet, ungrouped(sheet.readings, groups), ungrouped(rest, groups))
   groups
+}
+
+// Returns the readings on the arrows into and out of a step.
+fn around(sheet: Sheet, step: Int) -> List<Reading> {
+  sheet.readings.filter(reading => {
+    stream = sheet.streams[reading.stream]
+    stream.from == step or stream.to == step
+  })
+}
+
+// Adds the conflicting groups among these readings, unless they're listed already.
+fn add_groups(edit groups: List<List<Reading>>, sheet: Sheet, readings: [Reading]) {
+  claim every group in old groups { groups.has(group) }
+  claim every group in groups {
+    (old groups).has(group) or (is_impossible(sheet, group) and are_among(group, readings))
+  }
+
+  claim not is_impossible(sheet, ungrouped(readings, groups))
+  claim if is_impossible(sheet, readings) { has_group_among(groups, readings) }
+
+  found = separate_groups(sheet, readings)
+  for group in found { groups.push_unique(group) }
+  prove every group in found { groups.has(group) }
+  proof spreads(sheet, ungrouped(readings, groups), ungrouped(readings, found))
 }
 
 fn agree(sheet: Sheet, readings: [Reading]) -> Bool {

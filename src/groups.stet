@@ -6,6 +6,10 @@ import ./sheet { Reading, Sheet }
 // Returns the weights into and out of each group of two or more steps, where they're all given and
 // don't add up as they're written.
 pub fn unbalanced_weights(sheet: Sheet) -> List<List<Reading>> {
+  claim every weights in result {
+    every weight in weights { sheet.readings.has(weight) }
+  }
+
   groups_of(sheet).filter(steps => steps.size > 1).filter_map(steps => imbalance(sheet, steps))
 }
 
@@ -27,6 +31,10 @@ fn groups_of(sheet: Sheet) -> List<List<Size>> {
 
 // An arrow that's weighed twice counts with its first weight, as it does in the table.
 fn imbalance(sheet: Sheet, steps: [Size]) -> List<Reading>? {
+  claim if result is some(weights) {
+    every weight in weights { sheet.readings.has(weight) }
+  }
+
   var weights = List<Reading>(), input = Ratio.of(0), output = Ratio.of(0)
   for at, stream in sheet.streams {
     enters = steps.any(step => stream.to == step)
