@@ -69,13 +69,6 @@ fn add_slacks(edit equations: Equations, limits: [Sum]) -> List<Sum> {
   for at, slack in slacks {
     invariant equations.rows.size == count + at
 
-    prove every values: List<Integer> {
-      if values.size == count {
-        value_of(count + at, with_slack(values, slacks))
-          == slack.value_in(with_slack(values, slacks))
-      }
-    }
-
     equations.add_variable(slack)
   }
 

@@ -133,14 +133,8 @@ fn conflicting_groups(sheet: Sheet) -> List<List<Reading>> {
   // Then look around the steps that only unweighed arrows join, for the same reason. What's found
   // there stays among the rest, or a small loss could hide a large gap in the water figures.
   rest = sheet.readings.filter(reading => not groups.any(group => group.has(reading)))
-  spec at_steps = groups
-  unbalanced = unbalanced_weights(sheet)
-  for at, weights in unbalanced {
+  for weights in unbalanced_weights(sheet) {
     invariant every group in groups { is_conflict(sheet, group) }
-    invariant every group in at_steps { groups.has(group) }
-    invariant every done in unbalanced[..at] {
-      if is_impossible(sheet, done) { has_group_among(groups, done) }
-    }
 
     add_groups(edit groups, sheet, weights)
   }
