@@ -161,7 +161,8 @@ fn read_parts(text: Str) -> Map<Kind, Ratio> {
     if not after.starts_with(",")
         and unicode.split_where(between, char => not char.is_space()).any(is_wide) {
       fail BadWording {
-        message: "\"{after}\" could be a margin or a label. Put a comma before it, or move it",
+        message: "\"{after}\" could be a label. If it is, move it, and if it's a margin, put a comma "
+          + "before it",
       }
     }
 
