@@ -73,3 +73,21 @@ page = run("product first", drawing("(product)").replace(*untested), 0)
 assert "  1. Weigh flour.\n     That settles the yield by weight.\n" in page and "  2. " not in page
 page = run("product weighed", drawing(f"{int(most)} kg (product)").replace(*untested), 0)
 assert re.search(r"from roots: \S+\.\.\S+% by weight", page) and "Measure next" not in page
+
+
+def losses(margin):
+    """Every second arrow is weighed, and each pair of steps loses a kilogram more than the last."""
+    lines, weight = [f"margins: {margin}", "", "roots 10000 kg"], 10000
+    for step in range(STEPS):
+        lines += ["  |", "  v", f"[S{step}]", "  |"]
+        if step % 2:
+            weight -= step // 2 + 1
+            lines += [f"  | {weight} kg"]
+    return "\n".join(lines + ["  v", "flour"])
+
+
+for what, margin, exit_code in [("gaps", "50 kg", 0), ("conflicts", "0.1 kg", 1)]:
+    page = run(what, losses(margin), exit_code)
+    assert page.count(": these figures ") == STEPS // 2
+    if what == "gaps":
+        assert re.findall(r"\((\d+) kg less\)", page) == [str(n + 1) for n in range(STEPS // 2)]
