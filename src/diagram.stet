@@ -1,7 +1,7 @@
 // Finds the steps and traces the arrows in a grid. Whatever is left over is text.
 import unicode
 import ./grid { Direction, Grid, Point, Problem, Span }
-import ./strokes { is_arrow_or_box_drawing, is_stroke_from_step }
+import ./strokes { is_stroke_from_step }
 
 pub data Step { name: Text, span: Span }
 
@@ -125,6 +125,11 @@ fn Diagram.is_line(self, at: Point) -> Bool {
     or @grid.text_at(Span { start: at, width: 1 }).chars.any(is_arrow_or_box_drawing)
     or Direction.all.any(direction => @runs(at, direction) and @next(at, direction) is not none)
     or is_stroke_from_step(self, at)
+}
+
+fn is_arrow_or_box_drawing(char: Char) -> Bool {
+  char is '\u{2190}'..='\u{21ff}' | '\u{2500}'..='\u{25ff}' | '\u{2794}'..='\u{27ff}'
+    | '\u{2b00}'..='\u{2b0d}'
 }
 
 // Traces an arrow back from its last head. It may have more heads on the way, to guide the eye.

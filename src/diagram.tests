@@ -133,6 +133,11 @@ test "nor is a run of any punctuation" {
   expect is_refused_as_line(["      [Peel]", "{indent}peels {stroke}"])
 }
 
+test "another label beside a stroke doesn't hide it" {
+  stroke = each("  —", "  🡮", "  /", "  \\__", " \\__", " \\/", " __/")
+  expect is_refused_as_line(["       [Peel]", "65% wet{stroke} peels"])
+}
+
 test "punctuation next to a step is still text" {
   above = each("8 kg / 65%", "TMS98/0505", "roots: ", "==========", "hot!")
   expect traced([above, "[Peel and wash]", "by hand"]) == ""

@@ -46,13 +46,7 @@ fn mark_at(diagram: Diagram, at: Point) -> Mark? {
   if unicode.is_punctuation_or_symbol(char) and not is_picture { :other } else { none }
 }
 
-// These are refused wherever they stand.
-pub fn is_arrow_or_box_drawing(char: Char) -> Bool {
-  char is '\u{2190}'..='\u{21ff}' | '\u{2500}'..='\u{25ff}' | '\u{2794}'..='\u{27ff}'
-    | '\u{2b00}'..='\u{2b0d}'
-}
-
-// The rest of Unicode's arrows, with its triangles and pointing hands.
+// The arrows, triangles and pointing hands that diagram.stet doesn't refuse wherever they stand.
 fn is_arrow_sign(char: Char) -> Bool {
   char is '\u{2c2}'..='\u{2c5}' | '\u{2303}'..='\u{2304}' | '\u{23e9}'..='\u{23ec}'
     | '\u{23f4}'..='\u{23f7}' | '\u{261a}'..='\u{261f}' | '\u{2900}'..='\u{297f}'
@@ -110,7 +104,7 @@ fn leads_sideways(diagram: Diagram, stroke: Stroke, away: Direction) -> Bool {
 
 // Labels and titles often pass right above or below a step, so less is refused there.
 fn leads_up_or_down(diagram: Diagram, stroke: Stroke, away: Direction) -> Bool {
-  if sides.all(side => stroke.has_text(diagram, side)) { return false }
+  if is_between_words(diagram, stroke) { return false }
 
   is_spaced = sides.all(side => stroke.is_spaced(diagram, side))
   match stroke.mark {
@@ -120,6 +114,16 @@ fn leads_up_or_down(diagram: Diagram, stroke: Stroke, away: Direction) -> Bool {
     :other =>
       is_spaced and not is_in_label(diagram, stroke) and not is_ornament(diagram, stroke, away)
   }
+}
+
+// Two blanks end a label, and words are never joined by a stroke such as \__.
+fn is_between_words(diagram: Diagram, stroke: Stroke) -> Bool {
+  if stroke.mark == :pointer and (stroke.text.has('\\') or stroke.text.has('_')) { return false }
+
+  sides.all(side => {
+    end = end_of(stroke.span, side)
+    stroke.has_text(diagram, side) and (diagram.beyond(end, side).column - end.column).abs() <= 2
+  })
 }
 
 fn phrase_of(diagram: Diagram, stroke: Stroke) -> Span {
