@@ -1,10 +1,9 @@
 # Notes
 
 ## Open questions
-- **What should the advice say if weighing the product won't give the yield?** That's so if a feed
-  still has to be weighed too, or if margins leave the yield with no upper limit whatever the product
-  weighs. The ticket asks for "That settles the yield by weight", which would break rule 6. So the
-  product still comes first, but no measurement gets that line.
+- **Should a single step get a gap among its weights alone, as a group does?** The ticket asks that
+  only of two or more steps. A step whose weights don't add up always has a gap, but it may be about
+  its water figures, or two weights on one arrow, and then the size of the loss isn't shown.
 
 ## Rules that must always hold
 1. In every solved step, the dry matter and the water that go in are exactly what comes out.
@@ -57,6 +56,7 @@
 - The advice begins with the product if there's one yield line, it names one product, its yield by
   weight is unknown and that product's weight isn't settled. That's so even for a product that's
   pure water. Only that weighing can say "That settles the yield by weight", ahead of its other lines.
+  If it won't give the yield, it still comes first, and no measurement gets that line.
 - Each other weighing is the one that settles the most figures, given those before it. Pure water
   that leaves is weighed only if nothing else will do. Water tests come after all weighings.
 - If only pure water that leaves could have several weights, every stream is still called settled.
@@ -82,8 +82,8 @@
   5 kg`), an estimate (`about 5 kg`) and the weight of one among several (`50 kg x20`, `50 kg each`).
 - A dash, an arrow sign or punctuation that leads away from a step, such as `—`, `🡪`, `\__`, `:` or
   `===`, is refused as a line. Most single marks aren't if they're written on to a word or the step,
-  as in `etc.` or `[Peel]*`. Right above or below a step, nor is punctuation between words, a dash in
-  a label at an arrow's side, a bullet, or a title's frame or underline.
+  as in `etc.` or `[Peel]*`. Right above or below a step, nor is punctuation between a label's
+  words, a dash in a label at an arrow's side, a bullet, or a title's frame or underline.
 - A `<` or `>` with no shaft isn't an arrow if a number comes next.
 - On an arrow that has a figure, `solids` means dry matter, and so does `dry` unless it leads a name
   in the same line, as in `dry flour`. `starch 25%` is starch with 25% water.
