@@ -333,6 +333,19 @@ test "a word for water speaks for just one percentage, which it has to be next t
   expect refusal(drawing.map(line => line[..])) != "accepted"
 }
 
+test "of two faults on an arrow, it's always the same one that's reported" {
+  (label, reason) = each(
+    ("60% to 65%, loss 5%", "2,6: a range can't be used"),
+    ("loss 5%, 60% to 65%", "2,6: a percentage has to be the share of water in its own stream"),
+    ("25% starch, loss 5%", "2,6: a percentage has to be the share of water in its own stream"),
+    ("about 8 kg, loss 5%", "2,6: \"about\" can't be used"),
+    ("roots, starch 25%/5% ash", "3,6: a percentage has to be of water"),
+    ("yield of 40%, 8 kg/roots, starch 25%", "3,6: this could be the share of \"starch\""),
+    ("roots, starch 25%/water", "2,6: this could be the share of \"starch\""),
+  )
+  expect outlet_refusal(label).starts_with(reason)
+}
+
 test "a loss may be marked 100%, or have no percentage yet" {
   label = each("lost 100%", "loss of 100%", "steam removed/8 kg/100.0%", "loss of 8 kg, ?%")
   expect outlet_refusal(label) == "accepted"

@@ -67,6 +67,20 @@ test "wash water needn't be weighed for the yield" with scenarios {
   })
 }
 
+test "the product comes first even if a feed has still to be weighed for the yield" with scenarios {
+  drawing = """
+    salt 0% -----------> [Mix] ---> [Bag] ---> bags (product)
+                          ^ |
+    meal 80 kg 10% -------+ |
+                            v
+                          dust
+    """
+  with_tool(() => {
+    page = checked_page(drawing, "unweighed_feed.txt")
+    expect first_advice(page) == ["Weigh bags.", "That settles the weight of Mix to Bag."]
+  })
+}
+
 test "products that are added up get the usual advice" with scenarios {
   drawing = """
                                    cake

@@ -118,6 +118,18 @@ test "a yield isn't taken for the water in the flour" with scenarios {
   })
 }
 
+test "a loss isn't taken for the water in what's lost" with scenarios {
+  drawing = """
+    roots 1000 kg --> [Peel] --> white
+                        v
+                      loss 5%
+    """
+  with_tool(() => {
+    expect refusal(drawing)
+      == "line 3, column 19: a percentage has to be the share of water in its own stream"
+  })
+}
+
 test "a margin of the wrong kind, or one that's on its own, is refused" with scenarios {
   with_tool(() => {
     expect refusal("roots 800 kg ± 1% --> [Grate] --> mash")

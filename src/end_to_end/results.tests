@@ -1,7 +1,24 @@
 // What's printed for a sheet that has no margins.
-import server/scenarios { run_command }
+import server/scenarios { CommandResult, run_command }
 import ../main { with_tool }
 import ./output { checked_page, results }
+
+test "--exact gives fractions in the results, and still rounds in the drawing" with scenarios {
+  drawing = """
+    # Dryer, first batch
+    cake 0.1 t, 50% moisture --> [Dry] --> flour 25%
+                                   |
+                                   v
+                                 steam 100%
+    """
+  with_tool(() => {
+    page = checked_page(drawing, "dryer_exact.txt", args: "--exact")
+    expect page.contains("=200/3 kg") and page.contains("\{~66.7 kg}")
+
+    scenarios.write_file("dryer.txt", drawing)
+    expect run_command("--exact dryer.txt") == CommandResult { stdout: page }
+  })
+}
 
 const sieve = """
 
@@ -40,6 +57,23 @@ test "an open sheet says what to measure" with scenarios {
   })
 }
 
+test "streams that share a name are told apart, and an empty one has no water figure"
+    with scenarios {
+  drawing = """
+    == Flour line ==
+
+    roots 500 kg 60% -> [Peel] -> [Sort] -> white 400 kg (product)
+                          v         v
+                        waste     waste
+                        100 kg
+                        70%
+    """
+  with_tool(() => {
+    page = checked_page(drawing, "two_wastes.txt")
+    expect page.contains("waste (out of Sort)  out of Sort     =0 kg       -")
+  })
+}
+
 test "conflicts are reported together, with a gap that rounding can't hide" with scenarios {
   with_tool(() => {
     run = run_command("", input: "roots 800 kg 65% --> [Grate] --> mash 799.999 kg 60%")
@@ -56,6 +90,30 @@ test "conflicts are reported together, with a gap that rounding can't hide" with
       Nothing was adjusted or deduced. Check these figures, and look for a loss or a feed that
       has no arrow.
       """
+  })
+}
+
+test "an arrow whose weight is in two conflicts is marked with both" with scenarios {
+  drawing = """
+    roots 100 kg --> [Wash] --> [Peel] ----------> [Grate] --> [Sieve] --> mash 90 kg
+                                         99 kg
+    """
+  with_tool(() => {
+    page = checked_page(drawing, "two_conflicts.txt", exit_code: 1)
+    expect page.contains("\{conflict 1, 2}")
+  })
+}
+
+test "a water sample from an arrow that has to be empty is a conflict" with scenarios {
+  drawing = """
+    roots 900 kg --> [Peel] --> white 900 kg (product)
+                       |
+                       v
+                     peels 70% water
+    """
+  with_tool(() => {
+    page = checked_page(drawing, "empty_sample.txt", exit_code: 1)
+    expect page.contains("peels  70% water  the others leave nothing on this arrow")
   })
 }
 
