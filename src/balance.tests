@@ -1,4 +1,5 @@
 import random
+import ./helpers { solution_of }
 import ./model {
   Doubt, LongRoute, Route, Sampling, large_process, model_of, process_of, sheet_of, with_margins,
 }
@@ -160,7 +161,7 @@ test "on a large sheet, a figure is unknown only if two flows that pass the audi
 ) {
   set_time_limit(120s)
   (_, sheet) = large_process(routes, samples, count)
-  solution = solve(sheet) else panic("true readings agree")
+  solution = solution_of(sheet)
   others = nearby_flows(solution)
   expect others.all(flow => audit.passes(sheet, sheet.readings, flow))
 
@@ -194,7 +195,7 @@ test "on a large sheet, knowing the true values leaves one value for just what's
   set_time_limit(120s)
   var sheet = large_process(routes, samples, count).1
   for few in doubts.chunks(4) { sheet = with_margins(sheet, few) }
-  solution = solve(sheet) else panic("true readings agree")
+  solution = solution_of(sheet)
   truth = random_flow(solution)
   expect audit.passes(sheet, sheet.readings, truth)
 
@@ -203,7 +204,7 @@ test "on a large sheet, knowing the true values leaves one value for just what's
     Reading { stream: reading.stream, kind: reading.kind, value }
   })
 
-  certain = solve(Sheet { ..sheet, readings }) else panic("true values agree")
+  certain = solution_of(Sheet { ..sheet, readings })
   for stream in 0..sheet.streams.size {
     for kind in Kind.all {
       actual = certain.figure(stream, kind)

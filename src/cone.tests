@@ -1,15 +1,7 @@
+import ./helpers { sum_of }
 import ./ratio
 
 type Factor = Int where -2 <= it <= 2
-
-fn sum_of(factors: [Int]) -> Sum {
-  var sum = Sum.zero()
-  for variable, factor in factors {
-    sum = sum.plus(Sum.of(variable).times(Integer.from_int(factor)))
-  }
-
-  sum
-}
 
 fn cone_of(rows: [[Int; 4]]) -> Cone {
   var equations = Equations(4)

@@ -1,13 +1,4 @@
-import big { Integer }
-
-fn sum_of(factors: [Int]) -> Sum {
-  var sum = Sum.zero()
-  for variable, factor in factors {
-    sum = sum.plus(Sum.of(variable).times(Integer.from_int(factor)))
-  }
-
-  sum
-}
+import ./helpers { sum_of }
 
 // The variables are x, y and the number 1.
 fn ends(limits: [[Int; 3]], part: [Int], whole: [Int]) -> Text {

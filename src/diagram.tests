@@ -1,5 +1,7 @@
-fn traced(lines: [Str]) -> Text {
-  diagram = Diagram(Grid.parse(lines)) catch problem {
+import ./helpers { grid_of }
+
+fn traced<T: Shown>(lines: [T]) -> Text {
+  diagram = Diagram(grid_of(lines)) catch problem {
     return "{problem.at.row},{problem.at.column}: {problem.message}"
   }
 
@@ -76,7 +78,7 @@ test "nor is a line with no head, on any side of a step" {
   indent = " ".repeat(each(1..9))
   upright: List<Text> = ["  [Peel]", "{indent}{stroke}", "{indent}peels"]
   drawing = if each(true, false) { upright } else { upright.reversed() }
-  expect traced(drawing.map(line => line[..])).contains("this line isn't part of an arrow")
+  expect traced(drawing).contains("this line isn't part of an arrow")
 
   for symbol in ["-", "=", "~", "_", "."] {
     for line in [symbol, symbol.repeat(3)] {
@@ -87,7 +89,7 @@ test "nor is a line with no head, on any side of a step" {
 }
 
 fn is_refused_as_line(lines: [Text]) -> Bool {
-  traced(lines.map(line => line[..])).contains("this line isn't part of an arrow")
+  traced(lines).contains("this line isn't part of an arrow")
 }
 
 // Returns drawings in which the stroke leads to words from each side of a step.

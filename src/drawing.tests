@@ -1,16 +1,7 @@
 import unicode
 import ./grid { Direction }
+import ./helpers { grid_of, refusal, sheet_in }
 import ./model { sheet_of }
-
-fn sheet_in(lines: [Str]) -> Sheet { Drawing(Grid.parse(lines)).sheet }
-
-fn refusal(lines: [Str]) -> Text {
-  _ = sheet_in(lines) catch problem {
-    return "{problem.at.row},{problem.at.column}: {problem.message}"
-  }
-
-  "accepted"
-}
 
 test "a drawing becomes steps, streams and readings" {
   drawing = [
@@ -71,7 +62,7 @@ test "an arrow that misses its step isn't taken for a feed or an outlet" {
 }
 
 test "a drawing that isn't a process is refused" {
-  expect refusal([]).starts_with("0,0: there are no steps")
+  expect refusal<Str>([]).starts_with("0,0: there are no steps")
   expect refusal(["a --> [A]"]) == "0,6: no arrow leaves [A]"
   expect refusal(["[A] --> a"]) == "0,0: no arrow enters [A]"
   expect refusal(["a --> b", "", "[A]"]) == "0,2: this arrow doesn't touch a step"
@@ -85,7 +76,7 @@ fn with_outlet(label: Str) -> List<Text> {
   lines + label.split('/').map(line => "      {line}")
 }
 
-fn outlet_refusal(label: Str) -> Text { refusal(with_outlet(label).map(line => line[..])) }
+fn outlet_refusal(label: Str) -> Text { refusal(with_outlet(label)) }
 
 test "a label that goes on in the next line is refused as it would be in one" {
   expect outlet_refusal("35%/solids").starts_with("3,6: give the whole weight and its share")
@@ -117,7 +108,7 @@ test "a label that goes on in the next line is refused as it would be in one" {
 test "so is one that goes on across its arrow" {
   (above, below) = each(("35%", "solids"), ("350 kg", "dry"), ("peels 20%", "of roots"))
   drawing = ["          {above}", "a --> [A] -----------> b", "          {below}"]
-  expect refusal(drawing.map(line => line[..])).starts_with("2,10: ")
+  expect refusal(drawing).starts_with("2,10: ")
 }
 
 test "a name and its figures may be stacked in any order" {
@@ -132,7 +123,7 @@ test "a name and its figures may be stacked in any order" {
     "8 kg/of roots/65%",
     "TME419/8 kg/65%/product",
   )
-  sheet = sheet_in(with_outlet(label).map(line => line[..]))
+  sheet = sheet_in(with_outlet(label))
   expect sheet.readings.map(reading => "{reading.value.exact()}{reading.kind.unit}").sorted()
     == ["65%", "8 kg"]
 }
@@ -188,7 +179,7 @@ fn interrupted(direction: Direction, words: WordCount, halves: Halves) -> Grid {
   (a, b) = if direction.is_across() { ("[A]", "[B]") } else { ("[A] > c", "[B] < d") }
   var parts = ["a", head, a] + stream + [b, head, "b"]
   if direction is :left | :up { parts.reverse() }
-  if not direction.is_across() { return Grid.parse(parts.map(part => part[..])) }
+  if not direction.is_across() { return grid_of(parts) }
 
   row = parts.join("  ")
   var grid = Grid.parse(["", "", row])
@@ -248,7 +239,7 @@ test "a percentage is of water if it says so, or if nothing else is named" {
     "starch, moisture content 25%",
     "starch/MC 25%",
   )
-  sheet = sheet_in(with_outlet(label).map(line => line[..]))
+  sheet = sheet_in(with_outlet(label))
   expect sheet.reading(1, :moisture)?.value.exact() == "25"
 }
 
@@ -300,7 +291,7 @@ test "wherever a yield or a loss is named on an arrow, a bare percentage isn't i
   for percentage in ["40%", "5 ± 1%"] + List.filled(if share.is_loss { 0 } else { 1 }, "100%") {
     drawing =
       labeled([(places[0], spelling.before + word + spelling.after), (places[1], percentage)])
-    expect refusal(drawing.map(line => line[..])) != "accepted"
+    expect refusal(drawing) != "accepted"
   }
 }
 
@@ -316,7 +307,7 @@ test "a percentage that says it's of water is still read there" {
     "high-yield roots 25% water",
     "lossless shared floss 25%",
   )
-  sheet = sheet_in(with_outlet(label).map(line => line[..]))
+  sheet = sheet_in(with_outlet(label))
   expect sheet.reading(1, :moisture)?.value.exact() == "25"
 }
 
@@ -330,7 +321,7 @@ test "a word for water speaks for just one percentage, which it has to be next t
   expect outlet_refusal(label).contains("\"yield\" makes it unclear what 40% is of")
 
   drawing = labeled([(1, "yield"), (3, "wash water"), (2, "40%")])
-  expect refusal(drawing.map(line => line[..])) != "accepted"
+  expect refusal(drawing) != "accepted"
 }
 
 test "of two faults on an arrow, it's always the same one that's reported" {
@@ -382,7 +373,7 @@ test "the +/- of a margin is no part of a line, wherever it stands" {
 }
 
 fn margins_with(line: Str) -> Text {
-  rows = ["8 kg 60% --> [A] --> 0 kg 100%", "", "7 ± 0 kg 50 ± 3% --> [B] --> b"]
+  rows: List<Str> = ["8 kg 60% --> [A] --> 0 kg 100%", "", "7 ± 0 kg 50 ± 3% --> [B] --> b"]
   sheet = sheet_in(if each(true, false) { [line] + rows } else { rows + [line] })
   sheet.readings.map(reading => reading.margin.exact()).join(" ")
 }
@@ -435,7 +426,7 @@ type Column = Int where 0 <= it <= 12
 // Returns the weights and water figures in a drawing with their margins, or else its refusal.
 fn figures_under(heading: [Text]) -> Text {
   lines = heading + ["a {"-".repeat(60)}> [A] --> b 9 kg 9%"]
-  sheet = sheet_in(lines.map(line => line[..])) catch problem { return problem.message }
+  sheet = sheet_in(lines) catch problem { return problem.message }
   sheet.readings.map(reading => "{reading.value.exact()}±{reading.margin.exact()}").join(" ")
 }
 

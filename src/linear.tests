@@ -1,13 +1,6 @@
+import ./helpers { sum_of }
+
 type Factor = Int where -3 <= it <= 3
-
-fn sum_of(factors: [Int]) -> Sum {
-  var sum = Sum.zero()
-  for variable, factor in factors {
-    sum = sum.plus(Sum.of(variable).times(Integer.from_int(factor)))
-  }
-
-  sum
-}
 
 test "equations imply their combinations, and nothing else" {
   var equations = Equations(4)

@@ -111,7 +111,7 @@ pub fn with_margins(take sheet: Sheet, doubts: [Doubt]) -> Sheet {
   sheet
 }
 
-// Marks up to two outlets as the product.
+// Marks up to two outlets as the product. A mark is a position among the outlets.
 pub fn with_products(take sheet: Sheet, marks: [u8]) -> Sheet {
   outlets =
     List.filled_by(sheet.streams.size, at => Size(at)).filter(at => sheet.streams[at].to is none)
@@ -295,6 +295,11 @@ pub fn model_of(sheet: Sheet, readings: [Reading]) -> Model? {
   }
 
   model
+}
+
+// Returns the model of a sheet whose readings are known to agree.
+pub fn whole_model_of(sheet: Sheet) -> Model {
+  model_of(sheet, sheet.readings) else panic("the readings agree")
 }
 
 // Returns a part over its whole in each extreme flow. None stands for a value with no limit.

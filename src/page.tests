@@ -1,6 +1,6 @@
 // Draws random processes on a lattice of steps, and follows them from text to text.
 import ./grid { Point }
-import ./model { Route, Sampling, model_of, process_of }
+import ./model { Route, Sampling, process_of, whole_model_of }
 import ./notes { place_notes }
 import ./ratio { Ratio }
 import ./sheet { Reading }
@@ -114,7 +114,7 @@ test "a figure that's longer than its note counts for the same arrow, or has to 
 test "a weight that's deduced is written beside its own arrow, and no other is" (lattice: Lattice) {
   set_time_limit(120s)
   sheet = read_drawing(lattice.text()).sheet
-  slow = model_of(sheet, sheet.readings) else panic("only the feeds are weighed")
+  slow = whole_model_of(sheet)
 
   // Taking the braces off makes each deduced weight a label of the same width.
   var text = make_page(lattice.text(), :rounded).text

@@ -1,10 +1,10 @@
-import ./balance { solve }
+import ./helpers { solution_of }
 import ./model {
-  Doubt, LongRoute, Model, Route, Sampling, large_process, model_of, process_of, sheet_of,
+  Doubt, LongRoute, Model, Route, Sampling, large_process, process_of, sheet_of, whole_model_of,
   with_margins, with_products,
 }
 
-fn solved(rows: [Str]) -> Solution { solve(sheet_of(rows)) else panic("the readings agree") }
+fn solved(rows: [Str]) -> Solution { solution_of(sheet_of(rows)) }
 
 fn in_words(sheet: Sheet, plan: [Advice]) -> List<Text> {
   plan.map(advice => {
@@ -62,11 +62,11 @@ test "by the model, following the plan settles what it says, and in the end ever
   set_time_limit(120s)
   process = process_of(routes.first_items(3))  // The model is run again after each measurement.
   var sheet = process.sheet(samplings, with_mistakes: false)
-  plan = plan_measurements(solve(sheet) else panic("true readings agree"))
+  plan = plan_measurements(solution_of(sheet))
   for advice in plan {
     // A reading of zero can settle more than was promised, and so make a later weighing needless.
     if advice.measure.kind == :weight and process.amounts.all(((dry, water)) => dry * water > 0) {
-      before = model_of(sheet, sheet.readings) else panic("true readings agree")
+      before = whole_model_of(sheet)
       expect before.figure(advice.measure.stream, :weight) == :unknown
     }
 
@@ -74,7 +74,7 @@ test "by the model, following the plan settles what it says, and in the end ever
       sheet.readings.push(reading)
     }
 
-    after = model_of(sheet, sheet.readings) else panic("true readings agree")
+    after = whole_model_of(sheet)
     expect advice.settles.all(settled => after.figure(settled.stream, settled.kind) != :unknown)
     if advice.settles_yield {
       Yield { products, feeds } = find_yields(sheet)[0]
@@ -82,7 +82,7 @@ test "by the model, following the plan settles what it says, and in the end ever
     }
   }
 
-  last = model_of(sheet, sheet.readings) else panic("true readings agree")
+  last = whole_model_of(sheet)
   for stream in 0..sheet.streams.size {
     expect Kind.all.all(kind => last.figure(stream, kind) != :unknown)
   }
@@ -102,9 +102,9 @@ test "with margins too, each measurement is needed and settles just what the pla
 ) {
   set_time_limit(120s)
   sheet = with_margins(process_of(routes).sheet(samplings, with_mistakes: false), doubts)
-  var slow = model_of(sheet, sheet.readings) else panic("true readings agree")
+  var slow = whole_model_of(sheet)
   var open = unsettled(sheet, slow)
-  for advice in plan_measurements(solve(sheet) else panic("true readings agree")) {
+  for advice in plan_measurements(solution_of(sheet)) {
     slow.learn(advice.measure.stream, advice.measure.kind)
     still_open = unsettled(sheet, slow)
     expect open.difference(still_open) == Set.of([advice.measure] + advice.settles)
@@ -154,8 +154,8 @@ test "the product comes first just when it should, the rest is as usual, and it'
   set_time_limit(120s)
   written = process_of(routes).sheet(samplings, with_mistakes: false)
   sheet = with_products(with_margins(written, doubts), marks)
-  solution = solve(sheet) else panic("true readings agree")
-  var slow = model_of(sheet, sheet.readings) else panic("true readings agree")
+  solution = solution_of(sheet)
+  var slow = whole_model_of(sheet)
 
   plan = plan_measurements(solution)
   first = expected_first(sheet, slow)
@@ -216,9 +216,9 @@ test "a feed that could be nothing still gives a yield, if no water is added" {
 }
 
 test "a product that's pure water is weighed first too" {
-  var sheet = sheet_of(["mash - Boil 90 60", "paste Boil - - -", "condensate Boil - - 100"])
-  sheet.streams[2].is_product = true
-  expect in_words(sheet, plan_measurements(solve(sheet) else panic("the readings agree")))
+  rows = ["mash - Boil 90 60", "paste Boil - - -", "condensate Boil - - 100"]
+  sheet = with_products(sheet_of(rows), [1])
+  expect in_words(sheet, plan_measurements(solution_of(sheet)))
     == ["condensate weight, paste weight, paste moisture"]
 }
 
@@ -243,7 +243,7 @@ test "on a large sheet too, the plan keeps its promises, with the weighings firs
   set_time_limit(120s)
   (process, start) = large_process(routes, samples, count)
   var sheet = with_products(start, marks)
-  var solution = solve(sheet) else panic("true readings agree")
+  var solution = solution_of(sheet)
   plan = plan_measurements(solution)
   expect plan.map(advice => advice.measure.kind == :moisture).is_sorted()
   expect plan.size == plan_for(solution, none).size
@@ -252,7 +252,7 @@ test "on a large sheet too, the plan keeps its promises, with the weighings firs
       sheet.readings.push(reading)
     }
 
-    solution = solve(sheet) else panic("true readings agree")
+    solution = solution_of(sheet)
     expect advice.settles.all(settled => solution.figure(settled.stream, settled.kind) != :unknown)
     if advice.settles_yield { expect find_yields(sheet)[0].by_weight(solution) != :unknown }
   }

@@ -1,8 +1,10 @@
 // The proofs end at the figures. These tests follow them into the printed words, on random sheets.
 import ./balance { solve }
 import ./conflicts { find_conflicts, find_gaps }
+import ./helpers { solution_of }
 import ./model {
-  Counted, Doubt, Model, Route, Sampling, model_of, process_of, sheet_of, with_margins,
+  Counted, Doubt, Model, Route, Sampling, model_of, process_of, sheet_of, whole_model_of,
+  with_margins,
 }
 
 fn named_sheet(routes: [Route], samplings: [Sampling], with_mistakes: Bool) -> Sheet {
@@ -77,8 +79,8 @@ test "with margins, they show its ranges, and what was measured isn't narrowed" 
 }
 
 fn check_tables(sheet: Sheet) {
-  slow = model_of(sheet, sheet.readings) else panic("true readings agree")
-  lines = plain_lines(solution_report(solve(sheet) else panic("true readings agree"), :exact))
+  slow = whole_model_of(sheet)
+  lines = plain_lines(solution_report(solution_of(sheet), :exact))
 
   expect lines[lines.size - 1].ends_with("a..b range")
     == lines[..lines.size - 1].any(line => line.contains(".."))
@@ -136,7 +138,7 @@ test "the gaps are the conflicts that there would be with no margins, row for ro
 
 test "a loss that the margins cover is still shown" {
   sheet = sheet_of(["in - Grate 800±5 -", "out Grate - 799.999±5 -"])
-  gaps = find_gaps(solve(sheet) else panic("the readings agree"))
+  gaps = find_gaps(solution_of(sheet))
   expect plain_lines(gap_report(sheet, gaps, :exact)) == [
     "Gap 1: these figures agree only within their margins.",
     "in 800 kg the others make it 799.999 kg (0.001 kg less)",
@@ -174,7 +176,7 @@ test "a conflict's rows show their margins, and count from the figure as it's wr
 
 test "the advice says which weights and which water figures a weighing settles" {
   rows = ["cake - Dry 500 45", "vapour Dry - - 100", "chips Dry Mill - -", "flour Mill - - -"]
-  expect plain_lines(plan_lines(solve(sheet_of(rows)) else panic("the readings agree"))) == [
+  expect plain_lines(plan_lines(solution_of(sheet_of(rows)))) == [
     "Measure next, in this order:",
     "1. Weigh flour.",
     "That settles the yield by weight.",
@@ -208,13 +210,11 @@ test "the legend explains ranges if one is shown, even if it's only a yield" {
     ("in - Grate 9±1 -, out Grate - - -", true),
     ("cake - Dry - 45±1, flour Dry - - 12, vapour Dry - - 100", true),
   )
-  solution = solve(sheet_of(rows.split_text(", "))) else panic("the readings agree")
+  solution = solution_of(sheet_of(rows.split_text(", ")))
   expect solution_report(solution, :rounded).ends_with("? unknown   a..b range\n") == has_range
 }
 
-fn advice(rows: [Str]) -> Text {
-  plan_lines(solve(sheet_of(rows)) else panic("the readings agree"))
-}
+fn advice(rows: [Str]) -> Text { plan_lines(solution_of(sheet_of(rows))) }
 
 test "once all is settled, the widest range is the one to narrow, and the first on a tie" {
   (peels, widest) = each(("20", "white"), ("20±0.0001", "mash"))

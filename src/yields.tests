@@ -1,5 +1,5 @@
-import ./balance { solve }
-import ./model { Route, Sampling, model_of, process_of, sheet_of }
+import ./helpers { solution_of }
+import ./model { Route, Sampling, process_of, sheet_of, whole_model_of, with_products }
 import ./ratio { Ratio }
 import ./sheet { Reading }
 
@@ -25,12 +25,10 @@ test "the product leaves the last step, and pure water is neither feed nor produ
 }
 
 test "outlets of the last step get a yield each, until the product is marked" {
-  var sheet = sheet_of(["meal - Sift - -", "fine Sift - - -", "coarse Sift - - -"])
+  sheet = sheet_of(["meal - Sift - -", "fine Sift - - -", "coarse Sift - - -"])
   expect named(sheet) == ["fine/meal", "coarse/meal"]
-  sheet.streams[2].is_product = true
-  expect named(sheet) == ["coarse/meal"]
-  sheet.streams[1].is_product = true
-  expect named(sheet) == ["fine+coarse/meal"]
+  expect named(with_products(sheet, [1])) == ["coarse/meal"]
+  expect named(with_products(sheet, [0, 1])) == ["fine+coarse/meal"]
 }
 
 test "a feed in the middle of a loop leaves it open which step is last" {
@@ -46,7 +44,7 @@ test "there's no yield without a feed or a product" {
 
 test "a yield can be known with nothing weighed" {
   sheet = sheet_of(["cake - Dry - 45", "flour Dry - - 12", "vapour Dry - - 100"])
-  solution = solve(sheet) else panic("the readings agree")
+  solution = solution_of(sheet)
   found = find_yields(sheet)[0]
   expect found.by_weight(solution) == :known(Ratio.of(125, 2))
   expect found.of_dry_matter(solution) == :known(Ratio.of(100))
@@ -103,18 +101,17 @@ test "agrees with the model on which yields there are, and on their figures" (
   samplings: List<Sampling>,
   marks: List<u8>,
 ) {
-  var sheet = process_of(routes).sheet(samplings, with_mistakes: false)
-  for mark in marks.first_items(2) {
-    if edit sheet.streams.get(mark % 16) is some(stream) and stream.to is none {
-      stream.is_product = true
-    }
-  }
+  sheet = process_of(routes).sheet(samplings, with_mistakes: false)
+  check_yields(sheet)
+  check_yields(with_products(sheet, marks))
+}
 
+fn check_yields(sheet: Sheet) {
   yields = find_yields(sheet)
   expect yields == expected_yields(sheet)
 
-  solution = solve(sheet) else panic("true readings agree")
-  slow = model_of(sheet, sheet.readings) else panic("true readings agree")
+  solution = solution_of(sheet)
+  slow = whole_model_of(sheet)
   for found in yields {
     expect found.by_weight(solution) == slow.percentage(found.products, found.feeds, :both)
     dry = found.of_dry_matter(solution)
@@ -127,7 +124,7 @@ test "agrees with the model on which yields there are, and on their figures" (
 
 test "wash water isn't a feed, so the yield by weight can pass 100%" {
   sheet = sheet_of(["chips - Soak 80 10", "water - Soak 20 100", "mash Soak - - -"])
-  solution = solve(sheet) else panic("the readings agree")
+  solution = solution_of(sheet)
   found = find_yields(sheet)[0]
   expect found.by_weight(solution) == :known(Ratio.of(125))
   expect found.of_dry_matter(solution) == :known(Ratio.of(100))
@@ -135,6 +132,6 @@ test "wash water isn't a feed, so the yield by weight can pass 100%" {
 
 test "a feed of nothing has no yield" {
   sheet = sheet_of(["chips - Soak 0 -", "water - Soak 20 100", "mash Soak - - -"])
-  solution = solve(sheet) else panic("the readings agree")
+  solution = solution_of(sheet)
   expect find_yields(sheet)[0].by_weight(solution) == :undefined
 }
