@@ -1,10 +1,12 @@
 // Turns a drawing into a sheet. Each arrow becomes the stream with the same number.
 import ./diagram { Arrow, Diagram, End }
+import ./figures { WrittenFigure }
 import ./grid { Grid, Point, Problem }
 import ./labels { Label, attach_labels, is_stacked }
 import ./margins { Defaults, refuse_margins_in_drawing }
 import ./sheet { Reading, Sheet, Stream }
-import ./wording { Line, WrittenFigure, read_lines }
+import ./wording { read_lines }
+import ./words { Line }
 
 pub data Drawing { diagram: Diagram, labels: List<Label>, sheet: Sheet }
 

@@ -2,7 +2,7 @@
 import ./diagram { Diagram }
 import ./grid { Direction, Point, Problem, Span }
 import ./margins { has_margin }
-import ./wording { is_numeral, mentions_figure }
+import ./words { is_numeral, mentions_figure }
 
 // From the closest to the loosest. Text is beside an arrow if it's within a blank of an upright
 // line, or wholly along a level one. It's near if it's two blanks off, or only partly along.

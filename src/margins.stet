@@ -1,14 +1,13 @@
 // Reads margins, from a label such as "800 ± 5 kg" or a line such as "margins: 0.5 kg, 0.1%".
 import unicode
 import ./diagram { Diagram }
+import ./figures { read_figure }
 import ./grid { Grid, Point, Problem }
 import ./labels { is_stacked, phrases }
 import ./ratio { Ratio }
 import ./sheet { Kind }
-import ./wording {
-  BadWording, is_number, is_unit, is_water, kilograms_in, mentions_figure, read_figure,
-  read_wording, words_of,
-}
+import ./wording { read_wording }
+import ./words { BadWording, is_number, is_unit, is_water, kilograms_in, mentions_figure, words_of }
 
 // A label as it would be written with no margins, so that all the rules for labels apply to it
 // unchanged. Each margin is listed under its figure's position among the label's figures.

@@ -1,87 +1,16 @@
 // Reads the words beside an arrow, such as "roots 1,000 kg, 65% water". Every number has to be
 // understood, since one that was skipped or misread would give a confident wrong answer.
 import unicode
+import ./figures { WrittenFigure, read_figure }
 import ./margins { Stripped, strip_margins }
 import ./ratio { Ratio }
-import ./sheet { Kind }
-
-pub data WrittenFigure { kind: Kind, value: Ratio, margin: Ratio? }
+import ./words {
+  BadLine, BadWording, Line, bare, clauses_of, is_measure, is_name_word, is_number, is_numeral,
+  is_product_mark, is_unit, is_water, tokens_of, word_at, words_of,
+}
 
 // `text` is the label without its margins.
 pub data Wording { text: Text, name: Text, figures: List<WrittenFigure>, is_product: Bool }
-
-pub data BadWording { message: Text }
-
-pub table kilograms_in(unit: Str) -> Ratio? {
-  "g"                        => Ratio.of(1, 1000)
-  "kg" or "kgs"              => Ratio.of(1)
-  "t" or "tonne" or "tonnes" => Ratio.of(1000)
-  else                       => none
-}
-
-pub fn is_water(word: Str) -> Bool { word.lower_ascii() is "water" | "moisture" }
-
-// Returns a word without the quotes or stops around it. Punctuation by itself is left as it is.
-fn bare(word: Str) -> Str {
-  inner = unicode.trim_where(word, unicode.is_punctuation_or_symbol)
-  if inner.is_empty() { word } else { inner }
-}
-
-fn is_product_mark(word: Str) -> Bool { bare(word).lower_ascii() == "product" }
-
-// Takes in signs and the like too, so that -5 and <5 are refused, and not read as names.
-pub fn is_number(word: Str) -> Bool {
-  word == "?" or (word.chars.any(is_numeral) and not word[0].is_letter())
-}
-
-pub fn mentions_figure(text: Str) -> Bool {
-  words_of(text).any(word => is_number(word) and word != "?")
-}
-
-// Only 0 to 9 can be read, but ½ or another script's digit mustn't pass for a letter.
-pub fn is_numeral(char: Char) -> Bool { unicode.category(char) is :decimal_number | :other_number }
-
-pub fn words_of(text: Str) -> List<Text> { tokens_of(text).filter(token => token != ",") }
-
-// Returns the runs of words between punctuation and numbers, in lower case.
-fn clauses_of(text: Str) -> List<List<Text>> {
-  tokens = tokens_of(text.lower_ascii())
-  tokens.split_where(token => token == "," or is_number(token)).map(clause => copy clause)
-}
-
-// Splits at punctuation, which is kept as a comma, and between a number and its unit.
-fn tokens_of(text: Str) -> List<Text> {
-  var spaced = "", previous = ' '
-  chars = text.char_list()
-  for at, char in chars {
-    is_in_number = previous.is_digit() and chars.get(at + 1)?.is_digit() == true
-    if char is '(' | ')' | ';' | ':' | '@' | '=' or (char == ',' and not is_in_number) {
-      spaced.add(" , ")
-    } else if char is '%' | '?' {
-      spaced.add(" {char} ")
-    } else {
-      spaced.push_char(char)
-    }
-
-    previous = char
-  }
-
-  var words = List<Text>()
-  for word in spaced.words() {
-    if is_number(word) and word.bytes.find_where(byte => byte.is_letter()) is some(unit) {
-      words.extend([word[..unit], word[unit..]])
-    } else {
-      words.push(if word is "-" | "–" | "—" { "," } else { word })
-    }
-  }
-
-  words
-}
-
-// One of an arrow's labels. `above` has the positions of those that are right above it.
-pub data Line { text: Text, above: List<Size> }
-
-pub data BadLine { line: Size, message: Text }
 
 // Reads all of an arrow's labels, in reading order. Each is also checked against the others, since
 // "35%" means something else with "solids" under it.
@@ -253,8 +182,6 @@ pub fn read_wording(label: Str) -> Wording {
   Wording { text, name: name.join(" "), figures, is_product }
 }
 
-pub fn is_unit(word: Str) -> Bool { word == "%" or kilograms_in(word) is not none }
-
 // A plus may be part of a name, as in "grade A+".
 fn has_sign(word: Str) -> Bool {
   word == "+" or word.chars.any(char => char != '+' and unicode.category(char) == :math_symbol)
@@ -334,19 +261,6 @@ fn looks_like_weight_unit(word: Str) -> Bool {
   word is "g" | "t" or ["kg", "kilo", "gram", "ton", "lb"].any(start => word.starts_with(start))
 }
 
-pub fn read_figure(number: Str, unit: Str) -> (Kind, Ratio) {
-  value = Ratio.parse(number)
-    else fail BadWording { message: "can't read \"{number}\": write a number such as 1250 or 12.5" }
-  if unit == "%" {
-    if value.compare(Ratio.of(100)) > 0 { fail BadWording { message: "{number}% is over 100%" } }
-    return (:moisture, value)
-  }
-
-  factor = kilograms_in(unit)
-    else fail BadWording { message: "{number} needs a unit: kg, g, t or %" }
-  (:weight, value.times(factor))
-}
-
 // Whether the word after a figure adds nothing. After a percentage, any other word might say that
 // it's a share of something else.
 fn is_filler(unit: Str, after: Str) -> Bool {
@@ -388,16 +302,6 @@ fn refuse_dry_figures(text: Str, has_figure: Bool) {
   }
 }
 
-fn is_measure(word: Str) -> Bool {
-  word is "weight" | "wt" | "mass" | "matter" | "solids" | "substance" | "content" | "equivalent"
-}
-
-fn is_name_word(word: Str) -> Bool {
-  not (word is "," | "of" | "at" or is_number(word) or is_unit(word) or is_water(word))
-    and not is_measure(word)
-    and not is_product_mark(word)
-}
-
 // In "roots 350 kg dry …" the stream has its name already, so the rest is about the figure.
 fn follows_named_figure(words: [Text], at: Size) -> Bool {
   figure = words[..at].find_last_where(word => is_unit(word)) else return false
@@ -436,5 +340,3 @@ fn refuse_shares_and_ranges(text: Str) {
     }
   }
 }
-
-fn word_at(words: [Text], at: Int) -> Str { words.get(at) else "" }
