@@ -3,10 +3,15 @@
 import unicode
 import ./figures { WrittenFigure, read_figure }
 import ./margins { Stripped, strip_margins }
+import ./percentages {
+  refuse_line_after_percentage, refuse_named_percentage, refuse_share_beside, refuse_share_on_arrow,
+  refuse_word_after_percentage,
+}
 import ./ratio { Ratio }
 import ./words {
-  BadLine, BadWording, Line, bare, clauses_of, is_measure, is_name_word, is_number, is_numeral,
-  is_product_mark, is_unit, is_water, tokens_of, word_at, words_of,
+  BadLine, BadWording, Line, Mention, bare, clauses_of, is_measure, is_name_word, is_number,
+  is_numeral, is_product_mark, is_unit, is_water, lower_words, mentions_in, tokens_of, word_at,
+  words_of,
 }
 
 // `text` is the label without its margins.
@@ -29,15 +34,8 @@ pub fn read_lines(written: [Line]) -> List<Wording> {
     }
   }
 
-  if clauses_of(joined(lines, ", ")).count(clause => clause.any(word => is_name_word(word))) > 1 {
-    for at in 0..lines.size {
-      refuse_named_percentage(joined(lines[..at + 1], ", ")) catch bad {
-        fail BadLine { line: at, message: bad.message }
-      }
-    }
-  }
-
-  refuse_percentage_of_share(lines)
+  refuse_named_percentage(lines)
+  refuse_share_on_arrow(lines)
   wordings
 }
 
@@ -45,93 +43,21 @@ fn check_in_context(lines: [Line], wordings: [Wording], at: Size) {
   line = lines[at]
   has_figure = wordings.any(wording => not wording.figures.is_empty())
   refuse_dry_figures(line.text, has_figure)
-  if has_figure { refuse_qualifiers(joined(lines[..at + 1], " ")) }
+  if has_figure {
+    refuse_qualifiers(lines[..at + 1].map(each => copy each.text).join(" "))
+  }
 
   first = words_of(line.text).first() else return
-  is_after_percentage = lines[..at].any(earlier => earlier.text.has('%'))
-  if is_after_percentage and first.lower_ascii() is "of" | "by" | "per" { fail not_of_water(first) }
+  refuse_line_after_percentage(lines[..at], first)
 
   // Words under a bare percentage can be the stream's name, but only if it has no other.
   names = wordings.count(wording => not wording.name.is_empty() and not is_water(wording.name))
   for upper in line.above.map(above => copy lines[above].text) {
     last = words_of(upper).last() else continue
-    if last == "%" and names > 1 and not can_follow_percentage(first) { fail not_of_water(first) }
+    if last == "%" and names > 1 { refuse_word_after_percentage(first) }
     if not is_number(first) { refuse_weight_in_name(last, first.lower_ascii()) }
-    refuse_shares_and_ranges("{upper} {line.text}")
+    check_each_figure("{upper} {line.text}")
   }
-}
-
-fn joined(lines: [Line], separator: Str) -> Text {
-  lines.map(line => copy line.text).join(separator)
-}
-
-// In "starch 25%" the starch is the stream, but where the stream has other words too, as in "roots,
-// starch 25%", it may be what the percentage is of.
-fn refuse_named_percentage(text: Str) {
-  words = words_of(text.lower_ascii()).filter(word => word is not ("at" | "content"))
-  for at, word in words {
-    (before, number, after) =
-      (word_at(words, at - 2), word_at(words, at - 1), word_at(words, at + 1))
-    is_bare = word == "%" and number is not ("?" | "100") and not is_water(after)
-    if is_bare and is_name_word(before) and before is not ("" | "mc") {
-      fail BadWording {
-        message: "this could be the share of \"{before}\". {ask_for_water(number)}",
-      }
-    }
-  }
-}
-
-fn ask_for_water(number: Str) -> Text { "If it's the share of water, write \"{number}% water\"" }
-
-// If a yield or a loss is named anywhere on an arrow, any of its percentages could be that one.
-fn refuse_percentage_of_share(lines: [Line]) {
-  text = joined(lines, " ").lower_ascii()
-  shares = unicode.split_where(text, char => not unicode.is_letter(char)).filter(is_share)
-  share = shares.first() else return
-  for words in stacked_words(lines) {
-    for at in 1..words.size {
-      number = words[at - 1].text
-      if words[at].text != "%" or number == "?" or says_water(words, at) { continue }
-      if Ratio.parse(number) == Ratio.of(100) and shares.all(is_loss) { continue }
-      message = "\"{share}\" makes it unclear what {number}% is of. {ask_for_water(number)}"
-      fail BadLine { line: words[at].line, message }
-    }
-  }
-}
-
-// A word is set off if it begins its line, or comes after punctuation.
-data Word { text: Text, line: Size, is_set_off: Bool }
-
-// Returns the words of each stack of lines. It leaves out those that only link a word to its
-// figure, as in "moisture content of 12%".
-fn stacked_words(lines: [Line]) -> List<List<Word>> {
-  var stacks = List<List<Word>>(), stack_of = List<Size>()
-  for line, written in lines {
-    stack_of.push(written.above.first().map(upper => stack_of[upper]) else stacks.size)
-    if written.above.is_empty() { stacks.push([]) }
-    tokens = tokens_of(written.text.lower_ascii())
-    for at, text in tokens {
-      if text is "," | "content" | "of" | "at" | "is" { continue }
-      is_set_off = word_at(tokens, at - 1) is "" | ","
-      stacks[stack_of[line]].push(Word { text, line, is_set_off })
-    }
-  }
-
-  stacks
-}
-
-// Whether the % at this position has a word for water of its own, before or after it.
-fn says_water(words: [Word], at: Size) -> Bool {
-  [at - 2, at + 1].any(near => {
-    words.get(near) is some(word) and is_water(bare(word.text)) and percent_of(words, near) == at
-  })
-}
-
-// Returns where the % is that a word goes with. That's the first in "12% water, 40%", and the
-// second in "40%, water 12%".
-fn percent_of(words: [Word], at: Int) -> Int {
-  (before, after) = (words.get(at - 1)?.text == "%", words.get(at + 2)?.text == "%")
-  if before and not (after and words[at].is_set_off) { at - 1 } else { at + 2 }
 }
 
 pub fn read_wording(label: Str) -> Wording {
@@ -146,7 +72,7 @@ pub fn read_wording(label: Str) -> Wording {
   has_figure = words.any(word => is_number(word))
   refuse_dry_figures(text, has_figure)
   if has_figure { refuse_qualifiers(text) }
-  refuse_shares_and_ranges(text)
+  check_each_figure(text)
   refuse_product_in_name(text)
 
   var name = List<Text>(), figures = List<WrittenFigure>(), is_product = false, at = 0
@@ -163,7 +89,9 @@ pub fn read_wording(label: Str) -> Wording {
       }
 
       at += 1
-      if words.get(at) is some(after) and is_filler(unit, after) { at += 1 }
+      after = words.get(at) else break
+      if unit == "%" { refuse_word_after_percentage(after) }
+      if is_filler(unit, after) { at += 1 }
     } else if is_product_mark(word) {
       is_product = true
     } else if lower is "%" | "kg" | "kgs" | "tonne" | "tonnes" {
@@ -261,23 +189,9 @@ fn looks_like_weight_unit(word: Str) -> Bool {
   word is "g" | "t" or ["kg", "kilo", "gram", "ton", "lb"].any(start => word.starts_with(start))
 }
 
-// Whether the word after a figure adds nothing. After a percentage, any other word might say that
-// it's a share of something else.
+// Whether the word after a figure's unit adds nothing, as in "250 g of salt" and "65% water".
 fn is_filler(unit: Str, after: Str) -> Bool {
-  lower = after.lower_ascii()
-  if unit != "%" { return lower is "of" | "at" }
-  if not can_follow_percentage(after) { fail not_of_water(after) }
-  is_water(after)
-}
-
-fn can_follow_percentage(word: Str) -> Bool {
-  is_water(word) or is_number(word) or is_product_mark(word)
-}
-
-fn not_of_water(after: Str) -> BadWording {
-  BadWording {
-    message: "a percentage has to be of water, so write \"% water\" and not \"% {after}\"",
-  }
+  if unit == "%" { is_water(after) } else { after.lower_ascii() is "of" | "at" }
 }
 
 // A figure for dry matter, or on a dry basis, would otherwise be taken for one of the whole stream.
@@ -308,35 +222,21 @@ fn follows_named_figure(words: [Text], at: Size) -> Bool {
   words[..figure].any(word => is_name_word(word))
 }
 
-fn is_share(word: Str) -> Bool { word is "yield" | "recovery" | "share" or is_loss(word) }
+// Applies two rules to each figure in turn, so the first figure that breaks either is reported.
+fn check_each_figure(text: Str) {
+  // A dash between two figures makes a range too.
+  words = lower_words(text.replace(" - ", " to ").replace(" – ", " to "))
+  for figure in mentions_in(words) {
+    refuse_range(figure)
+    refuse_share_beside(figure)
+  }
+}
 
-fn is_loss(word: Str) -> Bool { word is "loss" | "losses" | "lost" | "removed" }
-
-// Refuses "loss 5%", "20% water removed", "20% water of roots" and "60% to 65%". A stream
-// that's called "loss" may still be marked 100%.
-fn refuse_shares_and_ranges(text: Str) {
-  words = words_of(text.lower_ascii().replace(" - ", " to ").replace(" – ", " to "))
-  for at, word in words {
-    if not is_unit(word) { continue }
-    (before, next, later) = (word_at(words, at - 2), word_at(words, at + 1), word_at(words, at + 2))
-    other_unit = word_at(words, at + 3)
-    if next == "to"
-        and is_number(later)
-        and is_unit(other_unit)
-        and (other_unit == "%") == (word == "%") {
-      fail BadWording { message: "a range can't be used: give each figure as one number" }
-    }
-
-    is_other_share = if is_water(next) {
-      is_share(later) or later == "of"
-    } else {
-      is_share(before) or (before == "content" and not is_water(word_at(words, at - 3)))
-    }
-
-    is_lost_water =
-      word_at(words, at - 1) == "100" and before is not ("yield" | "recovery" | "share")
-    if word == "%" and is_other_share and not is_lost_water {
-      fail BadWording { message: "a percentage has to be the share of water in its own stream" }
-    }
+// Refuses "60% to 65%" and "900 g to 1 kg".
+fn refuse_range(figure: Mention) {
+  (link, number, unit) = (figure.after(1).text, figure.after(2).text, figure.after(3).text)
+  is_same_kind = is_unit(unit) and (unit == "%") == (figure.unit().text == "%")
+  if link == "to" and is_number(number) and is_same_kind {
+    fail BadWording { message: "a range can't be used: give each figure as one number" }
   }
 }

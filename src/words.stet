@@ -90,3 +90,44 @@ pub fn is_name_word(word: Str) -> Bool {
     and not is_measure(word)
     and not is_product_mark(word)
 }
+
+// A word in lower case, from one of an arrow's lines. It's set off if it begins that line, or comes
+// after punctuation.
+pub data Word { text: Text, line: Size, is_set_off: Bool }
+
+pub fn lower_words(text: Str, line: Size = 0) -> List<Word> {
+  var words = List<Word>(), is_set_off = true
+  for token in take tokens_of(text.lower_ascii()) {
+    is_punctuation = token == ","
+    if not is_punctuation { words.push(Word { text: token, line, is_set_off }) }
+    is_set_off = is_punctuation
+  }
+
+  words
+}
+
+// A figure where it stands among some words, so that a rule can look at what's around it.
+pub type Mention { words: [Word], unit_at: Size }
+
+pub fn mentions_in(words: [Word]) -> List<Mention> {
+  var found = List<Mention>()
+  for at, word in words {
+    if is_unit(word.text) { found.push(Mention { words, unit_at: at }) }
+  }
+
+  found
+}
+
+pub fn Mention.number(self) -> Str { @word(@unit_at - 1).text }
+
+pub fn Mention.unit(self) -> read Word { @word(@unit_at) }
+
+// Counts back from the number. There are empty words past either end.
+pub fn Mention.before(self, count: Size = 1) -> read Word { @word(@unit_at - 1 - count) }
+
+// Counts on from the unit.
+pub fn Mention.after(self, count: Size = 1) -> read Word { @word(@unit_at + count) }
+
+fn Mention.word(self, at: Int) -> read Word { @words.get(at) else no_word }
+
+const no_word = Word { text: "", line: 0, is_set_off: false }
