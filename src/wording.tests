@@ -1,3 +1,6 @@
+import unicode
+import ./words { BadWording }
+
 fn understood(text: Str) -> Text {
   wording = read_wording(text) catch bad { return bad.message }
   figures = wording.figures
