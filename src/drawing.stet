@@ -3,8 +3,9 @@ import ./diagram { Arrow, Diagram, End }
 import ./figures { WrittenFigure }
 import ./grid { Grid, Point, Problem }
 import ./labels { Label, attach_labels, is_stacked }
-import ./margins { Defaults, refuse_margins_in_drawing }
+import ./margins_line { Defaults }
 import ./sheet { Reading, Sheet, Stream }
+import ./stray_margins { refuse_margins_in_drawing }
 import ./wording { read_lines }
 import ./words { Line }
 

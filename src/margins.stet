@@ -1,13 +1,9 @@
-// Reads margins, from a label such as "800 ± 5 kg" or a line such as "margins: 0.5 kg, 0.1%".
+// Reads a margin, and takes the margins out of a label such as "800 ± 5 kg".
 import unicode
-import ./diagram { Diagram }
 import ./figures { read_figure }
-import ./grid { Grid, Point, Problem }
-import ./labels { is_stacked, phrases }
 import ./ratio { Ratio }
 import ./sheet { Kind }
-import ./wording { read_wording }
-import ./words { BadWording, is_number, is_unit, is_water, kilograms_in, mentions_figure, words_of }
+import ./words { BadWording, is_number, is_unit, is_water, kilograms_in, words_of }
 
 // A label as it would be written with no margins, so that all the rules for labels apply to it
 // unchanged. Each margin is listed under its figure's position among the label's figures.
@@ -58,18 +54,18 @@ fn last_figure(words: [Text]) -> (Text, Text?)? {
 }
 
 // `value` is in kilograms or percentage points, and `rest` is the text after the margin.
-data Margin { value: Ratio, unit: Text?, rest: Text }
+pub data Margin { value: Ratio, unit: Text?, rest: Text }
 
-fn kind_of(unit: Str) -> Kind {
+pub fn kind_of(unit: Str) -> Kind {
   if unit == "%" { :moisture } else { :weight }
 }
 
-fn needs_unit() -> BadWording {
+pub fn needs_unit() -> BadWording {
   BadWording { message: "a margin needs a unit: kg, g, t or %" }
 }
 
 // Reads the number and the unit that the text starts with. Only 0 can do without a unit.
-fn read_margin(text: Str) -> Margin {
+pub fn read_margin(text: Str) -> Margin {
   start = unicode.trim(text)
   if ["-", "−", "–"].any(minus => start.starts_with(minus)) {
     fail BadWording { message: "a margin can't be negative" }
@@ -82,10 +78,10 @@ fn read_margin(text: Str) -> Margin {
   after = unicode.trim(rest)
   if after.strip_prefix("%") is some(more) { return Margin { value, unit: "%", rest: more } }
 
-  length = after.bytes.skip(0, letters)
-  unit = after[..length].lower_ascii()
+  (word, more) = split_letters(after)
+  unit = word.lower_ascii()
   if kilograms_in(unit) is some(factor) {
-    return Margin { value: value.times(factor), unit, rest: after[length..] }
+    return Margin { value: value.times(factor), unit, rest: more }
   }
 
   if not value.is_zero() { fail needs_unit() }
@@ -95,7 +91,13 @@ fn read_margin(text: Str) -> Margin {
 const number_bytes = ascii_set("0123456789.,")
 const letters = ascii_set_where(byte => byte.is_letter())
 
-fn is_always_exact(kind: Kind, value: Ratio) -> Bool {
+// Returns the letters that the text starts with, and the rest of it.
+pub fn split_letters(text: Str) -> (Str, Str) {
+  length = text.bytes.skip(0, letters)
+  (text[..length], text[length..])
+}
+
+pub fn is_always_exact(kind: Kind, value: Ratio) -> Bool {
   match kind {
     :weight => value.is_zero()
     :moisture => value.is_hundred()
@@ -118,96 +120,4 @@ fn check_margin(margin: Margin, number: Str, unit: Str) {
   if margin.unit is some(other) and kind_of(other) != kind {
     fail BadWording { message: "a weight's margin is in kg, g or t, and a water figure's is in %" }
   }
-}
-
-// The margins of the figures that have none of their own.
-pub type Defaults { by_kind: Map<Kind, Ratio> }
-
-pub fn Defaults.new(grid: Grid) -> Defaults {
-  lines = grid.margins_lines()
-  (span, text) = lines.first() else return Defaults { by_kind: Map() }
-  at = Point { row: span.start.row, column: 0 }
-  if lines.get(1) is some((second, _)) {
-    message = "there's already a margins line, on line {at.row + 1}"
-    fail Problem { at: Point { row: second.start.row, column: 0 }, message }
-  }
-
-  by_kind = read_parts(text) catch bad {
-    fail Problem { at, message: "{bad.message}. Write a line such as \"margins: 0.5 kg, 0.1%\"" }
-  }
-
-  Defaults { by_kind }
-}
-
-fn read_parts(text: Str) -> Map<Kind, Ratio> {
-  var by_kind = Map<Kind, Ratio>(), rest = copy text
-  loop {
-    margin = read_margin(unicode.trim(rest).trim_prefix("±").trim_prefix("+/-"))
-    kind = kind_of(margin.unit else fail needs_unit())
-    if by_kind.has(kind) {
-      fail BadWording { message: "there are two margins of one kind" }
-    }
-
-    by_kind[kind] = margin.value
-
-    var after = unicode.trim(margin.rest)
-    word = after[..after.bytes.skip(0, letters)]
-    if kind == :moisture and is_water(word) { after = unicode.trim(after[word.size..]) }
-    if after.is_empty() { return by_kind }
-
-    // Two blanks end a label, so what comes after them may be a measurement beside an arrow.
-    between = margin.rest[..margin.rest.size - after.size]
-    if not after.starts_with(",")
-        and unicode.split_where(between, char => not char.is_space()).any(is_wide) {
-      fail BadWording {
-        message: "\"{after}\" could be a label. If it is, move it, and if it's a margin, put a comma "
-          + "before it",
-      }
-    }
-
-    rest = copy after.trim_prefix(",")
-  }
-}
-
-fn is_wide(blanks: Str) -> Bool { unicode.display_width(blanks) > 1 or blanks.has('\t') }
-
-// Refuses text in the drawing that may have been meant as a margins line, or as the rest of one.
-pub fn refuse_margins_in_drawing(diagram: Diagram) {
-  lines = diagram.grid.margins_lines()
-  for span in phrases(diagram) {
-    (at, text) = (span.start, diagram.grid.text_at(span))
-    is_under_line = lines.any(((line, _)) => line.start.row < at.row and is_stacked(line, span))
-    if is_under_line and is_only_figure(text) {
-      message = "\"{text}\" could be one more margin. Put it on the margins line, or leave a blank "
-        + "line under that"
-      fail Problem { at, message }
-    }
-
-    if starts_with_margin(text)
-        and mentions_figure(text)
-        and not diagram.steps.any(step => step.span.start.row == at.row) {
-      message =
-        "\"{text}\" looks like a margins line. Write one such as \"margins: 0.5 kg, 0.1%\", "
-          + "or give the stream another name"
-      fail Problem { at, message }
-    }
-  }
-}
-
-// A label that can't be read is refused later, with its own reason.
-fn is_only_figure(label: Str) -> Bool {
-  wording = read_wording(label) catch _ { return false }
-  wording.figures is [figure]
-    and figure.margin is none
-    and wording.name.is_empty()
-    and not wording.is_product
-}
-
-fn starts_with_margin(label: Str) -> Bool {
-  inner = unicode.trim_where(label, unicode.is_punctuation_or_symbol)
-  unicode.split_prefix_where(inner, unicode.is_letter).0.lower_ascii() is "margin" | "margins"
-}
-
-pub fn Defaults.margin_of(self, kind: Kind, value: Ratio) -> Ratio {
-  if is_always_exact(kind, value) { Ratio.of(0) } else { @by_kind.get(kind) else Ratio.of(0) }
 }
