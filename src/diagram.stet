@@ -1,6 +1,7 @@
 // Finds the steps and traces the arrows in a grid. Whatever is left over is text.
 import unicode
 import ./grid { Direction, Grid, Point, Problem, Span }
+import ./margins { MarginSign }
 import ./strokes { is_stroke_from_step }
 
 pub data Step { name: Text, span: Span }
@@ -13,12 +14,20 @@ pub data Arrow { points: List<Point>, tail: End, head: End }
 
 pub type Owner = step(Size) | arrow(Size)
 
-// The arrows are in the reading order of their tails.
-pub data Diagram { grid: Grid, steps: List<Step>, arrows: List<Arrow>, owners: Map<Point, Owner> }
+// The arrows are in the reading order of their tails. `margin_signs` has the cells of each +/- or
+// -/+, which look like lines and corners but are text.
+pub data Diagram {
+  grid: Grid,
+  steps: List<Step>,
+  arrows: List<Arrow>,
+  owners: Map<Point, Owner>,
+  margin_signs: Set<Point>,
+}
 
 pub fn Diagram.new(take grid: Grid) -> Diagram {
   inked = grid.inked()
-  var diagram = Diagram { grid, steps: [], arrows: [], owners: Map() }
+  margin_signs = margin_signs_among(grid, inked)
+  var diagram = Diagram { grid, steps: [], arrows: [], owners: Map(), margin_signs }
   for at in inked {
     if diagram.symbol(at) == '[' { diagram.add_step(at) }
   }
@@ -38,6 +47,19 @@ pub fn Diagram.new(take grid: Grid) -> Diagram {
   diagram
 }
 
+fn margin_signs_among(grid: Grid, points: [Point]) -> Set<Point> {
+  var cells = Set<Point>()
+  for sign in [MarginSign.typed, MarginSign.backward] {
+    for start in points {
+      if grid.spells(start, sign.text) {
+        cells.extend(Span { start, width: sign.text.size }.points())
+      }
+    }
+  }
+
+  cells
+}
+
 fn Diagram.add_step(edit self, start: Point) {
   span = @grid.bracketed(start, ']')
   text = @grid.text_at(span)
@@ -51,20 +73,12 @@ fn Diagram.add_step(edit self, start: Point) {
   @steps.push(Step { name, span })
 }
 
-// A step's name reads as plain letters, so that the - in [Sun-dry] isn't a line. So does the +/-
-// of a margin, or a -/+ that's meant for one.
+// A step's name reads as plain letters, so that the - in [Sun-dry] isn't a line. So does a
+// margin's sign.
 fn Diagram.symbol(self, at: Point) -> u8 {
   symbol = @grid.symbol(at)
-  is_in_sign = symbol is '+' | '-' and @is_in_margin_sign(at)
+  is_in_sign = symbol is '+' | '-' and @margin_signs.has(at)
   if is_in_sign or @owners.get(at) is some(:step(_)) { 'x' } else { symbol }
-}
-
-pub fn Diagram.is_in_margin_sign(self, at: Point) -> Bool {
-  [at.moved(:left), at, at.moved(:right)].any(middle => {
-    @grid.symbol(middle) == '/'
-      and (@grid.symbol(middle.moved(:left)), @grid.symbol(middle.moved(:right))) is ('+', '-')
-        | ('-', '+')
-  })
 }
 
 // Returns what's within reach in that direction, or else the next cell, which may be a blank

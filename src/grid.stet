@@ -34,48 +34,54 @@ pub fn Span.last(self) -> Point { @start.moved(:right, @width - 1) }
 
 pub fn Span.points(self) -> List<Point> { List.filled_by(@width, at => @start.moved(:right, at)) }
 
-// A character that's two columns wide is followed by an empty cell. A margins line is kept as a
-// comment is.
-type Row = cells(List<Text>) | comment(Text)
+// A character that's two columns wide is followed by an empty cell. A comment or a margins line is
+// kept whole, as it's no part of the drawing. `parts` is what follows the latter's colon.
+type Row = cells(List<Text>) | comment(Text) | margins(text: Text, parts: Text)
 
+// Everywhere but in `margins_lines`, a margins line behaves as a comment does.
 pub type Grid { rows: List<Row> }
 
 pub fn Grid.parse(lines: [Str]) -> Grid {
   var rows = List<Row>()
-  for row, line in lines {
-    if unicode.trim(line).starts_with("#") or is_margins_line(line) {
-      rows.push(:comment(safe_comment(line)))
-    } else {
-      rows.push(:cells(cells_of(line, row)))
-    }
-  }
-
+  for row, line in lines { rows.push(parse_row(line, row)) }
   Grid { rows }
 }
 
-// A row with a step and an arrow in it is part of the drawing, even if its feed is called
-// "margins".
-fn is_margins_line(line: Str) -> Bool {
-  (word, some(rest)) = line.cut(':') else return false
-  is_drawn = rest.has('[') and (rest.has('>') or rest.has('<'))
-  unicode.trim(word).lower_ascii() == "margins" and not is_drawn
+fn parse_row(line: Str, row: Int) -> Row {
+  if unicode.trim(line).starts_with("#") { return :comment(printable(line)) }
+  (heading, parts) = split_margins_line(line) else return :cells(cells_of(line, row))
+
+  // A heading with a form feed or the like in it is printed as something that isn't a margins line.
+  if printable(heading) != heading { return :comment(printable(line)) }
+  :margins(printable(line), printable(parts))
 }
 
-// Returns where each margins line is, without the blanks around it, and what follows its colon.
-pub fn Grid.margins_lines(self) -> List<(Span, Text)> {
-  var found = List<(Span, Text)>()
+// Splits a margins line at its colon. A row with a step and an arrow in it is part of the drawing,
+// even if its feed is called "margins".
+fn split_margins_line(line: Str) -> (Str, Str)? {
+  (heading, some(rest)) = line.cut(':') else return none
+  is_drawn = rest.has('[') and (rest.has('>') or rest.has('<'))
+  if unicode.trim(heading).lower_ascii() != "margins" or is_drawn { return none }
+  (heading, rest)
+}
+
+// `span` is where the line is, without the blanks around it, and `parts` is what follows its colon.
+pub data MarginsLine { span: Span, parts: Text }
+
+pub fn Grid.margins_lines(self) -> List<MarginsLine> {
+  var found = List<MarginsLine>()
   for row, content in @rows {
-    if content is :comment(text) and is_margins_line(text) and text.cut(':').1 is some(rest) {
-      indent = unicode.split_prefix_where(text, char => char.is_space()).0
-      start = Point { row, column: unicode.display_width(indent) }
-      found.push((Span { start, width: unicode.display_width(unicode.trim(text)) }, rest))
-    }
+    :margins(text, parts) = content else continue
+    indent = unicode.split_prefix_where(text, char => char.is_space()).0
+    start = Point { row, column: unicode.display_width(indent) }
+    span = Span { start, width: unicode.display_width(unicode.trim(text)) }
+    found.push(MarginsLine { span, parts })
   }
 
   found
 }
 
-fn safe_comment(line: Str) -> Text {
+fn printable(line: Str) -> Text {
   var text = ""
   for char in line.chars {
     text.push_char(if char.is_unsafe_to_print() and char != '\t' { '\u{fffd}' } else { char })
@@ -124,6 +130,15 @@ pub fn Grid.char_at(self, at: Point) -> Char {
 
 pub fn Grid.is_blank(self, at: Point) -> Bool { @symbol(at) == ' ' }
 
+// Whether this ASCII text is written here.
+pub fn Grid.spells(self, start: Point, text: Str) -> Bool {
+  for at, byte in text.bytes {
+    if @symbol(start.moved(:right, at)) != byte { return false }
+  }
+
+  true
+}
+
 // Returns the points that aren't blank or in a comment, in reading order.
 pub fn Grid.inked(self) -> List<Point> {
   var points = List<Point>()
@@ -168,7 +183,7 @@ pub fn Grid.text_at(self, span: Span) -> Text {
 pub fn Grid.text(self) -> Text {
   lines = @rows.map(row => match row {
     :cells(cells) => copy cells.join("").trim_end()
-    :comment(text) => copy text
+    :comment(text) | :margins(text, _) => copy text
   })
 
   "{lines.join("\n").trim_end()}\n"

@@ -12,6 +12,16 @@ test "a comment is kept, and isn't part of the drawing" {
   expect grid.text() == " # 3 [sacks]\t--> \u{fffd}\na\n"
 }
 
+test "a margins line is kept too, and is found again after a row is added above it" {
+  var grid = Grid.parse(["a", "  Margins: 1 kg ", "# margins: 2 kg", "\u{c}margins: 3 kg"])
+  expect grid.inked() == [Point { row: 0, column: 0 }]
+
+  grid.insert_blank_row(1)
+  span = Span { start: Point { row: 2, column: 2 }, width: 13 }
+  expect grid.margins_lines() == [MarginsLine { span, parts: " 1 kg " }]
+  expect grid.text() == "a\n\n  Margins: 1 kg \n# margins: 2 kg\n\u{fffd}margins: 3 kg\n"
+}
+
 test "characters with no sure width are refused" {
   line = each("ab\tc", "ab\u{1b}[0m", "ab\u{200b}c", "ab\u{202e}c")
   expect Grid.parse(["", line]) fails Problem { at: Point { row: 1, column: 2 }, .. }

@@ -5,18 +5,31 @@ import ./ratio { Ratio }
 import ./sheet { Kind }
 import ./words { BadWording, is_number, is_unit, is_water, kilograms_in, words_of }
 
+// The ways to write a margin's sign. The backward one is known only so that it can be refused.
+pub table MarginSign | text: Str {
+  plain              | "±"
+  typed              | "+/-"
+  backward           | "-/+"
+}
+
+pub fn has_margin(text: Str) -> Bool { MarginSign.all.any(sign => text.contains(sign.text)) }
+
+pub fn without_leading_sign(text: Str) -> Str {
+  text.trim_prefix(MarginSign.plain.text).trim_prefix(MarginSign.typed.text)
+}
+
 // A label as it would be written with no margins, so that all the rules for labels apply to it
 // unchanged. Each margin is listed under its figure's position among the label's figures.
 pub data Stripped { text: Text, margins: Map<Size, Ratio> }
 
-pub fn has_margin(text: Str) -> Bool { ["±", "+/-", "-/+"].any(sign => text.contains(sign)) }
-
 pub fn strip_margins(label: Str) -> Stripped {
-  if label.contains("-/+") {
-    fail BadWording { message: "write a margin with ± or +/-, and not -/+" }
+  (plain, typed, backward) =
+    (MarginSign.plain.text, MarginSign.typed.text, MarginSign.backward.text)
+  if label.contains(backward) {
+    fail BadWording { message: "write a margin with {plain} or {typed}, and not {backward}" }
   }
 
-  pieces = label.replace("+/-", "±").split_text("±").map(piece => copy piece)
+  pieces = label.replace(typed, plain).split_text(plain).map(piece => copy piece)
   var text = copy pieces[0], margins = Map<Size, Ratio>()
   for piece in pieces[1..] {
     words = words_of(text)

@@ -1,7 +1,9 @@
 // Reads the margins line, such as "margins: 0.5 kg, 0.1%".
 import unicode
 import ./grid { Grid, Point, Problem }
-import ./margins { is_always_exact, kind_of, needs_unit, read_margin, split_letters }
+import ./margins {
+  is_always_exact, kind_of, needs_unit, read_margin, split_letters, without_leading_sign,
+}
 import ./ratio { Ratio }
 import ./sheet { Kind }
 import ./words { BadWording, is_water }
@@ -11,14 +13,14 @@ pub type Defaults { by_kind: Map<Kind, Ratio> }
 
 pub fn Defaults.new(grid: Grid) -> Defaults {
   lines = grid.margins_lines()
-  (span, text) = lines.first() else return Defaults { by_kind: Map() }
-  at = Point { row: span.start.row, column: 0 }
-  if lines.get(1) is some((second, _)) {
+  line = lines.first() else return Defaults { by_kind: Map() }
+  at = Point { row: line.span.start.row, column: 0 }
+  if lines.get(1) is some(second) {
     message = "there's already a margins line, on line {at.row + 1}"
-    fail Problem { at: Point { row: second.start.row, column: 0 }, message }
+    fail Problem { at: Point { row: second.span.start.row, column: 0 }, message }
   }
 
-  by_kind = read_parts(text) catch bad {
+  by_kind = read_parts(line.parts) catch bad {
     fail Problem { at, message: "{bad.message}. Write a line such as \"margins: 0.5 kg, 0.1%\"" }
   }
 
@@ -32,7 +34,7 @@ pub fn Defaults.margin_of(self, kind: Kind, value: Ratio) -> Ratio {
 fn read_parts(text: Str) -> Map<Kind, Ratio> {
   var by_kind = Map<Kind, Ratio>(), rest = copy text
   loop {
-    margin = read_margin(unicode.trim(rest).trim_prefix("±").trim_prefix("+/-"))
+    margin = read_margin(without_leading_sign(unicode.trim(rest)))
     kind = kind_of(margin.unit else fail needs_unit())
     if by_kind.has(kind) {
       fail BadWording { message: "there are two margins of one kind" }

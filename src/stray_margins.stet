@@ -11,7 +11,7 @@ pub fn refuse_margins_in_drawing(diagram: Diagram) {
   lines = diagram.grid.margins_lines()
   for span in phrases(diagram) {
     (at, text) = (span.start, diagram.grid.text_at(span))
-    is_under_line = lines.any(((line, _)) => line.start.row < at.row and is_stacked(line, span))
+    is_under_line = lines.any(line => line.span.start.row < at.row and is_stacked(line.span, span))
     if is_under_line and is_only_figure(text) {
       message = "\"{text}\" could be one more margin. Put it on the margins line, or leave a blank "
         + "line under that"

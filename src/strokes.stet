@@ -30,7 +30,7 @@ pub fn is_stroke_from_step(diagram: Diagram, at: Point) -> Bool {
 }
 
 fn mark_at(diagram: Diagram, at: Point) -> Mark? {
-  if not diagram.is_text(at) or diagram.is_in_margin_sign(at) { return none }
+  if not diagram.is_text(at) or diagram.margin_signs.has(at) { return none }
 
   char = diagram.grid.char_at(at)
   if char is '\\' | '/' or is_arrow_sign(char) { return :pointer }
