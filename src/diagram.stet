@@ -1,6 +1,7 @@
 // Finds the steps and traces the arrows in a grid. Whatever is left over is text.
 import unicode
 import ./grid { Direction, Grid, Point, Problem, Span }
+import ./line_signs { where_refused }
 import ./margins { MarginSign }
 import ./strokes { is_stroke_from_step }
 
@@ -93,8 +94,11 @@ pub fn Diagram.step_beyond(self, from: Point, direction: Direction) -> Size? {
 }
 
 // Whether there's writing here that isn't a step, an arrow or a comment.
-pub fn Diagram.is_text(self, at: Point) -> Bool {
-  @grid.symbol(at) is not (' ' | '#') and not @owners.has(at)
+pub fn Diagram.is_text(self, at: Point) -> Bool { @is_text_in(@grid, at) }
+
+// The same, in a copy of the diagram's grid that may have had notes written in.
+pub fn Diagram.is_text_in(self, grid: Grid, at: Point) -> Bool {
+  grid.symbol(at) is not (' ' | '#') and not @owners.has(at)
 }
 
 fn Diagram.head_direction(self, at: Point) -> Direction? {
@@ -134,16 +138,12 @@ fn Diagram.next(self, from: Point, direction: Direction) -> Point? {
 // A - or a + that joins nothing is punctuation, as in "sun-dried". An arrow that's drawn some other
 // way mustn't pass for text, or its stream would be left out of the balance.
 fn Diagram.is_line(self, at: Point) -> Bool {
+  cell = @grid.text_at(Span { start: at, width: 1 })
   @symbol(at) == '|'
     or @head_direction(at) is not none
-    or @grid.text_at(Span { start: at, width: 1 }).chars.any(is_arrow_or_box_drawing)
+    or cell.chars.any(char => where_refused(char) == :anywhere)
     or Direction.all.any(direction => @runs(at, direction) and @next(at, direction) is not none)
     or is_stroke_from_step(self, at)
-}
-
-fn is_arrow_or_box_drawing(char: Char) -> Bool {
-  char is '\u{2190}'..='\u{21ff}' | '\u{2500}'..='\u{25ff}' | '\u{2794}'..='\u{27ff}'
-    | '\u{2b00}'..='\u{2b0d}'
 }
 
 // Traces an arrow back from its last head. It may have more heads on the way, to guide the eye.

@@ -27,6 +27,13 @@ pub fn Point.moved(self, direction: Direction, cells: Int = 1) -> Point {
   Point { row: @row + direction.rows * cells, column: @column + direction.columns * cells }
 }
 
+// Whether the other point is on that side of this one, with at most one cell between them. That's
+// how close the words of a label are. `Direction.reach` is looser, and allows two blanks.
+pub fn Point.is_within_one_space(self, other: Point, side: Direction) -> Bool {
+  next = @moved(side)
+  other == next or other == next.moved(side)
+}
+
 // Some neighbouring cells of one row.
 pub data Span { start: Point, width: Int }
 

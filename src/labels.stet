@@ -19,7 +19,7 @@ pub fn contacts(diagram: Diagram, span: Span) -> List<Contact> {
   var found = List<Contact>()
   for (edge, direction) in [(span.start, Direction.left), (span.last(), Direction.right)] {
     at = diagram.grid.touched(edge, direction) else continue
-    closeness: Closeness = if (at.column - edge.column).abs() <= 2 { :beside } else { :near }
+    closeness: Closeness = if edge.is_within_one_space(at, direction) { :beside } else { :near }
     if contact(diagram, at, direction, closeness) is some(side) { found.push(side) }
   }
 
@@ -58,7 +58,7 @@ pub fn phrases(diagram: Diagram) -> List<Span> {
   for at in diagram.grid.inked() {
     if diagram.owners.has(at) { continue }
     if edit spans.last() is some(span)
-        and at.column - span.last().column <= 2
+        and span.last().is_within_one_space(at, :right)
         and diagram.grid.touched(span.last(), :right) == at {
       span.width = at.column - span.start.column + 1
     } else {
@@ -118,9 +118,7 @@ pub fn attach_labels(diagram: Diagram) -> List<Label> {
 // meant for the level arrow that's above or below it, however little of that it touches.
 fn refuse_overrun(diagram: Diagram, span: Span, found: [Contact]) {
   upright = found.first_where(each => {
-    each.at.row == span.start.row
-      and each.at.column - span.last().column is 1 | 2
-      and diagram.runs(each.at, :down)
+    span.last().is_within_one_space(each.at, :right) and diagram.runs(each.at, :down)
   }) else return
 
   level = found.filter(each => each.at.row != span.start.row and diagram.runs(each.at, :right))

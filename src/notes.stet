@@ -126,20 +126,16 @@ fn Annotated.has_room(self, drawing: Drawing, span: Span, arrow: Size) -> Bool {
     return false
   }
 
-  if @is_text(drawing, padded.start.moved(:left)) { return false }
-  if @is_text(drawing, padded.last().moved(:right)) { return false }
+  if drawing.diagram.is_text_in(@grid, padded.start.moved(:left)) { return false }
+  if drawing.diagram.is_text_in(@grid, padded.last().moved(:right)) { return false }
 
   span.points().all(at => [at.moved(:up), at.moved(:down)].all(other => {
     if @text_owners.get(other) is some(owner) {
       owner == arrow
     } else {
-      not @is_text(drawing, other)
+      not drawing.diagram.is_text_in(@grid, other)
     }
   }))
-}
-
-fn Annotated.is_text(self, drawing: Drawing, at: Point) -> Bool {
-  @grid.symbol(at) is not (' ' | '#') and not drawing.diagram.owners.has(at)
 }
 
 // Whether the span plainly belongs to this arrow, and touches no other.

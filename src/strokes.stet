@@ -4,6 +4,7 @@ import unicode
 import ./diagram { Diagram }
 import ./grid { Direction, Point, Span }
 import ./labels { phrases }
+import ./line_signs { where_refused }
 
 // From the most like a line to the least. A pointer is an arrow sign or a slash.
 type Mark = pointer | dash | upright | other
@@ -33,7 +34,7 @@ fn mark_at(diagram: Diagram, at: Point) -> Mark? {
   if not diagram.is_text(at) or diagram.margin_signs.has(at) { return none }
 
   char = diagram.grid.char_at(at)
-  if char is '\\' | '/' or is_arrow_sign(char) { return :pointer }
+  if char is '\\' | '/' or where_refused(char) == :leading_from_step { return :pointer }
   if char is '−' | '⎯' | '…' or unicode.category(char) == :dash_punctuation { return :dash }
   if char is ':' | '!' | '¦' | '‖' | '⋮' | '∣' | '｜' { return :upright }
 
@@ -44,15 +45,6 @@ fn mark_at(diagram: Diagram, at: Point) -> Mark? {
   // Pictures, such as ✓ and ☀, aren't punctuation.
   is_picture = unicode.category(char) == :other_symbol
   if unicode.is_punctuation_or_symbol(char) and not is_picture { :other } else { none }
-}
-
-// The arrows, triangles and pointing hands that diagram.stet doesn't refuse wherever they stand.
-fn is_arrow_sign(char: Char) -> Bool {
-  char is '\u{2c2}'..='\u{2c5}' | '\u{2303}'..='\u{2304}' | '\u{23e9}'..='\u{23ec}'
-    | '\u{23f4}'..='\u{23f7}' | '\u{261a}'..='\u{261f}' | '\u{2900}'..='\u{297f}'
-    | '\u{2b0e}'..='\u{2b11}' | '\u{2b30}'..='\u{2b4f}' | '\u{2b5a}'..='\u{2bff}'
-    | '\u{ffe9}'..='\u{ffec}' | '\u{1f446}'..='\u{1f449}' | '\u{1f53a}'..='\u{1f53d}'
-    | '\u{1f598}'..='\u{1f5a3}' | '\u{1f800}'..='\u{1f8ff}'
 }
 
 // Returns the first cell in that direction that isn't a mark.
@@ -122,7 +114,7 @@ fn is_between_words(diagram: Diagram, stroke: Stroke) -> Bool {
 
   sides.all(side => {
     end = end_of(stroke.span, side)
-    stroke.has_text(diagram, side) and (diagram.beyond(end, side).column - end.column).abs() <= 2
+    stroke.has_text(diagram, side) and end.is_within_one_space(diagram.beyond(end, side), side)
   })
 }
 
