@@ -1,4 +1,7 @@
 // Finds the readings that can't all be true. It never picks which of them is wrong.
+//
+// A clash is a list of such readings. It becomes a Conflict once each of them has been given what
+// the others allow. A group is always a group of steps, as in groups.stet.
 import big { Integer }
 import ./audit { fits, has_figure, is_impossible, whole_amount }
 import ./balance { Solution, first_corner, measured, possible_flows }
@@ -17,8 +20,8 @@ pub data Conflict { suspects: List<Suspect> }
 
 spec fn Conflict.readings(self) -> [Reading] { @suspects.map(suspect => suspect.reading) }
 
-spec fn are_among(group: [Reading], readings: [Reading]) -> Bool {
-  every reading in group { readings.has(reading) }
+spec fn are_among(few: [Reading], readings: [Reading]) -> Bool {
+  every reading in few { readings.has(reading) }
 }
 
 // Whether each step whose figures can't all be true has a conflict among them, and likewise each
@@ -36,21 +39,21 @@ spec fn is_listed(sheet: Sheet, conflicts: [Conflict], readings: [Reading]) -> B
 }
 
 // Whether these are readings of the sheet, and can't all be true.
-spec fn is_conflict(sheet: Sheet, group: [Reading]) -> Bool {
-  is_impossible(sheet, group) and are_among(group, sheet.readings)
+spec fn is_clash(sheet: Sheet, clash: [Reading]) -> Bool {
+  is_impossible(sheet, clash) and are_among(clash, sheet.readings)
 }
 
 // If some of these readings can't all be true, then nor can all of them.
-proof fn spreads(sheet: Sheet, group: [Reading], readings: [Reading]) {
-  require are_among(group, readings)
+proof fn spreads(sheet: Sheet, clash: [Reading], readings: [Reading]) {
+  require are_among(clash, readings)
 
-  claim if is_impossible(sheet, group) { is_impossible(sheet, readings) }
+  claim if is_impossible(sheet, clash) { is_impossible(sheet, readings) }
 }
 
-// Whether the rest of the group agree, and allow what the suspect says. Limits are only tested.
-spec fn is_explained(sheet: Sheet, group: [Reading], suspect: Suspect) -> Bool {
+// Whether the rest of the clash agree, and allow what the suspect says. Limits are only tested.
+spec fn is_explained(sheet: Sheet, clash: [Reading], suspect: Suspect) -> Bool {
   reading = suspect.reading
-  others = group.filter(other => other != reading)
+  others = clash.filter(other => other != reading)
   not is_impossible(sheet, others) and every flow: List<Integer> {
     if fits(sheet, others, flow) {
       match suspect.allowed {
@@ -65,7 +68,7 @@ spec fn is_explained(sheet: Sheet, group: [Reading], suspect: Suspect) -> Bool {
 pub fn find_conflicts(sheet: Sheet) -> List<Conflict> {
   claim result.is_empty() == not is_impossible(sheet, sheet.readings)
   claim every conflict in result {
-    is_conflict(sheet, conflict.readings())
+    is_clash(sheet, conflict.readings())
       and every each in conflict.suspects { is_explained(sheet, conflict.readings(), each) }
   }
 
@@ -77,12 +80,12 @@ pub fn find_conflicts(sheet: Sheet) -> List<Conflict> {
     sheet.readings.filter(reading => not result.any(conflict => conflict.readings().has(reading))),
   )
 
-  groups = conflicting_groups(sheet)
-  prove if not groups.is_empty() { is_impossible(sheet, sheet.readings) } by {
-    spreads(sheet, groups[0], sheet.readings)
+  clashes = find_clashes(sheet)
+  prove if not clashes.is_empty() { is_impossible(sheet, sheet.readings) } by {
+    spreads(sheet, clashes[0], sheet.readings)
   }
 
-  groups.map(group => explained(sheet, group))
+  clashes.map(clash => explained(sheet, clash))
 }
 
 // Returns the conflicts that a solved sheet would have with no margins.
@@ -97,51 +100,55 @@ pub fn find_gaps(solution: Solution) -> List<Conflict> {
   if exact == solution.sheet or agree(exact, exact.readings) { [] } else { find_conflicts(exact) }
 }
 
-spec fn ungrouped(readings: [Reading], groups: [List<Reading>]) -> [Reading] {
-  readings.filter(reading => not groups.any(group => group.has(reading)))
+spec fn outside_clashes(readings: [Reading], clashes: [List<Reading>]) -> [Reading] {
+  readings.filter(reading => not clashes.any(clash => clash.has(reading)))
 }
 
-spec fn has_group_among(groups: [List<Reading>], readings: [Reading]) -> Bool {
-  any group in groups { are_among(group, readings) }
+spec fn has_clash_among(clashes: [List<Reading>], readings: [Reading]) -> Bool {
+  any clash in clashes { are_among(clash, readings) }
 }
 
-fn conflicting_groups(sheet: Sheet) -> List<List<Reading>> {
-  claim every group in result { is_conflict(sheet, group) }
-  claim not is_impossible(sheet, ungrouped(sheet.readings, result))
+fn find_clashes(sheet: Sheet) -> List<List<Reading>> {
+  claim every clash in result { is_clash(sheet, clash) }
+  claim not is_impossible(sheet, outside_clashes(sheet.readings, result))
   claim every step in 0..sheet.steps.size {
-    if is_impossible(sheet, around(sheet, step)) { has_group_among(result, around(sheet, step)) }
+    if is_impossible(sheet, around(sheet, step)) { has_clash_among(result, around(sheet, step)) }
   }
 
   claim if unbalanced_weights(sheet) returns unbalanced {
     every weights in unbalanced {
-      if is_impossible(sheet, weights) { has_group_among(result, weights) }
+      if is_impossible(sheet, weights) { has_clash_among(result, weights) }
     }
   }
 
-  // Look around each step first. That gives the groups that are easiest to follow, and finds both
+  // Look around each step first. That gives the clashes that are easiest to follow, and finds both
   // of two neighbouring losses, which share a reading.
-  var groups = List<List<Reading>>()
+  var clashes = List<List<Reading>>()
   for step in 0..sheet.steps.size {
-    invariant every group in groups { is_conflict(sheet, group) }
+    invariant every clash in clashes { is_clash(sheet, clash) }
     invariant every done in 0..step {
-      if is_impossible(sheet, around(sheet, done)) { has_group_among(groups, around(sheet, done)) }
+      if is_impossible(sheet, around(sheet, done)) { has_clash_among(clashes, around(sheet, done)) }
     }
 
-    add_groups(edit groups, sheet, around(sheet, step))
+    add_clashes(edit clashes, sheet, around(sheet, step))
   }
 
-  // Then look around the steps that only unweighed arrows join, for the same reason. What's found
-  // there stays among the rest, or a small loss could hide a large gap in the water figures.
-  rest = sheet.readings.filter(reading => not groups.any(group => group.has(reading)))
+  // These are for the last search. They're picked before the groups are searched, so that they
+  // still have the weights in a group's clash. Water figures may disagree only given those weights,
+  // and without them a small loss in the group would hide that.
+  rest = sheet.readings.filter(reading => not clashes.any(clash => clash.has(reading)))
+
+  // Then look among the weights around each group, which may share a reading as steps do.
   for weights in unbalanced_weights(sheet) {
-    invariant every group in groups { is_conflict(sheet, group) }
+    invariant every clash in clashes { is_clash(sheet, clash) }
 
-    add_groups(edit groups, sheet, weights)
+    add_clashes(edit clashes, sheet, weights)
   }
 
-  add_groups(edit groups, sheet, rest)
-  proof spreads(sheet, ungrouped(sheet.readings, groups), ungrouped(rest, groups))
-  groups
+  // Last, look for what only shows across the whole sheet.
+  add_clashes(edit clashes, sheet, rest)
+  proof spreads(sheet, outside_clashes(sheet.readings, clashes), outside_clashes(rest, clashes))
+  clashes
 }
 
 // Returns the readings on the arrows into and out of a step.
@@ -152,20 +159,20 @@ fn around(sheet: Sheet, step: Int) -> List<Reading> {
   })
 }
 
-// Adds the conflicting groups among these readings, unless they're listed already.
-fn add_groups(edit groups: List<List<Reading>>, sheet: Sheet, readings: [Reading]) {
-  claim every group in old groups { groups.has(group) }
-  claim every group in groups {
-    (old groups).has(group) or (is_impossible(sheet, group) and are_among(group, readings))
+// Adds the clashes among these readings, unless they're listed already.
+fn add_clashes(edit clashes: List<List<Reading>>, sheet: Sheet, readings: [Reading]) {
+  claim every clash in old clashes { clashes.has(clash) }
+  claim every clash in clashes {
+    (old clashes).has(clash) or (is_impossible(sheet, clash) and are_among(clash, readings))
   }
 
-  claim not is_impossible(sheet, ungrouped(readings, groups))
-  claim if is_impossible(sheet, readings) { has_group_among(groups, readings) }
+  claim not is_impossible(sheet, outside_clashes(readings, clashes))
+  claim if is_impossible(sheet, readings) { has_clash_among(clashes, readings) }
 
-  found = separate_groups(sheet, readings)
-  for group in found { groups.push_unique(group) }
-  prove every group in found { groups.has(group) }
-  proof spreads(sheet, ungrouped(readings, groups), ungrouped(readings, found))
+  found = separate_clashes(sheet, readings)
+  for clash in found { clashes.push_unique(clash) }
+  prove every clash in found { clashes.has(clash) }
+  proof spreads(sheet, outside_clashes(readings, clashes), outside_clashes(readings, found))
 }
 
 fn agree(sheet: Sheet, readings: [Reading]) -> Bool {
@@ -174,32 +181,32 @@ fn agree(sheet: Sheet, readings: [Reading]) -> Bool {
   possible_flows(sheet, readings) is not none
 }
 
-// Takes out one conflicting group after another, until the rest agree.
-fn separate_groups(sheet: Sheet, take readings: List<Reading>) -> List<List<Reading>> {
-  claim every group in result {
-    is_impossible(sheet, group) and every reading in group { (old readings).has(reading) }
+// Takes out one clash after another, until the rest agree.
+fn separate_clashes(sheet: Sheet, take readings: List<Reading>) -> List<List<Reading>> {
+  claim every clash in result {
+    is_impossible(sheet, clash) and every reading in clash { (old readings).has(reading) }
   }
 
-  claim not is_impossible(sheet, ungrouped(old readings, result))
+  claim not is_impossible(sheet, outside_clashes(old readings, result))
 
-  var groups = List<List<Reading>>()
+  var clashes = List<List<Reading>>()
   while not agree(sheet, readings) {
     invariant every reading in readings { (old readings).has(reading) }
     invariant every reading in old readings {
-      readings.has(reading) or groups.any(group => group.has(reading))
+      readings.has(reading) or clashes.any(clash => clash.has(reading))
     }
 
-    group = needed_for_conflict(sheet, [], readings)
-    readings.retain(reading => not group.has(reading))
-    groups.push(group)
+    clash = needed_for_clash(sheet, [], readings)
+    readings.retain(reading => not clash.has(reading))
+    clashes.push(clash)
   }
 
-  groups
+  clashes
 }
 
-// Given that `kept` and `candidates` conflict, returns just enough of the candidates for that, by
+// Given that `kept` and `candidates` clash, returns just enough of the candidates for that, by
 // halves (Junker's QuickXplain).
-fn needed_for_conflict(sheet: Sheet, kept: [Reading], candidates: [Reading]) -> List<Reading> {
+fn needed_for_clash(sheet: Sheet, kept: [Reading], candidates: [Reading]) -> List<Reading> {
   claim every reading in result { candidates.has(reading) }
   claim if is_impossible(sheet, kept + candidates) { is_impossible(sheet, kept + result) }
 
@@ -207,21 +214,21 @@ fn needed_for_conflict(sheet: Sheet, kept: [Reading], candidates: [Reading]) -> 
   if candidates.size <= 1 { return copy candidates }
 
   middle = candidates.size / 2
-  late = needed_for_conflict(sheet, kept + candidates[..middle], candidates[middle..])
-  needed_for_conflict(sheet, kept + late, candidates[..middle]) + late
+  late = needed_for_clash(sheet, kept + candidates[..middle], candidates[middle..])
+  needed_for_clash(sheet, kept + late, candidates[..middle]) + late
 }
 
-fn explained(sheet: Sheet, group: [Reading]) -> Conflict {
-  claim result.readings() == group
-  claim every each in result.suspects { is_explained(sheet, group, each) }
+fn explained(sheet: Sheet, clash: [Reading]) -> Conflict {
+  claim result.readings() == clash
+  claim every each in result.suspects { is_explained(sheet, clash, each) }
 
-  Conflict { suspects: group.map(reading => suspect(sheet, group, reading)) }
+  Conflict { suspects: clash.map(reading => suspect(sheet, clash, reading)) }
 }
 
-fn suspect(sheet: Sheet, group: [Reading], reading: Reading) -> Suspect {
-  claim result.reading == reading and is_explained(sheet, group, result)
+fn suspect(sheet: Sheet, clash: [Reading], reading: Reading) -> Suspect {
+  claim result.reading == reading and is_explained(sheet, clash, result)
 
-  flows = possible_flows(sheet, group.filter(other => other != reading))
+  flows = possible_flows(sheet, clash.filter(other => other != reading))
     else panic("a conflict needs every one of its readings")
   quotient = measured(sheet, reading.stream, reading.kind)
   allowed: Allowed = match flows.figure(quotient) {

@@ -88,7 +88,7 @@ test "the others may use their margins" {
     == ["in weight = 780, out weight >= 795"]
 }
 
-test "by the model, each group conflicts with nothing to spare, and the rest agree" (
+test "by the model, each conflict has no reading to spare, and the rest agree" (
   routes: List<Route>,
   samplings: List<Sampling>,
 ) {
@@ -107,13 +107,13 @@ test "that's so with margins too" (
 fn check_conflicts(sheet: Sheet) {
   var rest = copy sheet.readings
   for conflict in find_conflicts(sheet) {
-    group = conflict.suspects.map(suspect => suspect.reading)
-    expect model_of(sheet, group) is none
-    rest.retain(reading => not group.has(reading))
+    clash = conflict.suspects.map(suspect => suspect.reading)
+    expect model_of(sheet, clash) is none
+    rest.retain(reading => not clash.has(reading))
 
     for suspect in conflict.suspects {
       reading = suspect.reading
-      others = model_of(sheet, group.filter(other => other != reading)) else panic("one is spare")
+      others = model_of(sheet, clash.filter(other => other != reading)) else panic("one is spare")
       figure = others.figure(reading.stream, reading.kind)
       extremes = others.extremes(reading.stream, reading.kind)
       match suspect.allowed {

@@ -139,18 +139,18 @@ fn check_steps(diagram: Diagram, sheet: Sheet) {
 
 // Streams with the same name get their routes added, and then numbers if that isn't enough.
 fn tell_names_apart(edit sheet: Sheet) {
-  for at in namesakes(sheet.streams).flat_map(group => copy group) {
+  for at in namesakes(sheet.streams).flat_map(alike => copy alike) {
     way = route(sheet, sheet.streams[at])
     if sheet.streams[at].name != way { sheet.streams[at].name += " ({way})" }
   }
 
-  for group in namesakes(sheet.streams) {
-    for index, at in group { sheet.streams[at].name += " ({index + 1})" }
+  for alike in namesakes(sheet.streams) {
+    for index, at in alike { sheet.streams[at].name += " ({index + 1})" }
   }
 }
 
 fn namesakes(streams: [Stream]) -> List<List<Size>> {
   var by_name = Map<Text, List<Size>>()
   for at, stream in streams { by_name.get_or_insert(stream.name, []).push(at) }
-  by_name.values().filter(group => group.size > 1)
+  by_name.values().filter(alike => alike.size > 1)
 }

@@ -192,15 +192,15 @@ table Disagreement | title: Str | verdict: Str {
   gap              | "Gap"      | "agree only within their margins"
 }
 
-fn group_tables(
+fn conflict_tables(
   sheet: Sheet,
-  groups: [Conflict],
+  conflicts: [Conflict],
   kind: Disagreement,
   precision: Precision,
 ) -> Text {
   var text = ""
-  for at, group in groups {
-    rows = group.suspects.map(suspect => suspect_row(sheet, suspect, precision))
+  for at, conflict in conflicts {
+    rows = conflict.suspects.map(suspect => suspect_row(sheet, suspect, precision))
     text.add("{kind.title} {at + 1}: these figures {kind.verdict}.\n")
     text.add("{unicode.format_table(rows, [:left, :right])}\n")
   }
@@ -209,11 +209,11 @@ fn group_tables(
 }
 
 pub fn gap_report(sheet: Sheet, gaps: [Conflict], precision: Precision) -> Text {
-  group_tables(sheet, gaps, :gap, precision)
+  conflict_tables(sheet, gaps, :gap, precision)
 }
 
 pub fn conflict_report(sheet: Sheet, conflicts: [Conflict], precision: Precision) -> Text {
-  group_tables(sheet, conflicts, :conflict, precision)
+  conflict_tables(sheet, conflicts, :conflict, precision)
     + "Nothing was adjusted or deduced. Check these figures, and look for a loss or a feed that\n"
     + "has no arrow.\n"
 }

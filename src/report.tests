@@ -100,21 +100,24 @@ fn check_tables(sheet: Sheet) {
   })
 }
 
-test "every reading of a conflict is printed as it was written, in its own group" (
+test "every reading of a conflict is printed as it was written, in its own paragraph" (
   routes: List<Route>,
   samplings: List<Sampling>,
 ) {
   sheet = named_sheet(routes, samplings, with_mistakes: true)
   conflicts = find_conflicts(sheet)
-  groups =
-    conflict_report(sheet, conflicts, :rounded).split_text("\n\n").map(group => plain_lines(group))
-  expect groups.size == conflicts.size + 1
+  paragraphs = conflict_report(sheet, conflicts, :rounded)
+    .split_text("\n\n")
+    .map(paragraph => plain_lines(paragraph))
+  expect paragraphs.size == conflicts.size + 1
   for at, conflict in conflicts {
-    expect groups[at].size == conflict.suspects.size + 1
+    expect paragraphs[at].size == conflict.suspects.size + 1
     for row, suspect in conflict.suspects {
       reading = suspect.reading
       unit = if reading.kind == :weight { " kg" } else { "% water" }
-      expect groups[at][row + 1].starts_with("s{reading.stream} {reading.value.exact()}{unit} the")
+      expect paragraphs[at][row + 1].starts_with(
+        "s{reading.stream} {reading.value.exact()}{unit} the"
+      )
     }
   }
 }
