@@ -30,43 +30,55 @@ fn wanted_yield(solution: Solution) -> Yield? {
 // Weighings come first, and then water tests for whatever no weighing can settle. Any order takes
 // one measurement for each direction, so beginning with the product makes the plan no longer.
 fn plan_for(solution: Solution, wanted: Yield?) -> List<Advice> {
-  var open = unknown_quantities(solution), plan = List<Advice>()
+  var open = Unsettled(solution), plan = List<Advice>()
+  if wanted is some(found) { plan.push(weigh_product(edit open, solution, found)) }
+  while not open.quantities.is_empty() { plan.push(open.measure(best_choice(solution, open))) }
+  plan
+}
 
+// What the measurements that are planned so far leave unknown. The solutions of `changes` are the
+// ways in which the flow could still move, and `directions` has each quantity's sole direction.
+type Unsettled { quantities: List<Quantity>, directions: List<Sum?>, changes: Equations }
+
+fn Unsettled.new(solution: Solution) -> Unsettled {
   // With the kilogram held at zero, the solutions are the differences between two possible flows
   // in which the measured figures have the same true values.
   var changes = copy solution.settled.equations
   changes.add(kilogram(solution.sheet))
 
-  while not open.is_empty() {
-    directions = open.map(quantity => sole_direction(changes, quantity))
-    aim = if plan.is_empty() { wanted } else { none }
-    best = if aim is some(found) {
-      open.find(Quantity { stream: found.products[0], kind: :weight }) else panic("it's unsettled")
-    } else {
-      best_choice(solution, open, directions)
+  quantities = unknown_quantities(solution)
+  directions = quantities.map(quantity => sole_direction(changes, quantity))
+  Unsettled { quantities, directions, changes }
+}
+
+// Plans to measure the quantity at this position, and takes out all that it settles.
+fn Unsettled.measure(edit self, chosen: Size) -> Advice {
+  direction = @directions[chosen] else panic("what's chosen has one direction")
+  @changes.add(direction)
+
+  var settles = List<Quantity>(), still_open = List<Quantity>()
+  for at, quantity in @quantities {
+    if @directions[at] != direction {
+      still_open.push(quantity)
+    } else if at != chosen {
+      settles.push(quantity)
     }
-
-    direction = directions[best] else panic("what's chosen has one direction")
-    changes.add(direction)
-
-    var settles = List<Quantity>(), still_open = List<Quantity>()
-    for at, quantity in open {
-      if directions[at] != direction {
-        still_open.push(quantity)
-      } else if at != best {
-        settles.push(quantity)
-      }
-    }
-
-    // The product's weight only gives the yield if the feeds' total is settled by then.
-    settles_yield = aim is some(found)
-      and changes.implies(total_weight(found.feeds))
-      and not stays_unlimited(solution, found)
-    plan.push(Advice { measure: open[best], settles, settles_yield })
-    open = still_open
   }
 
-  plan
+  advice = Advice { measure: @quantities[chosen], settles, settles_yield: false }
+  @directions = still_open.map(quantity => sole_direction(@changes, quantity))
+  @quantities = still_open
+  advice
+}
+
+fn weigh_product(edit open: Unsettled, solution: Solution, found: Yield) -> Advice {
+  product = Quantity { stream: found.products[0], kind: :weight }
+  advice = open.measure(open.quantities.find(product) else panic("it's unsettled"))
+
+  // The product's weight only gives the yield if the feeds' total is settled by then.
+  settles_yield =
+    open.changes.implies(total_weight(found.feeds)) and not stays_unlimited(solution, found)
+  Advice { ..advice, settles_yield }
 }
 
 // Whether the product could come from no feed at all, whatever it weighs. Margins can allow that if
@@ -76,8 +88,12 @@ fn stays_unlimited(solution: Solution, found: Yield) -> Bool {
   var equations = copy solution.flows.equations
   equations.add(total_weight(found.feeds))
   unfed = Cone(equations)
-  if kilogram(sheet).at(unfed.inside).is_zero() { return false }
+  needs_feed = kilogram(sheet).at(unfed.inside).is_zero()
+  if needs_feed { return false }
 
+  // The flows with no feed are some of the possible ones, and in either set the product can have
+  // any weight between its limits. So if the limits are the same, no weight of it rules out a flow
+  // with no feed. If they differ, some weights do, and so give the yield a limit.
   product = found.products[0]
   weight_limits(sheet, unfed, product) == weight_limits(sheet, solution.flows, product)
 }
@@ -119,15 +135,15 @@ fn sole_direction(changes: Equations, quantity: Quantity) -> Sum? {
 
 // Picks the weighing that settles the most figures. Pure water that leaves is only picked if no
 // other weighing is left.
-fn best_choice(solution: Solution, open: [Quantity], directions: [Sum?]) -> Size {
+fn best_choice(solution: Solution, open: Unsettled) -> Size {
   var counts = Map<Sum?, Int>()
-  for direction in directions { counts.increment(direction) }
+  for direction in open.directions { counts.increment(direction) }
 
-  ranks = List.filled_by(open.size, at => {
+  ranks = List.filled_by(open.quantities.size, at => {
     (
-      open[at].kind != :weight,
-      solution.sheet.is_lost_water(open[at].stream),
-      -(counts.get(directions[at]) else panic("it's counted")),
+      open.quantities[at].kind != :weight,
+      solution.sheet.is_lost_water(open.quantities[at].stream),
+      -(counts.get(open.directions[at]) else panic("it's counted")),
     )
   })
 
