@@ -113,7 +113,7 @@ test "agrees with the model on every figure and every conflict" (
   check_figures(process_of(routes).sheet(samplings, with_mistakes), with_mistakes)
 }
 
-test "and with margins, on every range too" (
+test "with margins, agrees with the model on every range and every conflict" (
   routes: List<Route>,
   samplings: List<Sampling>,
   doubts: List<Doubt>,

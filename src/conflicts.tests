@@ -29,7 +29,7 @@ test "two losses that share a weight are both reported" {
     == ["a weight = 90, b weight = 100", "b weight = 80, c weight = 90"]
 }
 
-test "so are losses that are each spread over two steps, in their order" {
+test "losses that are each spread over two steps are all reported, in their order" {
   rows = ["a - A 100 -", "b A B - -", "c B C 99 -", "d C D - -", "e D E 90 -", "f E F - -"]
   expect described(rows + ["g F - 89.5 -"]) == [
     "a weight = 99, c weight = 100",
@@ -38,7 +38,7 @@ test "so are losses that are each spread over two steps, in their order" {
   ]
 }
 
-test "such a loss isn't a conflict if the margins can close it" {
+test "a loss over two steps isn't a conflict if the margins can close it" {
   expect described(["a - A 100±1 -", "b A B 90±1 -", "c B C - -", "d C - 88±1 -"])
     == ["a weight <= 91, b weight >= 99"]
 }
@@ -49,7 +49,7 @@ test "a small loss in a group doesn't hide a conflict of its water figures" {
   expect found[1].contains("c moisture >= 50")
 }
 
-test "nor does an arrow's second weight hide the loss" {
+test "an arrow's second weight doesn't hide a loss in a group" {
   var sheet = sheet_of(["a - A 100 -", "b A B - -", "c B - 90 -"])
   sheet.readings.insert(1, Reading { stream: 0, kind: :weight, value: Ratio.of(99) })
   expect find_conflicts(sheet).map(found => found.suspects.map(each => each.reading.value.exact()))
@@ -61,7 +61,7 @@ test "a conflict can reach across steps and round a loop" {
     == ["a weight = 80, d weight = 90"]
 }
 
-test "an unweighed side stream makes it a limit" {
+test "with an unweighed side stream, a conflict gives limits and not values" {
   expect described(["in - Peel 9 -", "out Peel - 10 -", "peels Peel - - -"])
     == ["in weight >= 10, out weight <= 9"]
   expect described(["cake - Dry - 40", "flour Dry - - 45", "vapour Dry - - 100"])
@@ -81,7 +81,7 @@ test "a water figure doesn't conflict with a weight of 0 kg, even if that's the 
     == [weights]
 }
 
-test "the others may use their margins" {
+test "what a conflict's other readings allow takes in their margins" {
   expect described(["in - Grate 800±5 -", "out Grate - 780±2 -"])
     == ["in weight <= 782, out weight >= 795"]
   expect described(["in - Grate 800±5 -", "out Grate - 780 -"])
@@ -95,7 +95,7 @@ test "by the model, each conflict has no reading to spare, and the rest agree" (
   check_conflicts(process_of(routes).sheet(samplings, with_mistakes: true))
 }
 
-test "that's so with margins too" (
+test "by the model, conflicts with margins have no reading to spare, and the rest agree" (
   routes: List<Route>,
   samplings: List<Sampling>,
   doubts: List<Doubt>,

@@ -73,7 +73,7 @@ test "an arrow that's drawn some other way isn't skipped as text" {
   expect traced(["a > [A] > b"]) == ">A A>"
 }
 
-test "nor is a line with no head, on any side of a step" {
+test "a line with no head is refused on any side of a step" {
   stroke = each("\\", "/", ":", "!")
   indent = " ".repeat(each(1..9))
   upright: List<Text> = ["  [Peel]", "{indent}{stroke}", "{indent}peels"]
@@ -109,7 +109,7 @@ fn chars_in(ranges: [(Int, Int)]) -> List<Char> {
     .filter(char => unicode.is_punctuation_or_symbol(char))
 }
 
-test "nor is any dash or arrow sign, even one that runs into its words" {
+test "any dash or arrow sign that leads from a step is refused, even if it runs into its words" {
   dashes = chars_in([(0x21, 0xffff)]).filter(char => unicode.category(char) == :dash_punctuation)
   arrows = chars_in([(0x2190, 0x21ff), (0x2900, 0x297f), (0x2b60, 0x2bb9), (0x1f800, 0x1f8ad)])
   for sign in dashes + arrows + ['−', '…', '👉'] {
@@ -122,7 +122,7 @@ test "nor is any dash or arrow sign, even one that runs into its words" {
   }
 }
 
-test "nor is a run of any punctuation" {
+test "a run of any punctuation that leads from a step is refused" {
   for mark in chars_in([(0x21, 0x7e), (0x2010, 0x205e)]) {
     if mark is '[' | '#' | '<' | '>' | '^' { continue }  // These have their own meanings.
     for drawing in strokes_around("{mark}{mark}") { expect is_refused_as_line(drawing) }
@@ -146,7 +146,7 @@ test "punctuation next to a step is still text" {
   expect traced(["etc. [Peel]"]) == ""
 }
 
-test "so is a dash between words, and the other punctuation of labels and titles" {
+test "the punctuation of a label or a title is text, even right above or below a step" {
   text = each(
     "roots — fresh",
     "roots–fresh",
@@ -164,7 +164,7 @@ test "so is a dash between words, and the other punctuation of labels and titles
   expect traced(["Title", line, "   [Peel and wash]", line]).is_empty()
 }
 
-test "so is a mark on a step's name, or in a label beside an arrow" {
+test "a mark on a step's name, or in a label beside an arrow, is text" {
   expect traced([each("[Peel]*", "[Peel]: by hand", "[Peel] (by hand)", "[Peel] ✓ done")]) == ""
 
   label = each("- peels 200 kg", " – 200 kg", " peels —", " = 200 kg", " : 200 kg", " peels &")

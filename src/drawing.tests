@@ -105,7 +105,7 @@ test "a label that goes on in the next line is refused as it would be in one" {
   expect outlet_refusal(label) != "accepted"
 }
 
-test "so is one that goes on across its arrow" {
+test "a label that goes on across its arrow is refused as it would be in one line" {
   (above, below) = each(("35%", "solids"), ("350 kg", "dry"), ("peels 20%", "of roots"))
   drawing = ["          {above}", "a --> [A] -----------> b", "          {below}"]
   expect refusal(drawing).starts_with("2,10: ")
@@ -224,7 +224,7 @@ test "a named stream's share of anything else isn't taken for its water" (letter
   }
 }
 
-test "nor is a full recovery, or dry matter in quotes" {
+test "a full recovery, or dry matter in quotes, isn't taken for water" {
   label = each("flour, recovery 100%", "yield 100%", "35 kg \"dry\"", "'DM' 35%", "solids* 35%")
   expect outlet_refusal(label) != "accepted"
 }
@@ -295,7 +295,7 @@ test "wherever a yield or a loss is named on an arrow, a bare percentage isn't i
   }
 }
 
-test "a percentage that says it's of water is still read there" {
+test "a percentage that says it's of water is read, even beside a yield or a loss" {
   label = each(
     "loss 25% water",
     "loss 25 ± 1% Moisture",
@@ -352,7 +352,7 @@ test "no numeral is passed over, in a label or astray" {
   }
 }
 
-test "nor is a unit whose number is in words" {
+test "a unit whose number is in words is refused" {
   expect outlet_refusal("one {each("kg", "kgs", "tonne", "Tonnes", "%")}") != "accepted"
 }
 
@@ -453,7 +453,7 @@ test "a margin that's wrapped onto the next row never becomes a measurement" (
   }
 }
 
-test "nor does one in a mistyped margins line, wherever that stands" (indent: Column) {
+test "a margin in a mistyped margins line never becomes a measurement" (indent: Column) {
   for word in ["margin", "Margins", "MARGIN", "(margins", "margin of error"] {
     for rest in [" 5 kg", " = 0.5 kg, 1%", " - 1%", " are 5 kg"] {
       line = " ".repeat(indent) + word + rest
@@ -462,7 +462,7 @@ test "nor does one in a mistyped margins line, wherever that stands" (indent: Co
   }
 }
 
-test "nor one whose sign is the wrong way round, wherever that stands" (indent: Column) {
+test "a margin whose sign is the wrong way round never becomes a measurement" (indent: Column) {
   for label in ["80 kg -/+ 5 kg", "80-/+5 kg", "60% -/+ 1%", "-/+ 5 kg"] {
     line = " ".repeat(indent) + label
     expect is_refused_as_margin([line]) and is_refused_as_margin([line, ""])

@@ -65,12 +65,12 @@ test "a figure that runs from a level arrow up to an upright one has to be moved
     .starts_with("\"{label}\" is as close to one arrow as to another. Move it")
 }
 
-test "it needn't be if it's clear of the level arrow, or isn't a figure" {
+test "text may end at an upright arrow if it's clear of the level one, or isn't a figure" {
   (label, overlap) = each(("63% water", 0), ("wet juice", 4), ("TME419 ? kg", 4))
   expect before_upright(label, blanks: 1, overlap).starts_with("{label}=")
 }
 
-test "nor if it stops two blanks short, or both lines are of one arrow" {
+test "a figure under a level arrow may end at that arrow's upright, or two blanks from another's" {
   expect attached(["---------->  |", "  63% water  |", "             v"]) == "63% water=0"
   expect attached(["-----------+", " 63% water |", "           v"]) == "63% water=0"
 }

@@ -89,7 +89,7 @@ test "any figure that's deduced is rubbed out again" (top: u32, bottom: u32, kin
   expect grid.inked().is_empty()
 }
 
-test "so is any range" (top: u32, more: u16, bottom: u32, kind: Kind) {
+test "any range that's deduced is rubbed out again" (top: u32, more: u16, bottom: u32, kind: Kind) {
   (low, high) = (Ratio.of(top, Int(bottom) + 1), Ratio.of(Int(top) + more + 1, Int(bottom) + 1))
   text = deduced(:range(low, high), kind, :rounded)
   var grid = Grid.parse([Note { arrow: 0, text }.braced()])

@@ -255,11 +255,11 @@ test "a damaged drawing is refused, or gives a page that reads back as itself" (
   expect make_page(page.text, :rounded) == page
 }
 
-test "any text is read or refused" (text: Text) {
+test "any text gives a page or is refused" (text: Text) {
   _ = make_page(text, :exact) catch _ { return }
 }
 
-test "with margins too, a page keeps its sheet and reads back as itself" (lattice: Lattice) {
+test "with margins, a page keeps its sheet and reads back as itself" (lattice: Lattice) {
   set_time_limit(120s)
   input = "margins:  0.5 kg, 1%\n{lattice.text()}"
   page = make_page(input, :rounded)

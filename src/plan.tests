@@ -95,7 +95,7 @@ test "a figure that has a range is settled, and so is one that only lacks an upp
   expect planned(["chips - Soak 10 10", "rinse - Soak - 100", "mash Soak - - 99±1"]) == []
 }
 
-test "with margins too, each measurement is needed and settles just what the plan says" (
+test "with margins, each measurement is needed and settles just what the plan says" (
   routes: List<Route>,
   samplings: List<Sampling>,
   doubts: List<Doubt>,
@@ -215,7 +215,7 @@ test "a feed that could be nothing still gives a yield, if no water is added" {
   expect plan_measurements(solved(rows))[0].settles_yield
 }
 
-test "a product that's pure water is weighed first too" {
+test "a product is weighed first even if it's pure water" {
   rows = ["mash - Boil 90 60", "paste Boil - - -", "condensate Boil - - 100"]
   sheet = with_products(sheet_of(rows), [1])
   expect in_words(sheet, plan_measurements(solution_of(sheet)))
@@ -234,7 +234,7 @@ test "a product whose weight is settled isn't weighed, and nor is one whose yiel
 }
 
 // The solver can be the judge here, as what it calls known is proved to be settled.
-test "on a large sheet too, the plan keeps its promises, with the weighings first" (
+test "on a large sheet, the plan keeps its promises, with the weighings first" (
   routes: [LongRoute; 6],
   samples: [(u8, Kind); 40],
   count: u8,

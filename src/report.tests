@@ -69,7 +69,7 @@ test "the tables and the yields show the model's figures, and mark just the dedu
   check_tables(named_sheet(routes, samplings, with_mistakes: false))
 }
 
-test "with margins, they show its ranges, and what was measured isn't narrowed" (
+test "with margins, the tables show the model's ranges, and what was measured isn't narrowed" (
   routes: List<Route>,
   samplings: List<Sampling>,
   doubts: List<Doubt>,

@@ -174,7 +174,7 @@ test "a weight of dry matter isn't taken for the whole weight" {
   expect read_wording(text) fails BadWording { .. }
 }
 
-test "words like those are still allowed in a name" {
+test "words such as dry, solid and loss are still allowed in a name" {
   expect understood("350 kg dry flour") == "dry flour|350 kg"
   expect understood("350 kg of dry flour, 12.5%") == "dry flour|350 kg|12.5%"
   expect understood("12% water, dry flour") == "dry flour|12%"
@@ -237,7 +237,7 @@ test "no count, limit or estimate beside a figure is passed over" {
   expect read_wording(each("{text}", "roots, {text}")) fails BadWording { .. }
 }
 
-test "those words are still names away from a figure" {
+test "words such as over and two are names if no figure comes next" {
   expect understood("left over, 20 kg") == "left over|20 kg"
   expect understood("grade two, 20 kg") == "grade two|20 kg"
   expect understood("20 kg over size") == "over size|20 kg"
@@ -316,4 +316,4 @@ test "a margin doesn't get a figure past any other rule" {
   expect read_lines(stacked) fails BadLine { .. }
 }
 
-test "any text is read or refused" (text: Text) { _ = understood(text) }
+test "any text is read as a label or refused" (text: Text) { _ = understood(text) }
