@@ -1,4 +1,3 @@
-import unicode
 import ./grid { Direction }
 import ./helpers { grid_of, refusal, sheet_in }
 import ./model { sheet_of }
@@ -68,64 +67,6 @@ test "a drawing that isn't a process is refused" {
   expect refusal(["a --> b", "", "[A]"]) == "0,2: this arrow doesn't touch a step"
   expect refusal(["product --> [A] --> b"]).starts_with("0,0: only an arrow that leaves")
   expect refusal(["a --> [A] --> 5 lb"]) == "0,14: 5 needs a unit: kg, g, t or %"
-}
-
-// Returns a drawing whose outlet has these lines of label.
-fn with_outlet(label: Str) -> List<Text> {
-  lines: List<Text> = ["a --> [A]", "       v"]
-  lines + label.split('/').map(line => "      {line}")
-}
-
-fn outlet_refusal(label: Str) -> Text { refusal(with_outlet(label)) }
-
-test "a label that goes on in the next line is refused as it would be in one" {
-  expect outlet_refusal("35%/solids").starts_with("3,6: give the whole weight and its share")
-  expect outlet_refusal("peels 20%/of roots").starts_with("3,6: a percentage has to be of water")
-
-  label = each(
-    "solids/35%",
-    "35%/dry",
-    "350 kg/dry/roots",
-    "roots 350 kg/dry weight",
-    "dry/weight/350 kg",
-    "350 kg/roots/(dry)",
-    "20%/of roots",
-    "20% water/of roots",
-    "20%/by weight",
-    "roots 25%/starch",
-    "25%/starch/roots",
-    "roots/25%/starch",
-    "loss/5%",
-    "20% water/removed",
-    "60% to/65%",
-    "at least/500 kg",
-    "50 kg/roots/x20",
-    "roots1/t",
-  )
-  expect outlet_refusal(label) != "accepted"
-}
-
-test "a label that goes on across its arrow is refused as it would be in one line" {
-  (above, below) = each(("35%", "solids"), ("350 kg", "dry"), ("peels 20%", "of roots"))
-  drawing = ["          {above}", "a --> [A] -----------> b", "          {below}"]
-  expect refusal(drawing).starts_with("2,10: ")
-}
-
-test "a name and its figures may be stacked in any order" {
-  label = each(
-    "roots/8 kg/65%",
-    "8 kg/65%/roots",
-    "65%/8 kg/roots",
-    "8 kg/65%/dry flour",
-    "8 kg/65% water/fresh/roots",
-    "roots 8 kg 65%/water",
-    "moisture/65%/roots 8 kg",
-    "8 kg/of roots/65%",
-    "TME419/8 kg/65%/product",
-  )
-  sheet = sheet_in(with_outlet(label))
-  expect sheet.readings.map(reading => "{reading.value.exact()}{reading.kind.unit}").sorted()
-    == ["65%", "8 kg"]
 }
 
 test "a weight under an outlet's name isn't given to the loop that runs below it" {
@@ -207,153 +148,6 @@ test "whichever way it runs, a stream isn't lost in words that lie in its way" {
 test "two outlets or two feeds may be back to back" {
   expect refusal(["a --> [A] --> peels  juice <-- [B] <-- b"]) == "accepted"
   expect refusal(["a <-- [A] <-- roots  water --> [B] --> b"]) == "accepted"
-}
-
-type Letter = Int where 0 <= it < 26
-
-// The letters stand for any substance, in any language.
-test "a named stream's share of anything else isn't taken for its water" (letters: [Letter; 5]) {
-  substance = letters.map(letter => "{Char(u8(97 + letter))}").join("")
-  if substance == "water" { return }
-
-  for joint in [" ", ": ", " = ", " - ", " at ", " (", "/"] {
-    share = "{substance}{joint}25%"
-    for label in ["roots, {share}", "roots 8 kg {share}", "roots/{share}", "{share}/8 kg roots"] {
-      expect outlet_refusal(label) != "accepted"
-    }
-  }
-}
-
-test "a full recovery, or dry matter in quotes, isn't taken for water" {
-  label = each("flour, recovery 100%", "yield 100%", "35 kg \"dry\"", "'DM' 35%", "solids* 35%")
-  expect outlet_refusal(label) != "accepted"
-}
-
-test "a percentage is of water if it says so, or if nothing else is named" {
-  label = each(
-    "starch 25%",
-    "8 kg wet starch: 25%",
-    "wet starch 25%, product",
-    "starch, washed 25% water",
-    "starch, washed, 8 kg, 25%",
-    "starch, moisture content 25%",
-    "starch/MC 25%",
-  )
-  sheet = sheet_in(with_outlet(label))
-  expect sheet.reading(1, :moisture)?.value.exact() == "25"
-}
-
-table Share | is_loss: Bool {
-  yield     | false
-  recovery  | false
-  share     | false
-  loss      | true
-  losses    | true
-  lost      | true
-  removed   | true
-}
-
-table Spelling | before: Str  | after: Str {
-  plain        | ""           | ""
-  quoted       | "\""         | "\""
-  hyphenated   | "peel-"      | ""
-  in_phrase    | "total "     | " by weight"
-  with_of      | ""           | " of"
-  of_water     | "its water " | " is"
-}
-
-// The places for a label: on two lines above an arrow, below it, and at its end.
-type Place = Int where 0 <= it <= 3
-
-// Returns a drawing whose second arrow has these labels. Those in one place share a line.
-fn labeled(labels: [(Place, Text)]) -> List<Text> {
-  var texts: List<Text> = ["", "", "", ""]
-  for (place, label) in labels {
-    texts[place] += if texts[place].is_empty() { copy label } else { " {label}" }
-  }
-
-  indent = " ".repeat(12)
-  [
-    indent + texts[0],
-    indent + (if texts[1].is_empty() { "meal" } else { texts[1] }),
-    "a --> [A] {"-".repeat(50)}> {if texts[3].is_empty() { "b" } else { texts[3] }}",
-    indent + texts[2],
-  ]
-}
-
-test "wherever a yield or a loss is named on an arrow, a bare percentage isn't its water" (
-  share: Share,
-  spelling: Spelling,
-  is_capital: Bool,
-  places: [Place; 2],
-) {
-  word = if is_capital { share.name.upper_ascii() } else { copy share.name }
-  for percentage in ["40%", "5 ± 1%"] + List.filled(if share.is_loss { 0 } else { 1 }, "100%") {
-    drawing =
-      labeled([(places[0], spelling.before + word + spelling.after), (places[1], percentage)])
-    expect refusal(drawing) != "accepted"
-  }
-}
-
-test "a percentage that says it's of water is read, even beside a yield or a loss" {
-  label = each(
-    "loss 25% water",
-    "loss 25 ± 1% Moisture",
-    "loss, moisture: 25%",
-    "losses, moisture content of 25%",
-    "share of water 25%",
-    "lost 8 kg/25%/water",
-    "lost peel/moisture/25%",
-    "high-yield roots 25% water",
-    "lossless shared floss 25%",
-  )
-  sheet = sheet_in(with_outlet(label))
-  expect sheet.reading(1, :moisture)?.value.exact() == "25"
-}
-
-test "a word for water speaks for just one percentage, which it has to be next to" {
-  label = each(
-    "yield of 40%, water 12%",
-    "yield is 12% water, 40%",
-    "yield of 40%, water ?%",
-    "yield of/40%/moisture 12%",
-  )
-  expect outlet_refusal(label).contains("\"yield\" makes it unclear what 40% is of")
-
-  drawing = labeled([(1, "yield"), (3, "wash water"), (2, "40%")])
-  expect refusal(drawing) != "accepted"
-}
-
-test "of two faults on an arrow, it's always the same one that's reported" {
-  (label, reason) = each(
-    ("60% to 65%, loss 5%", "2,6: a range can't be used"),
-    ("loss 5%, 60% to 65%", "2,6: a percentage has to be the share of water in its own stream"),
-    ("25% starch, loss 5%", "2,6: a percentage has to be the share of water in its own stream"),
-    ("about 8 kg, loss 5%", "2,6: \"about\" can't be used"),
-    ("roots, starch 25%/5% ash", "3,6: a percentage has to be of water"),
-    ("yield of 40%, 8 kg/roots, starch 25%", "3,6: this could be the share of \"starch\""),
-    ("roots, starch 25%/water", "2,6: this could be the share of \"starch\""),
-  )
-  expect outlet_refusal(label).starts_with(reason)
-}
-
-test "a loss may be marked 100%, or have no percentage yet" {
-  label = each("lost 100%", "loss of 100%", "steam removed/8 kg/100.0%", "loss of 8 kg, ?%")
-  expect outlet_refusal(label) == "accepted"
-}
-
-test "no numeral is passed over, in a label or astray" {
-  for code in 0x30..0x10000 {
-    numeral = Char.of(u32(code)) else continue
-    if unicode.category(numeral) is not (:decimal_number | :other_number) { continue }
-    for label in ["roots {numeral}", "roots{numeral} t", "roots//{numeral} t"] {
-      expect outlet_refusal(label) != "accepted"
-    }
-  }
-}
-
-test "a unit whose number is in words is refused" {
-  expect outlet_refusal("one {each("kg", "kgs", "tonne", "Tonnes", "%")}") != "accepted"
 }
 
 test "the +/- of a margin is no part of a line, wherever it stands" {

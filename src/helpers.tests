@@ -23,6 +23,14 @@ pub fn refusal<T: Shown>(lines: [T]) -> Text {
   "accepted"
 }
 
+// Returns a drawing whose outlet has these lines of label, with a / between them.
+pub fn with_outlet(label: Str) -> List<Text> {
+  lines: List<Text> = ["a --> [A]", "       v"]
+  lines + label.split('/').map(line => "      {line}")
+}
+
+pub fn outlet_refusal(label: Str) -> Text { refusal(with_outlet(label)) }
+
 pub fn solution_of(sheet: Sheet) -> Solution { solve(sheet) else panic("the readings agree") }
 
 // Each factor is that of the variable with the same position.

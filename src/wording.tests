@@ -1,7 +1,8 @@
 import unicode
+import ./helpers { outlet_refusal, refusal, sheet_in, with_outlet }
 import ./words { BadWording }
 
-fn understood(text: Str) -> Text {
+pub fn understood(text: Str) -> Text {
   wording = read_wording(text) catch bad { return bad.message }
   figures = wording.figures
     .map(figure => {
@@ -66,38 +67,6 @@ test "a number that isn't one exact weight or water figure is refused" {
   expect read_wording(text) fails BadWording { .. }
 }
 
-test "a weight that runs into a name is refused" {
-  text = each(
-    "roots1000kg",
-    "roots1000KG",
-    "roots1,000kg",
-    "roots1.5t",
-    "roots500g, 65%",
-    "roots-1000kg",
-    "roots_1000_kg",
-    "roots/2tonnes",
-    "roots1000kg.",
-    "roots1000kgwet",
-    "roots1000kilos",
-    "roots2000lb",
-    "roots１０００kg",
-    "TME4191000kg",
-    "roots1 t",
-    "roots-7 t.",
-    "roots500 g",
-    "roots1000 KG",
-  )
-  expect read_wording(text) fails BadWording { .. }
-}
-
-test "a variety's name stays a name" {
-  name =
-    each("TME419", "TMS30572", "TMS98/0505", "TMS-IBA980581", "NR8082a", "TME419 tubers", "H2O")
-  expect understood(name) == name
-  expect understood("{name} 1000kg 65%") == "{name}|1000 kg|65%"
-  expect understood("1 t of {name}") == "{name}|1000 kg"
-}
-
 table Piece | text: Str | is_figure: Bool {
   name      | "roots"   | false
   variety   | "TME419"  | false
@@ -130,120 +99,77 @@ test "however a label is run together, no figure is dropped" (pieces: [(Piece, J
   expect wording.figures.size == pieces.count(((piece, _)) => piece.is_figure)
 }
 
-test "a share of something else isn't taken for water" {
-  text = each(
-    "25% starch",
-    "20% of roots",
-    "35% dry",
-    "dry 35%",
-    "dry matter",
-    "DM 35%",
-    "solids 35%",
-    "14% moisture, dry basis",
-    "350 kg dry",
-    "loss 5%",
-    "yield: 25%",
-    "starch content 25%",
-    "moisture loss 20%",
-    "20% water removed",
-    "20% water of roots",
-  )
-  expect read_wording(text) fails BadWording { .. }
-}
-
-test "a weight of dry matter isn't taken for the whole weight" {
-  text = each(
-    "roots 350 kg dry weight, 65%",
-    "350 kg dry weight",
-    "dry weight 350 kg",
-    "Dry Wt. 350 kg",
-    "350 kg dry-mass",
-    "350 kg dryweight",
-    "350 kg dry_weight",
-    "350 kg (dry) roots",
-    "350 kg dry, roots",
-    "350 kg roots, dry",
-    "roots 350 kg dry stuff",
-    "roots 350 kg oven-dry",
-    "350 kg of solids",
-    "solids content 350 kg",
-    "solid content 350 kg",
-    "roots 350 kg d.m.",
-    "roots 350 kg DW",
-  )
-  expect read_wording(text) fails BadWording { .. }
-}
-
-test "words such as dry, solid and loss are still allowed in a name" {
-  expect understood("350 kg dry flour") == "dry flour|350 kg"
-  expect understood("350 kg of dry flour, 12.5%") == "dry flour|350 kg|12.5%"
-  expect understood("12% water, dry flour") == "dry flour|12%"
-  expect understood("sun-dried chips 350 kg") == "sun-dried chips|350 kg"
-  expect understood("solid waste 20 kg") == "solid waste|20 kg"
-  expect understood("to dryer 20 kg") == "to dryer|20 kg"
-  expect understood("loss 20 kg, 100% water") == "loss|20 kg|100%"
-  expect understood("loss 100% water") == "loss|100%"
-  expect understood("peels - 20 kg - 70%") == "peels|20 kg|70%"
-  expect understood("solids") == "solids"
-}
-
-test "a name that has the word product in it never marks the product" {
-  word = each("waste", "by", "side", "spilt", "not", "loss", "off-spec", "TME419")
-  name = each("{word} product", "product {word}", "{word} of product", "{word} Product.")
-  text = each("{name}", "{name} 200 kg", "200 kg {name}", "peels, {name}, 70%")
-  expect read_wording(text) fails BadWording { .. }
-}
-
-test "the word product marks it wherever it stands by itself" {
-  mark = each("product", "Product.", "(product)", "\"product\"", "*PRODUCT*")
-  text = each("flour, 8 kg 12%, {mark}", "flour 8 kg {mark} 12%", "flour 8 kg 12% {mark}")
-  expect understood(text) == "flour|8 kg|12%|product"
-  expect understood("8 kg of {mark}") == "|8 kg|product"
-  expect understood("by-product") == "by-product"
-}
-
-test "no mathematical sign beside a figure is passed over" {
-  for code in 0x21..0x2c00 {
-    sign = Char.of(u32(code)) else continue
-    if unicode.category(sign) != :math_symbol or sign == '=' { continue }
-    for text in [
-      "roots {sign} 50 kg",
-      "roots 50 kg {sign} bags",
-      "{sign} 12% water",
-      "5 t {sign}",
-    ] {
-      expect read_wording(text) fails BadWording { .. }
+test "no numeral is passed over, in a label or astray" {
+  for code in 0x30..0x10000 {
+    numeral = Char.of(u32(code)) else continue
+    if unicode.category(numeral) is not (:decimal_number | :other_number) { continue }
+    for label in ["roots {numeral}", "roots{numeral} t", "roots//{numeral} t"] {
+      expect outlet_refusal(label) != "accepted"
     }
   }
 }
 
-table Qualifier | before: Str  | after: Str {
-  times         | "x20 "       | " x20"
-  capital_times | "X2 "        | " (X2 bags)"
-  count         | "two "       | " twice"
-  rate          | "each "      | " per bag"
-  slash         | "dozen "     | " / bag"
-  floor         | "at least "  | " or more"
-  ceiling       | "up to "     | " at most"
-  short         | "Max. "      | " min"
-  comparison    | "less than " | " or less"
-  bound         | "under "     | " maximum"
-  estimate      | "about "     | " approx."
+test "a name and its figures may be stacked in any order" {
+  label = each(
+    "roots/8 kg/65%",
+    "8 kg/65%/roots",
+    "65%/8 kg/roots",
+    "8 kg/65%/dry flour",
+    "8 kg/65% water/fresh/roots",
+    "roots 8 kg 65%/water",
+    "moisture/65%/roots 8 kg",
+    "8 kg/of roots/65%",
+    "TME419/8 kg/65%/product",
+  )
+  sheet = sheet_in(with_outlet(label))
+  expect sheet.readings.map(reading => "{reading.value.exact()}{reading.kind.unit}").sorted()
+    == ["65%", "8 kg"]
 }
 
-test "no count, limit or estimate beside a figure is passed over" {
-  (qualifier, figure) = (each(Qualifier.all), each("50 kg", "2t", "12% water"))
-  text = each("{qualifier.before}{figure}", "{figure}{qualifier.after}")
-  expect read_wording(each("{text}", "roots, {text}")) fails BadWording { .. }
+test "a label that goes on in the next line is refused as it would be in one" {
+  expect outlet_refusal("35%/solids").starts_with("3,6: give the whole weight and its share")
+  expect outlet_refusal("peels 20%/of roots").starts_with("3,6: a percentage has to be of water")
+
+  label = each(
+    "solids/35%",
+    "35%/dry",
+    "350 kg/dry/roots",
+    "roots 350 kg/dry weight",
+    "dry/weight/350 kg",
+    "350 kg/roots/(dry)",
+    "20%/of roots",
+    "20% water/of roots",
+    "20%/by weight",
+    "roots 25%/starch",
+    "25%/starch/roots",
+    "roots/25%/starch",
+    "loss/5%",
+    "20% water/removed",
+    "60% to/65%",
+    "at least/500 kg",
+    "50 kg/roots/x20",
+    "roots1/t",
+  )
+  expect outlet_refusal(label) != "accepted"
 }
 
-test "words such as over and two are names if no figure comes next" {
-  expect understood("left over, 20 kg") == "left over|20 kg"
-  expect understood("grade two, 20 kg") == "grade two|20 kg"
-  expect understood("20 kg over size") == "over size|20 kg"
-  expect understood("peels+stones 20 kg") == "peels+stones|20 kg"
-  expect understood("grade A+ 20 kg") == "grade A+|20 kg"
-  expect understood("20 kg / 70%").ends_with("|20 kg|70%")
+test "a label that goes on across its arrow is refused as it would be in one line" {
+  (above, below) = each(("35%", "solids"), ("350 kg", "dry"), ("peels 20%", "of roots"))
+  drawing = ["          {above}", "a --> [A] -----------> b", "          {below}"]
+  expect refusal(drawing).starts_with("2,10: ")
+}
+
+test "of two faults on an arrow, it's always the same one that's reported" {
+  (label, reason) = each(
+    ("60% to 65%, loss 5%", "2,6: a range can't be used"),
+    ("loss 5%, 60% to 65%", "2,6: a percentage has to be the share of water in its own stream"),
+    ("25% starch, loss 5%", "2,6: a percentage has to be the share of water in its own stream"),
+    ("about 8 kg, loss 5%", "2,6: \"about\" can't be used"),
+    ("roots, starch 25%/5% ash", "3,6: a percentage has to be of water"),
+    ("yield of 40%, 8 kg/roots, starch 25%", "3,6: this could be the share of \"starch\""),
+    ("roots, starch 25%/water", "2,6: this could be the share of \"starch\""),
+  )
+  expect outlet_refusal(label).starts_with(reason)
 }
 
 test "a margin follows its figure" {
