@@ -54,6 +54,15 @@ test "a page keeps its sheet, has room for every note, and reads back as itself"
   expect make_page(page.text, :rounded) == page
 }
 
+test "with margins, a page keeps its sheet and reads back as itself" (lattice: Lattice) {
+  set_time_limit(120s)
+  input = "margins:  0.5 kg, 1%\n{lattice.text()}"
+  page = make_page(input, :rounded)
+  expect page.text.starts_with("margins:  0.5 kg, 1%\n") and not page.text.contains("no room")
+  expect read_drawing(page.text).sheet == read_drawing(input).sheet
+  expect make_page(page.text, :rounded) == page
+}
+
 test "a weight that's typed over a note counts for that note's arrow" (lattice: Lattice) {
   set_time_limit(120s)
   drawing = read_drawing(lattice.text())
@@ -175,6 +184,12 @@ test "a short weight of flour is a conflict, and there's room to mark it" {
   expect page.has_conflicts and not page.text.contains("\{=") and not page.text.contains("no room")
 }
 
+test "margins of nothing change nothing" {
+  line = "margins: 0 kg, 0%\n"
+  expect make_page(line + sample_text(), :rounded).text
+    == line + make_page(sample_text(), :rounded).text
+}
+
 // Returns the comments and the words of a drawing, without its notes, brackets and lines.
 fn writing(text: Str) -> List<Text> {
   var found = List<Text>()
@@ -257,19 +272,4 @@ test "a damaged drawing is refused, or gives a page that reads back as itself" (
 
 test "any text gives a page or is refused" (text: Text) {
   _ = make_page(text, :exact) catch _ { return }
-}
-
-test "with margins, a page keeps its sheet and reads back as itself" (lattice: Lattice) {
-  set_time_limit(120s)
-  input = "margins:  0.5 kg, 1%\n{lattice.text()}"
-  page = make_page(input, :rounded)
-  expect page.text.starts_with("margins:  0.5 kg, 1%\n") and not page.text.contains("no room")
-  expect read_drawing(page.text).sheet == read_drawing(input).sheet
-  expect make_page(page.text, :rounded) == page
-}
-
-test "margins of nothing change nothing" {
-  line = "margins: 0 kg, 0%\n"
-  expect make_page(line + sample_text(), :rounded).text
-    == line + make_page(sample_text(), :rounded).text
 }

@@ -55,6 +55,54 @@ test "a water test is asked for when weighing can't help" {
   expect planned(["in - Grate 9 -", "out Grate - - -"]) == ["in moisture, out moisture"]
 }
 
+test "a figure that has a range is settled, and so is one that only lacks an upper limit" {
+  expect planned(["cake - Dry 500±1 45±1", "flour Dry - - 12±1", "vapour Dry - - 100"]) == []
+  expect planned(["cake - Dry 500±1 45±1", "flour Dry - - -", "vapour Dry - - 100"])
+    == ["flour weight, flour moisture, vapour weight"]
+  expect planned(["chips - Soak 10 10", "rinse - Soak - 100", "mash Soak - - 99±1"]) == []
+}
+
+test "a product is weighed first even if it's pure water" {
+  rows = ["mash - Boil 90 60", "paste Boil - - -", "condensate Boil - - 100"]
+  sheet = with_products(sheet_of(rows), [1])
+  expect in_words(sheet, plan_measurements(solution_of(sheet)))
+    == ["condensate weight, paste weight, paste moisture"]
+}
+
+test "a product whose weight is settled isn't weighed, and nor is one whose yield has a range" {
+  expect planned([
+    "roots - Peel - 60",
+    "peels Peel - - 60",
+    "white Peel Dry - 60",
+    "chips Dry - 9±1 -",
+  ]) == ["roots weight, peels weight"]
+  expect planned(["cake - Dry - 45±1", "flour Dry - - 12", "vapour Dry - - 100"])
+    == ["cake weight, flour weight, vapour weight"]
+}
+
+test "a feed that could be nothing still gives a yield, if no water is added" {
+  rows = ["roots - Peel 1±2 -", "peels Peel - - -", "white Peel Dry - -", "chips Dry - - -"]
+  expect plan_measurements(solved(rows))[0].settles_yield
+}
+
+test "the yield isn't promised if it would still be shown as unknown, for want of an upper limit" {
+  (chips, rinse, water, is_promised) = each(
+    ("1±2 -", "-", "-", false),
+    ("1±1 -", "-", "-", false),
+    ("1±0.9 -", "-", "-", true),
+    ("- 10", "-", "99±1", false),
+    ("- -", "20", "-", true),
+    ("- -", "20±1", "-", true),
+  )
+  rows = ["chips - Soak {chips}", "rinse - Soak {rinse} 100"]
+  first = plan_measurements(solved(rows + ["mash Soak - - {water}"]))[0]
+  expect first.measure == Quantity { stream: 2, kind: :weight }
+  expect first.settles_yield == is_promised
+
+  after = solved(rows + ["mash Soak - 50 {water}"])
+  expect (find_yields(after.sheet)[0].by_weight(after) != :unknown) == is_promised
+}
+
 test "by the model, following the plan settles what it says, and in the end everything" (
   routes: List<Route>,
   samplings: List<Sampling>,
@@ -86,13 +134,6 @@ test "by the model, following the plan settles what it says, and in the end ever
   for stream in 0..sheet.streams.size {
     expect Kind.all.all(kind => last.figure(stream, kind) != :unknown)
   }
-}
-
-test "a figure that has a range is settled, and so is one that only lacks an upper limit" {
-  expect planned(["cake - Dry 500±1 45±1", "flour Dry - - 12±1", "vapour Dry - - 100"]) == []
-  expect planned(["cake - Dry 500±1 45±1", "flour Dry - - -", "vapour Dry - - 100"])
-    == ["flour weight, flour moisture, vapour weight"]
-  expect planned(["chips - Soak 10 10", "rinse - Soak - 100", "mash Soak - - 99±1"]) == []
 }
 
 test "with margins, each measurement is needed and settles just what the plan says" (
@@ -190,47 +231,6 @@ fn ends(slow: Model, stream: Size) -> (Ratio?, Ratio?, Bool) {
   finite.sort_with((a, b) => a.compare(b) < 0)
   is_endless = finite.size < weights.size
   (finite.first(), if is_endless { none } else { finite.last() }, is_endless)
-}
-
-test "the yield isn't promised if it would still be shown as unknown, for want of an upper limit" {
-  (chips, rinse, water, is_promised) = each(
-    ("1±2 -", "-", "-", false),
-    ("1±1 -", "-", "-", false),
-    ("1±0.9 -", "-", "-", true),
-    ("- 10", "-", "99±1", false),
-    ("- -", "20", "-", true),
-    ("- -", "20±1", "-", true),
-  )
-  rows = ["chips - Soak {chips}", "rinse - Soak {rinse} 100"]
-  first = plan_measurements(solved(rows + ["mash Soak - - {water}"]))[0]
-  expect first.measure == Quantity { stream: 2, kind: :weight }
-  expect first.settles_yield == is_promised
-
-  after = solved(rows + ["mash Soak - 50 {water}"])
-  expect (find_yields(after.sheet)[0].by_weight(after) != :unknown) == is_promised
-}
-
-test "a feed that could be nothing still gives a yield, if no water is added" {
-  rows = ["roots - Peel 1±2 -", "peels Peel - - -", "white Peel Dry - -", "chips Dry - - -"]
-  expect plan_measurements(solved(rows))[0].settles_yield
-}
-
-test "a product is weighed first even if it's pure water" {
-  rows = ["mash - Boil 90 60", "paste Boil - - -", "condensate Boil - - 100"]
-  sheet = with_products(sheet_of(rows), [1])
-  expect in_words(sheet, plan_measurements(solution_of(sheet)))
-    == ["condensate weight, paste weight, paste moisture"]
-}
-
-test "a product whose weight is settled isn't weighed, and nor is one whose yield has a range" {
-  expect planned([
-    "roots - Peel - 60",
-    "peels Peel - - 60",
-    "white Peel Dry - 60",
-    "chips Dry - 9±1 -",
-  ]) == ["roots weight, peels weight"]
-  expect planned(["cake - Dry - 45±1", "flour Dry - - 12", "vapour Dry - - 100"])
-    == ["cake weight, flour weight, vapour weight"]
 }
 
 // The solver can be the judge here, as what it calls known is proved to be settled.

@@ -100,6 +100,35 @@ fn check_tables(sheet: Sheet) {
   })
 }
 
+test "a range is rounded outward, to the usual digits" {
+  expect range(Ratio.of(2000, 3), Ratio.of(2101, 3), :rounded) == "666.6..700.4"
+  expect range(Ratio.of(0), Ratio.of(1, 3000), :rounded) == "0..0.000334"
+  expect range(Ratio.of(99_999, 1000), Ratio.of(100), :rounded) == "99.9..100"
+  expect range(Ratio.of(2000, 3), Ratio.of(5603, 8), :exact) == "2000/3..700.375"
+}
+
+test "rounding takes nothing from a range, and adds less than 0.1 at each end" (
+  top: u32,
+  more: u32,
+  bottom: u16,
+) {
+  (low, high) = (Ratio.of(top, Int(bottom) + 1), Ratio.of(Int(top) + more + 1, Int(bottom) + 1))
+  [some(from), some(to)] = range(low, high, :rounded).split_text("..").map(end => Ratio.parse(end))
+    else panic("a range is two numbers")
+  expect from.compare(low) <= 0 and from.distance(low).compare(Ratio.of(1, 10)) < 0
+  expect to.compare(high) >= 0 and to.distance(high).compare(Ratio.of(1, 10)) < 0
+}
+
+test "the legend explains ranges if one is shown, even if it's only a yield" {
+  (rows, has_range) = each(
+    ("a..b - Grate 9±1 -, c Grate - 9±1 -", false),
+    ("in - Grate 9±1 -, out Grate - - -", true),
+    ("cake - Dry - 45±1, flour Dry - - 12, vapour Dry - - 100", true),
+  )
+  solution = solution_of(sheet_of(rows.split_text(", ")))
+  expect solution_report(solution, :rounded).ends_with("? unknown   a..b range\n") == has_range
+}
+
 test "every reading of a conflict is printed as it was written, in its own paragraph" (
   routes: List<Route>,
   samplings: List<Sampling>,
@@ -120,6 +149,33 @@ test "every reading of a conflict is printed as it was written, in its own parag
       )
     }
   }
+}
+
+fn conflict_rows(rows: [Str]) -> List<Text> {
+  sheet = sheet_of(rows)
+  plain_lines(conflict_report(sheet, find_conflicts(sheet), :exact))
+    .filter(line => line.contains("the others"))
+}
+
+test "a limit is worded as a limit, on the right side" {
+  expect conflict_rows(["in - Peel 9 -", "out Peel - 10 -", "peels Peel - - -"]) == [
+    "in 9 kg the others need at least 10 kg (1 kg more)",
+    "out 10 kg the others allow at most 9 kg (1 kg less)",
+  ]
+  expect conflict_rows(["in - Peel 9 -", "out Peel - 9 -", "peels Peel - - 70"]) == [
+    "in 9 kg the others need it to be more",
+    "out 9 kg the others need it to be less",
+    "peels 70% water the others leave nothing on this arrow",
+  ]
+}
+
+test "a conflict's rows show their margins, and count from the figure as it's written" {
+  expect conflict_rows(["in - Grate 800±5 65±0.5", "out Grate - 780±2 60"]) == [
+    "in 800 ± 5 kg the others allow at most 782 kg (18 kg less)",
+    "out 780 ± 2 kg the others need at least 795 kg (15 kg more)",
+    "in 65 ± 0.5% water the others make it 60% (5% less)",
+    "out 60% water the others need at least 64.5% (4.5% more)",
+  ]
 }
 
 test "the gaps are the conflicts that there would be with no margins, row for row" (
@@ -150,36 +206,11 @@ test "a loss that the margins cover is still shown" {
   ]
 }
 
-fn conflict_rows(rows: [Str]) -> List<Text> {
-  sheet = sheet_of(rows)
-  plain_lines(conflict_report(sheet, find_conflicts(sheet), :exact))
-    .filter(line => line.contains("the others"))
-}
-
-test "a limit is worded as a limit, on the right side" {
-  expect conflict_rows(["in - Peel 9 -", "out Peel - 10 -", "peels Peel - - -"]) == [
-    "in 9 kg the others need at least 10 kg (1 kg more)",
-    "out 10 kg the others allow at most 9 kg (1 kg less)",
-  ]
-  expect conflict_rows(["in - Peel 9 -", "out Peel - 9 -", "peels Peel - - 70"]) == [
-    "in 9 kg the others need it to be more",
-    "out 9 kg the others need it to be less",
-    "peels 70% water the others leave nothing on this arrow",
-  ]
-}
-
-test "a conflict's rows show their margins, and count from the figure as it's written" {
-  expect conflict_rows(["in - Grate 800±5 65±0.5", "out Grate - 780±2 60"]) == [
-    "in 800 ± 5 kg the others allow at most 782 kg (18 kg less)",
-    "out 780 ± 2 kg the others need at least 795 kg (15 kg more)",
-    "in 65 ± 0.5% water the others make it 60% (5% less)",
-    "out 60% water the others need at least 64.5% (4.5% more)",
-  ]
-}
+fn advice(rows: [Str]) -> Text { plan_lines(solution_of(sheet_of(rows))) }
 
 test "the advice says which weights and which water figures a weighing settles" {
   rows = ["cake - Dry 500 45", "vapour Dry - - 100", "chips Dry Mill - -", "flour Mill - - -"]
-  expect plain_lines(plan_lines(solution_of(sheet_of(rows)))) == [
+  expect plain_lines(advice(rows)) == [
     "Measure next, in this order:",
     "1. Weigh flour.",
     "That settles the yield by weight.",
@@ -188,36 +219,39 @@ test "the advice says which weights and which water figures a weighing settles" 
   ]
 }
 
-test "a range is rounded outward, to the usual digits" {
-  expect range(Ratio.of(2000, 3), Ratio.of(2101, 3), :rounded) == "666.6..700.4"
-  expect range(Ratio.of(0), Ratio.of(1, 3000), :rounded) == "0..0.000334"
-  expect range(Ratio.of(99_999, 1000), Ratio.of(100), :rounded) == "99.9..100"
-  expect range(Ratio.of(2000, 3), Ratio.of(5603, 8), :exact) == "2000/3..700.375"
+test "the yield is promised if the product's weight gives that of the feeds" {
+  expect advice([
+    "roots - Peel - 60",
+    "peels Peel - 20±1 60",
+    "white Peel Dry - -",
+    "chips Dry - - -",
+  ]).contains("1. Weigh chips.\n     That settles the yield by weight.\n")
+
+  // Here it gives only their total.
+  expect advice([
+    "old - Mix - -", "new - Mix - -", "dust Mix - 5 -", "mix Mix Bag - -", "bags Bag - - -",
+  ]).contains("1. Weigh bags.\n     That settles the yield by weight.\n")
 }
 
-test "rounding takes nothing from a range, and adds less than 0.1 at each end" (
-  top: u32,
-  more: u32,
-  bottom: u16,
-) {
-  (low, high) = (Ratio.of(top, Int(bottom) + 1), Ratio.of(Int(top) + more + 1, Int(bottom) + 1))
-  [some(from), some(to)] = range(low, high, :rounded).split_text("..").map(end => Ratio.parse(end))
-    else panic("a range is two numbers")
-  expect from.compare(low) <= 0 and from.distance(low).compare(Ratio.of(1, 10)) < 0
-  expect to.compare(high) >= 0 and to.distance(high).compare(Ratio.of(1, 10)) < 0
-}
+test "the yield isn't promised while a feed has still to be weighed" {
+  expect advice([
+    "roots - Peel - 60",
+    "peels Peel - - 60",
+    "white Peel Dry - 60",
+    "chips Dry - - -",
+  ]) == """
+    Measure next, in this order:
+      1. Weigh chips.
+         That settles the weight of white.
+      2. Weigh roots.
+         That settles the weight of peels.
 
-test "the legend explains ranges if one is shown, even if it's only a yield" {
-  (rows, has_range) = each(
-    ("a..b - Grate 9±1 -, c Grate - 9±1 -", false),
-    ("in - Grate 9±1 -, out Grate - - -", true),
-    ("cake - Dry - 45±1, flour Dry - - 12, vapour Dry - - 100", true),
-  )
-  solution = solution_of(sheet_of(rows.split_text(", ")))
-  expect solution_report(solution, :rounded).ends_with("? unknown   a..b range\n") == has_range
+    """
+  text = advice([
+    "salt - Mix - 0", "meal - Mix 80 10", "dust Mix - - -", "mix Mix Bag - -", "bags Bag - - -",
+  ])
+  expect text.contains("1. Weigh bags.") and not text.contains("yield")
 }
-
-fn advice(rows: [Str]) -> Text { plan_lines(solution_of(sheet_of(rows))) }
 
 test "once all is settled, the widest range is the one to narrow, and the first on a tie" {
   (peels, widest) = each(("20", "white"), ("20±0.0001", "mash"))
@@ -249,38 +283,4 @@ test "no upper limit counts as widest, even for wash water" {
 
 test "a water test that would settle something comes before any narrowing" {
   expect advice(["in - Grate 9±1 -", "out Grate - - -"]).contains("1. Test the water in in.")
-}
-
-test "the yield isn't promised while a feed has still to be weighed" {
-  expect advice([
-    "roots - Peel - 60",
-    "peels Peel - - 60",
-    "white Peel Dry - 60",
-    "chips Dry - - -",
-  ]) == """
-    Measure next, in this order:
-      1. Weigh chips.
-         That settles the weight of white.
-      2. Weigh roots.
-         That settles the weight of peels.
-
-    """
-  text = advice([
-    "salt - Mix - 0", "meal - Mix 80 10", "dust Mix - - -", "mix Mix Bag - -", "bags Bag - - -",
-  ])
-  expect text.contains("1. Weigh bags.") and not text.contains("yield")
-}
-
-test "the yield is promised if the product's weight gives that of the feeds" {
-  expect advice([
-    "roots - Peel - 60",
-    "peels Peel - 20±1 60",
-    "white Peel Dry - -",
-    "chips Dry - - -",
-  ]).contains("1. Weigh chips.\n     That settles the yield by weight.\n")
-
-  // Here it gives only their total.
-  expect advice([
-    "old - Mix - -", "new - Mix - -", "dust Mix - 5 -", "mix Mix Bag - -", "bags Bag - - -",
-  ]).contains("1. Weigh bags.\n     That settles the yield by weight.\n")
 }

@@ -50,6 +50,20 @@ test "a yield can be known with nothing weighed" {
   expect found.of_dry_matter(solution) == :known(Ratio.of(100))
 }
 
+test "wash water isn't a feed, so the yield by weight can pass 100%" {
+  sheet = sheet_of(["chips - Soak 80 10", "water - Soak 20 100", "mash Soak - - -"])
+  solution = solution_of(sheet)
+  found = find_yields(sheet)[0]
+  expect found.by_weight(solution) == :known(Ratio.of(125))
+  expect found.of_dry_matter(solution) == :known(Ratio.of(100))
+}
+
+test "a feed of nothing has no yield" {
+  sheet = sheet_of(["chips - Soak 0 -", "water - Soak 20 100", "mash Soak - - -"])
+  solution = solution_of(sheet)
+  expect find_yields(sheet)[0].by_weight(solution) == :undefined
+}
+
 // Returns how many arrows lie between a step and each of the others, if there's a way at all.
 fn distances_from(sheet: Sheet, start: Size) -> List<Int?> {
   var distances = List<Int?>.filled(sheet.steps.size, none)
@@ -120,18 +134,4 @@ fn check_yields(sheet: Sheet) {
     // However the product is chosen, no more dry matter comes out than went in.
     if dry is :known(percent) { expect percent.compare(Ratio.of(100)) <= 0 }
   }
-}
-
-test "wash water isn't a feed, so the yield by weight can pass 100%" {
-  sheet = sheet_of(["chips - Soak 80 10", "water - Soak 20 100", "mash Soak - - -"])
-  solution = solution_of(sheet)
-  found = find_yields(sheet)[0]
-  expect found.by_weight(solution) == :known(Ratio.of(125))
-  expect found.of_dry_matter(solution) == :known(Ratio.of(100))
-}
-
-test "a feed of nothing has no yield" {
-  sheet = sheet_of(["chips - Soak 0 -", "water - Soak 20 100", "mash Soak - - -"])
-  solution = solution_of(sheet)
-  expect find_yields(sheet)[0].by_weight(solution) == :undefined
 }
