@@ -14,8 +14,8 @@ pub fn refusal(input: Str) -> Text {
 
 const pages = embed "pages/"
 
-// Returns what's printed for a drawing. That has to be the whole of this file in pages/,
-// and has to come out the same when it's read again.
+// Returns what's printed for a drawing. That has to be the whole of this file in pages/, and has
+// to come out the same when it's read again.
 pub fn checked_page(drawing: Str, file: Str, args: Str = "", exit_code: Int = 0) -> Text {
   page = pages.first_where(((name, _)) => name == file)?.1.utf8() else panic("there's such a page")
   expected = CommandResult { exit_code, stdout: page }
